@@ -1,0 +1,3 @@
+# Help Me Find It
+
+`findit` finds a half-remembered file by asking questions about it.

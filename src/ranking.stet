@@ -1,0 +1,45 @@
+// Ranks files by how much her answers speak against them. A file is known here only by its number.
+//
+// Each point of doubt halves a file's chance. Doubt is always finite, so no file is ever ruled out.
+
+pub type Answer = yes | no | dont_know
+
+// The right answer to a question for one file. It's `either` if the file's names disagree.
+pub type Truth = yes | no | either
+
+// The doubt that an answer adds to each file that it contradicts. The range is narrow so that any
+// two answers outweigh any one.
+pub type Penalty = Int where 3 <= it <= 5
+
+pub type Ranking { pub readonly doubts: List<Int> }
+
+pub fn Ranking.new(take doubts: List<Int>) -> Ranking { Ranking { doubts } }
+
+table contradicts(answer: Answer, truth: Truth) -> Bool {
+  :yes | :no  => true
+  :no  | :yes => true
+  _    | _    => false
+}
+
+// Takes in an answer to a question whose right answer for each file is in `truths`.
+pub fn Ranking.hear(edit self, answer: Answer, truths: [Truth], penalty: Penalty) {
+  require truths.size == @doubts.size
+
+  for file, truth in truths {
+    if contradicts(answer, truth) { @doubts[file] += penalty }
+  }
+}
+
+// Returns every file's number, likeliest first. A tie goes to the lower number.
+pub fn Ranking.order(self) -> List<Int> {
+  var files = List.filled_by(@doubts.size, file => file)
+  files.sort_by_int(file => @doubts[file])
+  files
+}
+
+// Returns each file's chance relative to the likeliest one's, which is 1. These only guide the
+// choice of questions, so it does no harm if one rounds to 0.
+pub fn Ranking.weights(self) -> List<F64> {
+  least = @doubts.min() else return []
+  @doubts.map(doubt => F64(0.5).powi(doubt - least))
+}
