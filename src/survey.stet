@@ -3,7 +3,7 @@ import file_details
 import file_trees { WalkAction, WalkEntry }
 import io
 import system { Disk, FsError }
-import unix { Metadata }
+import unix { FileInfo, Metadata }
 
 // What all the names of one file have in common.
 pub data Identity { device: Int, inode: Int }
@@ -16,7 +16,10 @@ pub fn identity_of(metadata: Metadata) -> Identity {
 pub data File { identity: Identity, names: List<Text>, saved: Moment }
 
 // Why a folder, or part of one, wasn't searched.
-pub type Obstacle = failed(FsError)
+pub type Obstacle =
+  | failed(FsError)
+  | link_to(Text)  // It's a link to this folder, which is outside all the roots.
+  | no_storage     // It's a mount such as /proc, where nothing can be saved.
 
 pub data Gap { folder: Text, obstacle: Obstacle }
 
@@ -27,6 +30,8 @@ pub type Surveyor {
   gaps: Map<Text, Obstacle> = Map(),
   // The folders that were entered, so that overlapping roots and bind mounts are walked once.
   entered: Set<Identity> = Set(),
+  // Symbolic links wait for the end, when it's known which folders were searched anyway.
+  links: List<Text> = [],
 }
 
 pub fn Surveyor.new() -> Surveyor { Surveyor {} }
@@ -40,24 +45,27 @@ pub fn Surveyor.search(edit self, root: Path) {
 
   {
     folder = io.Folder.open_to_read(root)
-    if not @entered.add(identity_of(file_details.metadata_of(folder))) { return }
-    file_trees.walk_in(folder, entry => @visit(top, entry))
+    identity = identity_of(file_details.metadata_of(folder))
+    if not @entered.add(identity) { return }
+    file_trees.walk_in(folder, entry => @visit(top, identity.device, entry))
   } catch e {
     @note_gap(top, :failed(e.reason))
   }
 }
 
 // Returns the files newest first, since a recent file is the likelier one to be wanted.
-pub fn Surveyor.finish(self) -> Survey {
+pub fn Surveyor.finish(take self) -> Survey {
+  for link in replace(edit @links, []) { @follow(link) }
+
   var files = @files.values()
   files.sort_by_int(file => -file.saved.ms())
   Survey { files, gaps: @gaps.map((folder, obstacle) => Gap { folder, obstacle }) }
 }
 
-fn Surveyor.visit(edit self, top: Str, entry: WalkEntry) -> WalkAction {
+fn Surveyor.visit(edit self, top: Str, top_device: Int, entry: WalkEntry) -> WalkAction {
   path = joined(top, system.decode_file_name(entry.relative_path))
   match entry.event {
-    :found(_) => return @examine(path, entry)
+    :found(_) => return @examine(path, top_device, entry)
     :failed(reason) => @note_gap(path, :failed(reason))
     :leaving(_) => {}
   }
@@ -65,16 +73,40 @@ fn Surveyor.visit(edit self, top: Str, entry: WalkEntry) -> WalkAction {
   :skip
 }
 
-fn Surveyor.examine(edit self, path: Str, entry: WalkEntry) -> WalkAction {
+fn Surveyor.examine(edit self, path: Str, top_device: Int, entry: WalkEntry) -> WalkAction {
   found = file_trees.metadata_of(entry) catch e {
     @note_gap(parent(path), :failed(e.reason))
     return :skip
   }
 
   metadata = found else return :skip  // It was removed just now.
-  if metadata.kind is :folder and @entered.add(identity_of(metadata)) { return :enter }
-  if metadata.kind is :file { @add_name(path, metadata) }
+  match metadata.kind {
+    :folder if metadata.device != top_device and has_no_storage(path) =>
+      @note_gap(path, :no_storage)
+    :folder => if @entered.add(identity_of(metadata)) { return :enter }
+    :file => @add_name(path, metadata)
+    :link => @links.push(path)
+    :pipe | :socket | :char_device | :block_device | :unknown => {}
+  }
+
   :skip
+}
+
+// A link to a file is another name for it. A link to a folder is never entered, since one stray
+// link to / would bring in the whole machine.
+fn Surveyor.follow(edit self, link: Str) {
+  found = file_details.metadata(on_disk(link), follow: true) catch e {
+    return @note_gap(link, :failed(e.reason))  // It may hide a folder.
+  }
+
+  target = found else return  // It leads nowhere.
+  if target.kind is :file { @add_name(link, target) }
+  if target.kind is :folder and not @entered.has(identity_of(target)) {
+    @note_gap(link, match Disk.real_path(on_disk(link)) {
+      :ok(folder) => :link_to(folder)
+      :failed(reason) => :failed(reason)
+    })
+  }
 }
 
 fn Surveyor.add_name(edit self, path: Str, metadata: Metadata) {
@@ -84,6 +116,13 @@ fn Surveyor.add_name(edit self, path: Str, metadata: Metadata) {
 }
 
 fn Surveyor.note_gap(edit self, folder: Str, obstacle: Obstacle) { @gaps[folder] = obstacle }
+
+// Turns a name that the survey found back into a path. Her links may lead anywhere.
+pub fn on_disk(name: Str) -> Path { system.any_path(name) }
+
+fn has_no_storage(folder: Str) -> Bool {
+  FileInfo.disk_space(on_disk(folder)) is :ok(space) and space.total == 0
+}
 
 fn joined(folder: Str, below: Str) -> Text {
   if below.is_empty() { folder } else { "{folder.trim_suffix("/")}/{below}" }

@@ -1,4 +1,5 @@
 import system { FakeDisk }
+import unix { DiskSpace }
 
 with Fs, Disk, FileInfo, FileControl = FakeDisk.new()
 
@@ -70,4 +71,44 @@ test "whichever call fails, each file is either found or below a gap" {
   for path in paths {
     expect survey.names().has(path) or survey.gaps.any(gap => path.starts_with("{gap.folder}/"))
   }
+}
+
+test "a link to a file is another name for it, after its real ones" {
+  create(["home/z", "other/y"])
+  file_details.make_symlink("z", "home/a")
+  file_details.make_symlink("/here/other/y", "home/b")
+  file_details.make_symlink("nowhere", "home/c")
+
+  survey = survey_of(["home"])
+  expect survey.names() == ["/here/home/b", "/here/home/z=/here/home/a"]
+  expect survey.gaps.is_empty()
+}
+
+test "a link to a folder is a gap unless that folder was searched" {
+  create(["home/a", "other/b"])
+  file_details.make_symlink("/here/home", "home/again")
+  file_details.make_symlink("/here/other", "home/away")
+
+  survey = survey_of(["home"])
+  expect survey.names() == ["/here/home/a"]
+  expect survey.gaps == [Gap { folder: "/here/home/away", obstacle: :link_to("/here/other") }]
+  expect survey_of(["home", "other"]).gaps.is_empty()
+}
+
+test "a link that can't be followed is a gap" {
+  create(["home/a", "locked/inner/b"])
+  file_details.make_symlink("/here/locked/inner", "home/away")
+  file_details.chmod("locked", 0)
+  expect survey_of(["home"]).gaps == [denied("/here/home/away")]
+}
+
+test "a mounted disk is searched, unless it stores nothing" {
+  create(["home/stick/a"])
+  Fs.mount("home/stick")
+  expect survey_of(["home"]).names() == ["/here/home/stick/a"]
+
+  nothing = DiskSpace { total: 0, free: 0, available: 0, files: 0, files_free: 0 }
+  FileInfo.disk_space.answer_next(:ok(nothing))
+  expect survey_of(["home"])
+    == Survey { files: [], gaps: [Gap { folder: "/here/home/stick", obstacle: :no_storage }] }
 }
