@@ -1,0 +1,103 @@
+// What a person could remember of a path: its words, its ending and the kind of file.
+import unicode
+
+pub table Kind | noun: Str                   | endings: Str {
+  spreadsheet  | "spreadsheet"               | "csv gnumeric numbers ods tsv xls xlsb xlsm xlsx"
+  document     | "text document"             | "abw doc docx md odt pages rtf tex txt wpd"
+  pdf          | "PDF"                       | "pdf"
+  slides       | "slide show"                | "odp pps ppsx ppt pptx"
+  picture      | "picture"                   | "avif bmp cr2 dng gif heic jpeg jpg nef png psd svg tif tiff webp xcf"
+  sound        | "sound or music file"       | "aac flac m4a mid mp3 ogg opus wav wma"
+  video        | "video"                     | "avi m4v mkv mov mp4 mpeg mpg webm wmv"
+  archive      | "zip file or other archive" | "7z bz2 gz iso rar tar tgz xz zip zst"
+  book         | "e-book"                    | "azw3 djvu epub mobi"
+  mail         | "e-mail"                    | "eml mbox msg"
+  web_page     | "web page"                  | "htm html mhtml"
+  code         | "piece of program code"     | "c cc cpp css go h java js pl py rb rs sh sql stet ts"
+}
+
+const kinds_by_ending: Map<Text, Kind> = index_endings()
+
+fn index_endings() -> Map<Text, Kind> {
+  var kinds = Map<Text, Kind>()
+  for kind in Kind.all {
+    for ending in kind.endings.words() { kinds[ending] = kind }
+  }
+
+  kinds
+}
+
+pub fn Kind.of(ending: Str) -> Kind? { kinds_by_ending.get(ending) }
+
+// A path's parts. The `ending` is in lower case, and has no dot.
+pub data Parts { folder: Str, stem: Str, ending: Text? }
+
+pub fn parts_of(path: Str) -> Parts {
+  (folder, name) = if path.cut_last('/') is (above, some(last)) {
+    (above, last)
+  } else {
+    ("", path)
+  }
+
+  if name.cut_last('.') is (stem, some(ending)) and not stem.is_empty() and is_ending(ending) {
+    return Parts { folder, stem, ending: ending.lower_ascii() }
+  }
+
+  Parts { folder, stem: name, ending: none }
+}
+
+// In "round 1.2" and "Mrs. Lee", what follows the dot is just more of the name.
+fn is_ending(text: Str) -> Bool {
+  text.bytes.all(c => c.is_letter() or c.is_digit()) and text.bytes.any(c => c.is_letter())
+}
+
+// Whether a file manager would leave the file out, because it or a folder above it begins with a
+// dot.
+pub fn is_hidden(path: Str) -> Bool { path.contains("/.") }
+
+type CharClass = capital | letter | digit | separator
+
+fn class_of(c: Char) -> CharClass {
+  if c.is_digit() { return :digit }
+  if unicode.is_upper(c) { return :capital }
+  if unicode.is_letter(c) or unicode.category(c).label.starts_with("M") {
+    :letter
+  } else {
+    :separator
+  }
+}
+
+table continues_word(before: CharClass, after: CharClass) -> Bool {
+  :capital | :capital or :letter => true
+  :letter  | :letter             => true
+  :digit   | :digit              => true
+  _        | _                   => false
+}
+
+// Returns the words and numbers in `text`, in lower case. "ClubScores_2026" has three.
+pub fn words_in(text: Str) -> List<Text> {
+  var words = List<Text>(), start = 0, class = CharClass.separator
+  for (at, c) in unicode.char_indices(text) {
+    next = class_of(c)
+    if not continues_word(class, next) {
+      if memorable(text[start..at], class) is some(word) { words.push(word) }
+      start = at
+    }
+
+    class = next
+  }
+
+  if memorable(text[start..], class) is some(word) { words.push(word) }
+  words
+}
+
+// Nobody remembers a lone letter or a number longer than a year, or whether 7 was written as 07.
+fn memorable(run: Str, class: CharClass) -> Text? {
+  match class {
+    :separator => none
+    :digit => if run.size <= 4 { "{try run.to_int()}" } else { none }
+    :capital | :letter if run.size < 2 => none
+    :capital | :letter if run.is_ascii() => run.lower_ascii()
+    :capital | :letter => unicode.nfc(unicode.lower(run))
+  }
+}

@@ -1,0 +1,33 @@
+import system
+
+expect words_in("/home/ann/ClubScores_2026-07") == ["home", "ann", "club", "scores", "2026", "7"]
+expect words_in("AGM minutes v2") == ["agm", "minutes", "2"]
+expect words_in("IMG_20260714") == ["img"]
+expect words_in("").is_empty()
+
+// An accent counts the same whether it's one character or two, and a vowel sign stays in its word.
+expect words_in("E\u{301}te\u{301} \u{c9}T\u{c9}") == ["été", "été"]
+expect words_in("हिंदी 写真") == ["हिंदी", "写真"]
+
+expect parts_of("/a.b/Scores.old.XLSX")
+  == Parts { folder: "/a.b", stem: "Scores.old", ending: "xlsx" }
+
+expect parts_of("/a.b/scores").ending is none
+expect parts_of("/a/.profile").ending is none
+expect parts_of("/a/round 1.2").stem == "round 1.2"
+expect parts_of("/a/Mrs. Lee").stem == "Mrs. Lee"
+
+expect Kind.of("ods") == :spreadsheet
+expect Kind.of("xyz") is none
+
+expect is_hidden("/home/.cache/a") and is_hidden("/home/.a") and not is_hidden("/home/a.b/c.d")
+
+test "no ending belongs to two kinds" {
+  expect kinds_by_ending.size == Kind.all.sum(kind => kind.endings.words().count())
+}
+
+test "any name gives words that are safe to print" (name: List<u8>) {
+  for word in words_in(system.decode_file_name(name)) {
+    expect not word.is_empty() and not word.char_list().any(c => c.is_unsafe_to_print())
+  }
+}
