@@ -1,19 +1,19 @@
 // What a person could remember of a path: its words, its ending and the kind of file.
 import unicode
 
-pub table Kind | noun: Str                   | endings: Str {
-  spreadsheet  | "spreadsheet"               | "csv gnumeric numbers ods tsv xls xlsb xlsm xlsx"
-  document     | "text document"             | "abw doc docx md odt pages rtf tex txt wpd"
-  pdf          | "PDF"                       | "pdf"
-  slides       | "slide show"                | "odp pps ppsx ppt pptx"
-  picture      | "picture"                   | "avif bmp cr2 dng gif heic jpeg jpg nef png psd svg tif tiff webp xcf"
-  sound        | "sound or music file"       | "aac flac m4a mid mp3 ogg opus wav wma"
-  video        | "video"                     | "avi m4v mkv mov mp4 mpeg mpg webm wmv"
-  archive      | "zip file or other archive" | "7z bz2 gz iso rar tar tgz xz zip zst"
-  book         | "e-book"                    | "azw3 djvu epub mobi"
-  mail         | "e-mail"                    | "eml mbox msg"
-  web_page     | "web page"                  | "htm html mhtml"
-  code         | "piece of program code"     | "c cc cpp css go h java js pl py rb rs sh sql stet ts"
+pub table Kind | article: Str | noun: Str       | endings: Str {
+  spreadsheet  | "a"          | "spreadsheet"   | "csv gnumeric numbers ods tsv xls xlsb xlsm xlsx"
+  document     | "a"          | "text document" | "abw doc docx md odt pages rtf tex txt wpd"
+  pdf          | "a"          | "PDF"           | "pdf"
+  slides       | "a"          | "slide show"    | "odp pps ppsx ppt pptx"
+  picture      | "a"          | "picture"       | "avif bmp dng gif heic jpeg jpg png psd svg tif tiff webp xcf"
+  sound        | "a"          | "sound file"    | "aac flac m4a mid mp3 ogg opus wav wma"
+  video        | "a"          | "video"         | "avi m4v mkv mov mp4 mpeg mpg webm wmv"
+  archive      | "a"          | "zipped folder" | "7z bz2 gz rar tar tgz xz zip zst"
+  book         | "an"         | "e-book"        | "azw3 djvu epub mobi"
+  mail         | "an"         | "e-mail"        | "eml mbox msg"
+  web_page     | "a"          | "web page"      | "htm html mhtml"
+  code         | "a"          | "piece of code" | "c cc cpp css go h java js pl py rb rs sh sql stet ts"
 }
 
 const kinds_by_ending: Map<Text, Kind> = index_endings()

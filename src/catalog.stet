@@ -1,0 +1,91 @@
+// Works out, for each file, the right answer to each question. Files and clues are numbered from 0.
+import time { Date }
+import zone { Zone }
+import ./clues { Clue }
+import ./ranking { Truth }
+import ./survey { File }
+
+// The clues that fit a file under all of its names, and those that fit under only some. She may
+// know it by any one name, so neither answer about the latter counts against it.
+type Profile { always: List<u32>, sometimes: List<u32> = [] }
+
+pub type Catalog {
+  pub readonly files: List<File>,
+  pub readonly clues: List<Clue>,  // no two are equal
+  profiles: List<Profile>,
+}
+
+// The total weight of the files for which a question's right answer is yes, and for which it's
+// either.
+pub data Share { yes: F64 = 0.0, either: F64 = 0.0 }
+
+type Numbering { numbers: Map<Clue, u32> = Map() }
+
+// Returns the clues' numbers, sorted and without repeats.
+fn Numbering.numbers_of(edit self, clues: [Clue]) -> List<u32> {
+  var numbers = List<u32>()
+  for clue in clues {
+    numbers.push(@numbers.get_or_insert(clue, u32(@numbers.size)))
+  }
+
+  numbers.sort()
+  numbers.dedup()
+  numbers
+}
+
+fn Numbering.profile_of(edit self, file: File, day_clues: [Clue]) -> Profile {
+  if file.names is [only] {
+    return Profile { always: @numbers_of(clues.of_path(only) + day_clues) }
+  }
+
+  var name_counts = Map<u32, Int>()
+  for name in file.names {
+    for number in @numbers_of(clues.of_path(name) + day_clues) { name_counts.increment(number) }
+  }
+
+  var profile = Profile { always: [] }
+  for number, count in name_counts {
+    if count == file.names.size {
+      profile.always.push(number)
+    } else {
+      profile.sometimes.push(number)
+    }
+  }
+
+  profile
+}
+
+pub fn Catalog.new(take files: List<File>, local: Zone, today: Date) -> Catalog {
+  var numbering = Numbering {}, profiles = List<Profile>()
+  for file in files {
+    day = local.to_local(file.saved).date
+    profiles.push(numbering.profile_of(file, clues.of_day(day, today)))
+  }
+
+  Catalog { files, clues: numbering.numbers.keys(), profiles }
+}
+
+// Returns the right answer about one clue, for each file.
+pub fn Catalog.truths(self, clue: Int) -> List<Truth> {
+  number = u32(clue)
+  @profiles.map(profile => {
+    if profile.always.has(number) {
+      Truth.yes
+    } else if profile.sometimes.has(number) {
+      :either
+    } else {
+      :no
+    }
+  })
+}
+
+// Returns how each clue divides the files, given a weight for each file.
+pub fn Catalog.shares(self, weights: [F64]) -> List<Share> {
+  var shares = List.filled(@clues.size, Share {})
+  for file, profile in @profiles {
+    for clue in profile.always { shares[clue].yes += weights[file] }
+    for clue in profile.sometimes { shares[clue].either += weights[file] }
+  }
+
+  shares
+}

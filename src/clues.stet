@@ -1,0 +1,99 @@
+// The things that she might remember about a file, and how to ask about each.
+import time { Date }
+import ./names { Kind }
+import ./ranking { Penalty }
+
+pub table Season | months: Str {
+  winter         | "December to February"
+  spring         | "March to May"
+  summer         | "June to August"
+  autumn         | "September to November"
+}
+
+pub table Span | days: Int | phrase: Str {
+  week         | 7         | "week"
+  month        | 31        | "month"
+  three_years  | 1096      | "three years"
+  ten_years    | 3653      | "ten years"
+}
+
+pub type Clue =
+  | kind(Kind)
+  | ending(Text)
+  | word(Text)
+  | number(Text)
+  | season(Season)
+  | year(time.Year)
+  | month(time.Month)
+  | within(Span)
+
+// The better people remember a topic, the more an answer about it counts.
+pub table Topic | penalty: Penalty {
+  kind          | 5
+  ending        | 3
+  word          | 4
+  number        | 3
+  rough_date    | 4
+  month         | 3
+}
+
+pub fn Clue.topic(self) -> Topic {
+  match self {
+    :kind(_) => :kind
+    :ending(_) => :ending
+    :word(_) => :word
+    :number(_) => :number
+    :season(_) | :year(_) | :within(_) => :rough_date
+    :month(_) => :month
+  }
+}
+
+pub fn Clue.question(self, today: Date) -> Text {
+  match self {
+    :kind(kind) => "Is it {kind.article} {kind.noun}?"
+    :ending(ending) => "Does its name end in .{ending}?"
+    :word(word) => "Is the word \"{word}\" in its name, or in the name of a folder that it's in?"
+    :number(number) =>
+      "Is the number {number} in its name, or in the name of a folder that it's in?"
+    :season(season) => "Did you last save it in {season.name} ({season.months})?"
+    :year(year) if year == today.year => "Did you last save it this year ({year})?"
+    :year(year) if year == today.year - 1 => "Did you last save it last year ({year})?"
+    :year(year) => "Did you last save it in {year}?"
+    :month(month) => "Did you last save it in the month of {time.month_names[month - 1]}?"
+    :within(span) => "Have you saved it within the past {span.phrase}?"
+  }
+}
+
+// Returns what's true of a file that was last saved on `day`.
+pub fn of_day(day: Date, today: Date) -> List<Clue> {
+  age = time.days_between(day, today)
+  var clues: List<Clue> = [
+    :season(Season.all[day.month % 12 / 3]),
+    :year(day.year),
+    :month(day.month),
+  ]
+  for span in Span.all {
+    if 0 <= age <= span.days { clues.push(:within(span)) }
+  }
+
+  clues
+}
+
+// Returns what's true of a file with this path. A clue may be there twice.
+pub fn of_path(path: Str) -> List<Clue> {
+  parts = names.parts_of(path)
+  var clues = List<Clue>()
+  if parts.ending is some(ending) {
+    kind = Kind.of(ending)
+    if kind is some(known) { clues.push(:kind(known)) }
+
+    // "Does it end in .pdf?" would only repeat "Is it a PDF?"
+    if kind?.endings != ending { clues.push(:ending(ending)) }
+  }
+
+  for word in take names.words_in("{parts.folder}/{parts.stem}") {
+    clues.push(if word[0].is_digit() { :number(word) } else { :word(word) })
+  }
+
+  clues
+}
