@@ -1,4 +1,5 @@
 // Made-up files for the other modules' tests.
+import random
 import time { Date }
 import zone { Zone }
 import ./catalog { Catalog }
@@ -16,3 +17,22 @@ pub fn files_of(lines: [Str]) -> List<File> {
 }
 
 pub fn catalog_of(lines: [Str]) -> Catalog { Catalog(files_of(lines), Zone.new_utc(), today) }
+
+// A home folder with files from six years, which is the same on every call.
+pub fn home(size: Size) -> Catalog {
+  folders =
+    "club club/league club/cup family family/holidays garden house taxes work".words().list()
+  words =
+    "scores fixtures minutes budget letter plan list notes rota picnic bill map".words().list()
+  endings = "ods xlsx odt pdf jpg jpg png txt mp3".words().list()
+
+  var rng = random.new(1), lines = List<Text>()
+  for _ in 0..size {
+    day = Date.from_day_number(today.day_number() - rng.below(2200))
+    folder = folders[rng.below(folders.size)]
+    name = "{words[rng.below(words.size)]}-{words[rng.below(words.size)]}"
+    lines.push("{day}T12:00 /home/{folder}/{name}.{endings[rng.below(endings.size)]}")
+  }
+
+  catalog_of(lines.map(line => line[..]))
+}

@@ -1,0 +1,114 @@
+// Chooses each question, and keeps what the answers have shown.
+import ./catalog { Catalog, Share }
+import ./clues { Topic }
+import ./names
+import ./ranking { Answer, Penalty, Ranking, Truth }
+
+// Each holds a number from the catalog.
+pub type Question = about(clue: Int) | is_it(file: Int)
+
+// Turning a file down is an answer like any other, so it may be the mistaken one.
+const offer_penalty: Penalty = 5
+
+// Hidden files are mostly programs' caches, and can outnumber her own by hundreds to one.
+const hidden_doubt = 8
+
+// A question that promises fewer bits than this doesn't divide the files at all.
+const negligible_bits = 1e-9
+
+// How often she was asked about a topic, and how often she knew.
+type Recall { asked: Int = 0, known: Int = 0 }
+
+pub type Search {
+  pub readonly catalog: Catalog,
+  pub readonly ranking: Ranking,
+  pub readonly asked: Set<Question> = Set(),
+  recalls: Map<Topic, Recall> = Map(),
+}
+
+pub fn Search.new(take catalog: Catalog) -> Search {
+  doubts = catalog.files.map(file => if file.names.all(names.is_hidden) { hidden_doubt } else { 0 })
+  Search { catalog, ranking: Ranking(doubts) }
+}
+
+// Returns the question to ask now, and never returns it again. It offers no file but `candidate`,
+// which the caller has just seen on the disk. Files that are `missing` don't sway the choice.
+pub fn Search.next_question(edit self, candidate: Int?, missing: Set<Int>) -> Question? {
+  var weights = @ranking.weights()
+  for file in missing { weights[file] = 0.0 }
+
+  question = try @best_question(candidate, weights)
+  @asked.add(question)
+  question
+}
+
+pub fn Search.hear(edit self, question: Question, answer: Answer) {
+  match question {
+    :about(clue) => {
+      topic = @catalog.clues[clue].topic()
+      @ranking.hear(answer, @catalog.truths(clue), topic.penalty)
+
+      edit recall = @recalls.get_or_insert(topic, Recall {})
+      recall.asked += 1
+      if answer is not :dont_know { recall.known += 1 }
+    }
+    :is_it(file) => {
+      truths =
+        List.filled_by(@catalog.files.size, each => if each == file { Truth.yes } else { :no })
+      @ranking.hear(answer, truths, offer_penalty)
+    }
+  }
+}
+
+fn Search.best_question(self, candidate: Int?, weights: [F64]) -> Question? {
+  total = weights.sum()
+  var best: Question? = none, most_bits = negligible_bits
+  if candidate is some(file) and not @asked.has(:is_it(file)) {
+    if @is_favorite(file, weights) { return :is_it(file) }
+    best = :is_it(file)
+    most_bits = max(most_bits, expected_bits(Share { yes: weights[file] }, total, offer_penalty))
+  }
+
+  for clue, share in @catalog.shares(weights) {
+    topic = @catalog.clues[clue].topic()
+    bits = expected_bits(share, total, topic.penalty) * @chance_of_knowing(topic)
+    if bits > most_bits and not @asked.has(:about(clue)) {
+      best = :about(clue)
+      most_bits = bits
+    }
+  }
+
+  best
+}
+
+// Whether a file is as likely as all the others that haven't been offered, put together.
+fn Search.is_favorite(self, file: Int, weights: [F64]) -> Bool {
+  var rivals = 0.0
+  for other, weight in weights {
+    if other != file and not @asked.has(:is_it(other)) { rivals += weight }
+  }
+
+  weights[file] >= rivals
+}
+
+// Each "don't know" steers later questions away from its topic.
+fn Search.chance_of_knowing(self, topic: Topic) -> F64 {
+  recall = @recalls.get(topic) else return 1.0
+  F64(recall.known + 1) / F64(recall.asked + 1)
+}
+
+// Returns how much an answer is expected to tell about which file is hers, which is their mutual
+// information. It's highest for a question that splits the weight evenly and is seldom got wrong.
+fn expected_bits(share: Share, total: F64, penalty: Penalty) -> F64 {
+  if total == 0.0 { return 0.0 }
+
+  mistake = 1.0 / F64(1 + (1 << penalty))
+  yes = share.yes / total
+  either = share.either / total
+  no = 1.0 - yes - either
+  says_yes = yes * (1.0 - mistake) + no * mistake + either / 2.0
+  entropy(says_yes) - (yes + no) * entropy(mistake) - either
+}
+
+// The bits in the toss of a coin with this chance of heads.
+fn entropy(heads: F64) -> F64 { -heads * heads.log2() - (1.0 - heads) * (1.0 - heads).log2() }

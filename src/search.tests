@@ -1,0 +1,103 @@
+import ./samples { catalog_of }
+
+// Asks as the program does when every file is still on the disk.
+fn Search.ask(edit self) -> Question? {
+  candidate = @ranking.order().first_where(file => not @asked.has(:is_it(file)))
+  @next_question(candidate, Set())
+}
+
+fn Search.is_true(self, question: Question, wanted: Int) -> Bool {
+  match question {
+    :about(clue) => @catalog.truths(clue)[wanted] is :yes
+    :is_it(file) => file == wanted
+  }
+}
+
+// Returns how many answers it takes until the wanted file is among the five that she's shown. Her
+// first answer is number 0, and she gets the one numbered `wrong` wrong.
+fn answers_needed(catalog: Catalog, wanted: Int, wrong: Int?) -> Int {
+  var search = Search(catalog), answers = 0
+  while not search.ranking.order().first_items(5).has(wanted) {
+    question = search.ask() else panic("it gave up")
+    search.hear(
+      question,
+      if search.is_true(question, wanted) != (answers == wrong) { :yes } else { :no },
+    )
+    answers += 1
+  }
+
+  answers
+}
+
+const eight_files: [Str; 8] = [
+  "2026-07-01T12:00 /club/a.jpg",
+  "2026-07-02T12:00 /club/b.ods",
+  "2026-07-03T12:00 /club/c.ods",
+  "2026-07-04T12:00 /club/d.ods",
+  "2026-07-05T12:00 /e.ods",
+  "2026-07-06T12:00 /f.ods",
+  "2026-07-07T12:00 /g.ods",
+  "2026-07-08T12:00 /h.ods",
+]
+
+test "asks what divides the files most evenly" {
+  var search = Search(catalog_of(eight_files))
+  expect search.ask() is some(:about(clue)) and search.catalog.clues[clue] == :word("club")
+}
+
+test "missing files don't sway the choice" {
+  var search = Search(catalog_of(eight_files))
+  expect search.next_question(none, Set.of([4, 5, 6, 7])) is some(:about(clue))
+    and search.catalog.clues[clue].topic() == :kind
+}
+
+test "turns to another topic when she doesn't know" {
+  var search = Search(samples.home(200)), topics = Set<Topic>()
+  for _ in 0..3 {
+    some(:about(clue)) = search.ask() else panic("it's too early for an offer")
+    expect topics.add(search.catalog.clues[clue].topic())
+    search.hear(:about(clue), :dont_know)
+  }
+}
+
+test "a hidden file starts behind, unless it has a visible name too" {
+  search = Search(catalog_of(["2026-07-02T12:00 /.cache/a", "2026-07-01T12:00 /.b /b"]))
+  expect search.ranking.order() == [1, 0]
+}
+
+test "whatever she answers, each file is offered once and no question is repeated" (
+  answers: List<Answer>,
+) {
+  var search = Search(samples.home(12)), asked = List<Question>()
+  while search.ask() is some(question) {
+    expect not asked.has(question)
+    before = search.ranking.order()
+    answer = answers.get(asked.size) else :no
+    search.hear(question, answer)
+    if answer is :dont_know { expect search.ranking.order() == before }
+    asked.push(question)
+  }
+
+  expect asked.count(question => question is :is_it(_)) == 12
+}
+
+test "a file that she turned down by mistake returns to the top" {
+  var search = Search(catalog_of(["2026-07-02T12:00 /a.ods", "2026-07-01T12:00 /b.jpg"]))
+  expect search.ask() == :is_it(0)
+  search.hear(:is_it(0), :no)
+  expect search.ranking.order() == [1, 0]
+
+  while search.ask() is some(question) {
+    search.hear(question, if search.is_true(question, 0) { :yes } else { :no })
+  }
+
+  expect search.ranking.order() == [0, 1]
+}
+
+test "finds any of 300 files quickly, even after a wrong answer" {
+  catalog = samples.home(300)
+  for wanted in 0..300 {
+    expect answers_needed(catalog, wanted, none) <= 10
+    expect answers_needed(catalog, wanted, wanted % 6) <= 20
+  }
+}
