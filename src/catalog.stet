@@ -2,6 +2,7 @@
 import time { Date }
 import zone { Zone }
 import ./clues { Clue }
+import ./days { Diary }
 import ./ranking { Truth }
 import ./survey { File }
 
@@ -56,10 +57,20 @@ fn Numbering.profile_of(edit self, file: File, day_clues: [Clue]) -> Profile {
 }
 
 pub fn Catalog.new(take files: List<File>, local: Zone, today: Date) -> Catalog {
+  dates = files.map(file => local.to_local(file.saved).date)
+
+  // She doesn't know what programs saved in hidden places, unless that's all she's searching.
+  any_visible = files.any(file => file.visible_name() is not none)
+  known_names = files.map(file => if any_visible { file.visible_name() } else { file.names[0][..] })
+  var diary = Diary()
+  for file, name in known_names {
+    if name is some(path) { diary.add(dates[file], path) }
+  }
+
   var numbering = Numbering {}, profiles = List<Profile>()
-  for file in files {
-    day = local.to_local(file.saved).date
-    profiles.push(numbering.profile_of(file, clues.of_day(day, today)))
+  for file, date in dates {
+    day_clues = clues.of_day(date, today) + diary.clues_for(date, known_names[file])
+    profiles.push(numbering.profile_of(files[file], day_clues))
   }
 
   Catalog { files, clues: numbering.numbers.keys(), profiles }

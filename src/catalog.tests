@@ -29,3 +29,29 @@ test "dates are in her time zone" {
   catalog = Catalog(samples.files_of(["2026-08-31T16:00 /a"]), tokyo, samples.today)
   expect catalog.about(:season(:autumn)) == [:yes]
 }
+
+test "knows what else was saved that day, apart from the file itself" {
+  catalog = catalog_of([
+    "2026-07-14T09:00 /scores.ods /copy.ods",
+    "2026-07-14T10:00 /IMG_1.jpg",
+    "2026-07-14T11:00 /club/picnic-rota.jpg",
+    "2026-07-15T10:00 /alone.jpg",
+  ])
+
+  expect catalog.about(:same_day_kind(:picture)) == [:yes, :yes, :yes, :no]
+  expect catalog.about(:same_day_kind(:spreadsheet)) == [:no, :yes, :yes, :no]
+
+  landmarks = catalog.clues.filter(clue => clue is :same_day_as(_, _))
+  expect landmarks.map(clue => clue.question(samples.today))
+    == [`Did you save it on the same day as "picnic-rota.jpg" (14 July 2026)?`]
+  expect catalog.about(landmarks[0]) == [:yes, :yes, :yes, :no]
+}
+
+test "a hidden file is no companion, unless all are hidden" {
+  mixed = catalog_of(["2026-07-14T09:00 /a.ods", "2026-07-14T10:00 /.cache/b.png"])
+  expect not mixed.clues.has(:same_day_kind(:picture))
+  expect mixed.about(:same_day_kind(:spreadsheet)) == [:no, :yes]
+
+  hidden = catalog_of(["2026-07-14T09:00 /.old/a.ods", "2026-07-14T10:00 /.old/b.png"])
+  expect hidden.about(:same_day_kind(:picture)) == [:yes, :no]
+}

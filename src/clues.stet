@@ -26,6 +26,8 @@ pub type Clue =
   | year(time.Year)
   | month(time.Month)
   | within(Span)
+  | same_day_kind(Kind)
+  | same_day_as(name: Text, date: Date)
 
 // The better people remember a topic, the more an answer about it counts.
 pub table Topic | penalty: Penalty {
@@ -35,6 +37,7 @@ pub table Topic | penalty: Penalty {
   number        | 3
   rough_date    | 4
   month         | 3
+  same_day      | 3
 }
 
 pub fn Clue.topic(self) -> Topic {
@@ -45,6 +48,7 @@ pub fn Clue.topic(self) -> Topic {
     :number(_) => :number
     :season(_) | :year(_) | :within(_) => :rough_date
     :month(_) => :month
+    :same_day_kind(_) | :same_day_as(_, _) => :same_day
   }
 }
 
@@ -61,8 +65,13 @@ pub fn Clue.question(self, today: Date) -> Text {
     :year(year) => "Did you last save it in {year}?"
     :month(month) => "Did you last save it in the month of {time.month_names[month - 1]}?"
     :within(span) => "Have you saved it within the past {span.phrase}?"
+    :same_day_kind(kind) => "Besides this file, did you save {kind.article} {kind.noun} that day?"
+    :same_day_as(name, date) =>
+      "Did you save it on the same day as \"{names.printable(name)}\" ({date_text(date)})?"
   }
 }
+
+pub fn date_text(date: Date) -> Text { "{date.day} {time.month_names[date.month - 1]} {date.year}" }
 
 // Returns what's true of a file that was last saved on `day`.
 pub fn of_day(day: Date, today: Date) -> List<Clue> {
@@ -84,7 +93,7 @@ pub fn of_path(path: Str) -> List<Clue> {
   parts = names.parts_of(path)
   var clues = List<Clue>()
   if parts.ending is some(ending) {
-    kind = Kind.of(ending)
+    kind = parts.kind()
     if kind is some(known) { clues.push(:kind(known)) }
 
     // "Does it end in .pdf?" would only repeat "Is it a PDF?"

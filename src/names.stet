@@ -1,4 +1,5 @@
 // What a person could remember of a path: its words, its ending and the kind of file.
+import system
 import unicode
 
 pub table Kind | article: Str | noun: Str       | endings: Str {
@@ -27,10 +28,10 @@ fn index_endings() -> Map<Text, Kind> {
   kinds
 }
 
-pub fn Kind.of(ending: Str) -> Kind? { kinds_by_ending.get(ending) }
-
 // A path's parts. The `ending` is in lower case, and has no dot.
 pub data Parts { folder: Str, stem: Str, ending: Text? }
+
+pub fn Parts.kind(self) -> Kind? { kinds_by_ending.get(try @ending) }
 
 pub fn parts_of(path: Str) -> Parts {
   (folder, name) = if path.cut_last('/') is (above, some(last)) {
@@ -54,6 +55,23 @@ fn is_ending(text: Str) -> Bool {
 // Whether a file manager would leave the file out, because it or a folder above it begins with a
 // dot.
 pub fn is_hidden(path: Str) -> Bool { path.contains("/.") }
+
+// Spells out, as \xNN, each byte that would upset a terminal or isn't UTF-8. Different names stay
+// different.
+pub fn printable(name: Str) -> Text {
+  var text = ""
+  for c in name.chars {
+    if c.is_unsafe_to_print() {
+      for byte in system.raw_name_bytes("{c}") { text.add("\\x{byte.hex(2)}") }
+    } else if c == '\\' {
+      text.add("\\\\")
+    } else {
+      text.push_char(c)
+    }
+  }
+
+  text
+}
 
 type CharClass = capital | letter | digit | separator
 

@@ -17,10 +17,13 @@ expect parts_of("/a/.profile").ending is none
 expect parts_of("/a/round 1.2").stem == "round 1.2"
 expect parts_of("/a/Mrs. Lee").stem == "Mrs. Lee"
 
-expect Kind.of("ods") == :spreadsheet
-expect Kind.of("xyz") is none
+expect parts_of("/a.ods").kind() == :spreadsheet
+expect parts_of("/a.xyz").kind() is none
 
 expect is_hidden("/home/.cache/a") and is_hidden("/home/.a") and not is_hidden("/home/a.b/c.d")
+
+expect printable("été 1.ods") == "été 1.ods"
+expect printable(system.decode_file_name(['a', '\n', 0x1b, 0xff, '\\'])) == `a\x0a\x1b\xff\\`
 
 test "no ending belongs to two kinds" {
   expect kinds_by_ending.size == Kind.all.sum(kind => kind.endings.words().count())

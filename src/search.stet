@@ -1,7 +1,6 @@
 // Chooses each question, and keeps what the answers have shown.
 import ./catalog { Catalog, Share }
 import ./clues { Topic }
-import ./names
 import ./ranking { Answer, Penalty, Ranking, Truth }
 
 // Each holds a number from the catalog.
@@ -27,7 +26,7 @@ pub type Search {
 }
 
 pub fn Search.new(take catalog: Catalog) -> Search {
-  doubts = catalog.files.map(file => if file.names.all(names.is_hidden) { hidden_doubt } else { 0 })
+  doubts = catalog.files.map(file => if file.visible_name() is none { hidden_doubt } else { 0 })
   Search { catalog, ranking: Ranking(doubts) }
 }
 

@@ -4,6 +4,7 @@ import file_trees { WalkAction, WalkEntry }
 import io
 import system { Disk, FsError }
 import unix { FileInfo, Metadata }
+import ./names
 
 // What all the names of one file have in common.
 pub data Identity { device: Int, inode: Int }
@@ -14,6 +15,8 @@ pub fn identity_of(metadata: Metadata) -> Identity {
 
 // Each name is an absolute path, as `system.decode_file_name` spells it.
 pub data File { identity: Identity, names: List<Text>, saved: Moment }
+
+pub fn File.visible_name(self) -> Str? { @names.first_where(name => not names.is_hidden(name)) }
 
 // Why a folder, or part of one, wasn't searched.
 pub type Obstacle =
