@@ -6,6 +6,9 @@ import system { Disk, FsError }
 import unix { FileInfo, Metadata }
 import ./names
 
+// Linux refuses a path of 4,096 bytes, so a file that lies deeper is reached a folder at a time.
+const safe_path_bytes = 4000
+
 // What all the names of one file have in common.
 pub data Identity { device: Int, inode: Int }
 
@@ -120,8 +123,19 @@ fn Surveyor.add_name(edit self, path: Str, metadata: Metadata) {
 
 fn Surveyor.note_gap(edit self, folder: Str, obstacle: Obstacle) { @gaps[folder] = obstacle }
 
+// Returns what a name that the survey found leads to now, or none if there's nothing there.
+pub fn metadata_at(name: Str) -> Metadata? {
+  if name.size <= safe_path_bytes { return file_details.metadata(on_disk(name), follow: true) }
+
+  top = parent(name.first_bytes(safe_path_bytes))
+  steps = name[top.size..].trim_prefix("/").split('/').list()
+  var folder = io.Folder.open_to_read(on_disk(top))
+  for step in steps[..steps.size - 1] { folder = folder.subfolder(step) }
+  file_details.metadata_in(folder, steps[steps.size - 1])
+}
+
 // Turns a name that the survey found back into a path. Her links may lead anywhere.
-pub fn on_disk(name: Str) -> Path { system.any_path(name) }
+fn on_disk(name: Str) -> Path { system.any_path(name) }
 
 fn has_no_storage(folder: Str) -> Bool {
   FileInfo.disk_space(on_disk(folder)) is :ok(space) and space.total == 0

@@ -1,0 +1,60 @@
+// Checks that files are still on the disk. Only this module can make a Sighting, and a file can't
+// be shown or offered without one.
+import ./names
+import ./survey { File, Identity }
+
+// A file as it is now, with the names that still lead to it, visible ones first.
+pub type Sighting {
+  pub readonly file: Int,
+  pub readonly identity: Identity,
+  pub readonly names: List<Text>,
+  pub readonly saved: Moment,
+} where not names.is_empty()
+
+// `missing` has the files that weren't there at the latest look. They're looked for again each
+// time, since a memory stick can be put back.
+pub type Lookout { pub readonly missing: Set<Int> = Set() }
+
+pub fn Lookout.new() -> Lookout { Lookout {} }
+
+pub fn Lookout.check(edit self, files: [File], file: Int) -> Sighting? {
+  sighting = look_for(file, files[file])
+  if sighting is none { _ = @missing.add(file) } else { _ = @missing.swap_remove(file) }
+  sighting
+}
+
+// Returns the first `count` files in `order` that are still there. Two that have become one since
+// the survey are listed once.
+pub fn Lookout.leaders(edit self, files: [File], order: [Int], count: Size) -> List<Sighting> {
+  var leaders = List<Sighting>(), seen = Set<Identity>()
+  for file in order {
+    if leaders.size == count { break }
+    sighting = @check(files, file) else continue
+    if seen.add(sighting.identity) { leaders.push(sighting) }
+  }
+
+  leaders
+}
+
+fn look_for(number: Int, file: File) -> Sighting? {
+  // A name that can't be checked, for whatever reason, isn't known to be there.
+  present = file.names.filter_map(name => {
+    metadata = try (survey.metadata_at(name) catch _ { none })
+    if metadata.kind is :file { (name, metadata) } else { none }
+  })
+
+  // Many editors save by putting a new file under the old name, and to her that's the same file.
+  (_, current) = try (present.first_where(
+    ((_, metadata)) => survey.identity_of(metadata) == file.identity
+  ) else present.first())
+
+  var kept =
+    present.filter(((_, metadata)) => metadata.is_same_file(current)).map(((name, _)) => "{name}")
+  kept.sort_by(name => names.is_hidden(name))
+  Sighting {
+    file: number,
+    identity: survey.identity_of(current),
+    names: kept,
+    saved: current.modified.moment(),
+  }
+}
