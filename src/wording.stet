@@ -1,0 +1,75 @@
+// What the program says, apart from its questions, and what it makes of her replies.
+import io
+import zone { Zone }
+import ./clues
+import ./lookout { Sighting }
+import ./names { printable }
+import ./ranking { Answer }
+import ./survey { Gap, Obstacle }
+
+pub type Reply = answer(Answer) | pick(place: Int) | more | folders | quit
+
+pub const help = """
+  Answer yes (y), no (n) or don't know (?). One mistake won't lose your file.
+  If you see it in the list, type its number. You can also type more, folders or quit.
+  """
+
+// Returns none for a line that isn't understood. That includes a blank one, which is too easy to
+// type by accident to spend a question on.
+pub fn parse_reply(line: [u8]) -> Reply? {
+  typed = line.utf8_lossy().replace("’", "").replace("'", "").lower_ascii()
+  words = typed.trim().trim_suffix(".").words().list().join(" ")
+  match words[..] {
+    "y" | "yes" => :answer(:yes)
+    "n" | "no" => :answer(:no)
+    "?" | "d" | "dont know" | "i dont know" | "not sure" => :answer(:dont_know)
+    "m" | "more" => :more
+    "f" | "folders" => :folders
+    "q" | "quit" => :quit
+    else => :pick(try words.to_int())
+  }
+}
+
+// A file's line in the list, without its number.
+pub fn entry(sighting: Sighting, local: Zone, was_turned_down: Bool) -> Text {
+  var notes = "saved {clues.date_text(local.to_local(sighting.saved).date)}"
+  others = sighting.names.size - 1
+  if others > 0 {
+    notes.add(", {others.with_noun("other name", "other names")}")
+  }
+
+  if was_turned_down { notes.add(", you said no") }
+  "{printable(sighting.names[0])} ({notes})"
+}
+
+pub fn found(sighting: Sighting) -> Text {
+  others = sighting.names[1..].map(name => "\nAlso named: {printable(name)}")
+  "Found it: {printable(sighting.names[0])}{others.join("")}"
+}
+
+pub fn all_gaps(gaps: [Gap]) -> Text {
+  if gaps.is_empty() { return "Every folder was searched." }
+  lines = gaps.map(gap => "\n  {printable(gap.folder)}: {reason(gap.obstacle)}")
+  "I couldn't search {gaps.size.with_noun("folder", "folders")}:{lines.join("")}"
+}
+
+// A line short enough to follow every list.
+pub fn gap_reminder(gaps: [Gap]) -> Text? {
+  if gaps.is_empty() { return none }
+  named = gaps.first_items(3)
+  rest = if named.size < gaps.size {
+    " and {gaps.size - named.size} more (type folders)"
+  } else {
+    ""
+  }
+
+  "Not searched: {named.map(gap => printable(gap.folder)).join(", ")}{rest}"
+}
+
+fn reason(obstacle: Obstacle) -> Text {
+  match obstacle {
+    :failed(why) => io.Error { path: "", reason: why }.unquoted().trim_prefix(": ")
+    :link_to(folder) => "it's a link to {printable(folder)}, which you can name as a FOLDER"
+    :no_storage => "it isn't on a disk, but you can name it as a FOLDER"
+  }
+}

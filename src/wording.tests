@@ -1,0 +1,30 @@
+expect parse_reply(" YES ") == :answer(:yes)
+expect parse_reply("No.") == :answer(:no)
+expect parse_reply("I  don’t know") == :answer(:dont_know)
+expect parse_reply("?") == :answer(:dont_know)
+expect parse_reply("12.") == :pick(12)
+expect parse_reply("") is none
+expect parse_reply("no idea") is none
+expect parse_reply("99999999999999999999") is none
+expect parse_reply([0xff]) is none
+
+fn four_gaps() -> List<Gap> {
+  [
+    Gap { folder: "/a\n", obstacle: :failed(:denied) },
+    Gap { folder: "/b", obstacle: :failed(:missing) },
+    Gap { folder: "/c", obstacle: :link_to("/mnt/c") },
+    Gap { folder: "/proc", obstacle: :no_storage },
+  ]
+}
+
+expect all_gaps(four_gaps()).lines() == [
+  "I couldn't search 4 folders:",
+  `  /a\x0a: access is denied`,
+  "  /b: no such file or folder",
+  "  /c: it's a link to /mnt/c, which you can name as a FOLDER",
+  "  /proc: it isn't on a disk, but you can name it as a FOLDER",
+]
+
+expect gap_reminder([]) is none
+expect gap_reminder(four_gaps()[1..]) == "Not searched: /b, /c, /proc"
+expect gap_reminder(four_gaps()) == `Not searched: /a\x0a, /b, /c and 1 more (type folders)`
