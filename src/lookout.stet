@@ -23,10 +23,16 @@ pub fn Lookout.check(edit self, files: [File], file: Int) -> Sighting? {
   sighting
 }
 
-// Returns the first `count` files in `order` that are still there. Two that have become one since
-// the survey are listed once.
-pub fn Lookout.leaders(edit self, files: [File], order: [Int], count: Size) -> List<Sighting> {
-  var leaders = List<Sighting>(), seen = Set<Identity>()
+// Returns the first `count` files in `order` that are still there, apart from those in `except`.
+// Two that have become one since the survey are listed once.
+pub fn Lookout.leaders(
+  edit self,
+  files: [File],
+  order: [Int],
+  count: Size,
+  except: Set<Identity> = Set(),
+) -> List<Sighting> {
+  var leaders = List<Sighting>(), seen = copy except
   for file in order {
     if leaders.size == count { break }
     sighting = @check(files, file) else continue

@@ -1,11 +1,51 @@
 import cli
+import io
+import settings
+import system
+import zone
+import ./conversation { say }
+import ./survey { Survey, Surveyor }
+import ./wording
 
-// Finds a half-remembered file by asking questions about it.
-data Options {}
+// Finds a half-remembered file by asking questions about it. It searches each FOLDER, or else your
+// home folder.
+data Options { folders: List<cli.File> }
 
-Options is cli.Cli
+Options is cli.Cli { folders as "FOLDER" }
+
+const found_code: u8 = 0
+const not_found_code: u8 = 1
+const trouble_code: u8 = 2
+
+fn survey_folders(folders: [cli.File]) -> Survey {
+  var surveyor = Surveyor()
+  for folder in folders { surveyor.search(folder.path()) }
+  if folders.is_empty() {
+    surveyor.search(
+      settings.path("HOME") else fail settings.invalid("HOME", "it isn't set, so name a FOLDER")
+    )
+  }
+
+  surveyor.finish()
+}
+
+fn run(options: Options) -> u8 {
+  local = zone.local(system.time_zone())
+  say("Looking through your folders...")
+  surveyed = survey_folders(options.folders)
+  say("I found {surveyed.files.size.with_noun("file", "files")}.")
+  if not surveyed.gaps.is_empty() { say(wording.all_gaps(surveyed.gaps)) }
+  if surveyed.files.is_empty() {
+    return if surveyed.gaps.is_empty() { not_found_code } else { trouble_code }
+  }
+
+  say("\n{wording.help}")
+  sighting = conversation.hold(surveyed, local) else return not_found_code
+  say(wording.found(sighting))
+  found_code
+}
 
 fn main() -> u8 {
-  _ = cli.read<Options>("findit") catch e { return cli.report(e) }
-  0
+  options = cli.read<Options>("findit") catch e { return cli.report(e) }
+  run(options) catch e { io.report(trouble_code, "findit: {e}") }
 }

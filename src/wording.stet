@@ -47,6 +47,11 @@ pub fn found(sighting: Sighting) -> Text {
   "Found it: {printable(sighting.names[0])}{others.join("")}"
 }
 
+pub fn missing_note(count: Int) -> Text? {
+  if count == 0 { return none }
+  "Left out: {count.with_noun("file that has", "files that have")} gone or can't be reached."
+}
+
 pub fn all_gaps(gaps: [Gap]) -> Text {
   if gaps.is_empty() { return "Every folder was searched." }
   lines = gaps.map(gap => "\n  {printable(gap.folder)}: {reason(gap.obstacle)}")

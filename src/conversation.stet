@@ -1,0 +1,146 @@
+// Shows the leading files and asks a question, until she finds her file or gives up.
+import io
+import system
+import time { Date }
+import zone { Zone }
+import ./catalog { Catalog }
+import ./lookout { Lookout, Sighting }
+import ./names
+import ./ranking { Answer }
+import ./search { Question, Search }
+import ./survey { Gap, Survey }
+import ./wording
+
+const leader_count = 5
+const more_count = 10
+
+type Conversation {
+  search: Search,
+  gaps: List<Gap>,
+  local: Zone,
+  today: Date,
+  lookout: Lookout = Lookout(),
+  listed: List<Sighting> = [],  // what the numbers on her screen stand for
+  turned_down: Set<Int> = Set(),
+}
+
+type Outcome = answered(Question, Answer) | found(Sighting) | gave_up
+
+// Returns her file, if she finds it.
+pub fn hold(take survey: Survey, take local: Zone) -> Sighting? {
+  today = local.to_local(Clock.now()).date
+  search = Search(Catalog(take survey.files, local, today))
+  var conversation = Conversation { search, gaps: take survey.gaps, local, today }
+  loop {
+    match conversation.take_turn() {
+      :answered(question, answer) => conversation.hear(question, answer)
+      :found(sighting) => return sighting
+      :gave_up => return none
+    }
+  }
+}
+
+pub fn say(text: Str) { io.write_stdout("{text}\n") }
+
+fn Conversation.take_turn(edit self) -> Outcome {
+  order = @search.ranking.order()
+  @listed = @lookout.leaders(@search.catalog.files, order, leader_count)
+  if @listed.is_empty() {
+    say("\nAll the files have gone, or can't be reached any more.")
+    return :gave_up
+  }
+
+  say("\nMost likely:")
+  @show_entries(0)
+  if wording.missing_note(@lookout.missing.size) is some(note) { say(note) }
+  if wording.gap_reminder(@gaps) is some(reminder) { say(reminder) }
+
+  question = @ask(order)
+  loop {
+    if @read_reply(question, order) is some(outcome) { return outcome }
+  }
+}
+
+fn Conversation.show_entries(self, first: Int) {
+  for at in first..@listed.size {
+    entry = wording.entry(@listed[at], @local, @turned_down.has(@listed[at].file))
+    say("  {at + 1}. {entry}")
+  }
+}
+
+fn Conversation.ask(edit self, order: [Int]) -> Question? {
+  candidate = @candidate(order)
+  question = @search.next_question(candidate?.file, @lookout.missing)
+  text = match question {
+    some(:about(clue)) => @search.catalog.clues[clue].question(@today)
+    some(:is_it(_)) => {
+      offered = candidate else panic("only the candidate is offered")
+      "Is it {names.printable(offered.names[0])}?"
+    }
+    none => "I have no questions left. Type a file's number, more or quit."
+  }
+
+  say("\n{text}")
+  question
+}
+
+// Returns the likeliest file that's still there and hasn't been offered.
+fn Conversation.candidate(edit self, order: [Int]) -> Sighting? {
+  for file in order {
+    if @search.asked.has(:is_it(file)) { continue }
+    if @lookout.check(@search.catalog.files, file) is some(sighting) { return sighting }
+  }
+
+  none
+}
+
+// Acts on one line of input. Returns none if the question is still open.
+fn Conversation.read_reply(edit self, question: Question?, order: [Int]) -> Outcome? {
+  io.write_stdout("> ")
+  line = io.read_stdin_line(system.no_limit) else {
+    say("")
+    return :gave_up
+  }
+
+  match wording.parse_reply(line) {
+    some(:answer(answer)) => {
+      if question is some(asked) { return @outcome_of(asked, answer) }
+      say("Type a file's number, more or quit.")
+    }
+    some(:pick(place)) if 1 <= place <= @listed.size => return @confirm(@listed[place - 1].file)
+    some(:pick(_)) => say("The list goes from 1 to {@listed.size}.")
+    some(:more) => @list_more(order)
+    some(:folders) => say(wording.all_gaps(@gaps))
+    some(:quit) => return :gave_up
+    none => say(wording.help)
+  }
+
+  none
+}
+
+fn Conversation.outcome_of(edit self, question: Question, answer: Answer) -> Outcome {
+  if question is :is_it(file) and answer is :yes and @confirm(file) is some(found) { return found }
+  :answered(question, answer)
+}
+
+// The file may have gone while she was thinking.
+fn Conversation.confirm(edit self, file: Int) -> Outcome? {
+  if @lookout.check(@search.catalog.files, file) is some(sighting) { return :found(sighting) }
+  say("That file has just gone, or can't be reached any more.")
+  none
+}
+
+// Adds to the end of the list, so that the numbers on her screen keep their meaning.
+fn Conversation.list_more(edit self, order: [Int]) {
+  first = @listed.size
+  shown = Set.of(@listed.map(sighting => sighting.file))
+  identities = Set.of(@listed.map(sighting => sighting.identity))
+  rest = order.filter(file => not shown.has(file))
+  @listed.append(@lookout.leaders(@search.catalog.files, rest, more_count, except: identities))
+  if @listed.size == first { say("There are no more files.") } else { @show_entries(first) }
+}
+
+fn Conversation.hear(edit self, question: Question, answer: Answer) {
+  @search.hear(question, answer)
+  if question is :is_it(file) and answer is :no { _ = @turned_down.add(file) }
+}
