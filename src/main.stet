@@ -47,5 +47,7 @@ fn run(options: Options) -> u8 {
 
 fn main() -> u8 {
   options = cli.read<Options>("findit") catch e { return cli.report(e) }
-  run(options) catch e { io.report(trouble_code, "findit: {e}") }
+  run(options) catch e {
+    io.report(trouble_code, "findit: {system.unquoted_line("{e}")}")
+  }
 }

@@ -163,3 +163,10 @@ test "needs a folder if there's no home" with scenarios {
     expect result.exit_code == 2 and result.stderr.contains("name a FOLDER")
   })
 }
+
+test "refuses a time zone that it doesn't know, since every date could be wrong" with scenarios {
+  scenarios.run(main, autostart: false, settings: ["TZ=Nowhere/Land"], () => {
+    result = run_command(".")
+    expect result.exit_code == 2 and result.stderr.starts_with("findit: TZ is Nowhere/Land")
+  })
+}
