@@ -32,8 +32,26 @@ pub fn Lookout.leaders(
   count: Size,
   except: Set<Identity> = Set(),
 ) -> List<Sighting> {
+  // No file is listed twice.
+  claim every a in 0..result.size {
+    not except.has(result[a].identity)
+      and every b in 0..a { result[a].identity != result[b].identity }
+  }
+
+  // Each was looked for during this call.
+  claim every leader in result {
+    any look_for(_, _) returned seen { identical(seen, some(leader)) }
+  }
+
   var leaders = List<Sighting>(), seen = copy except
   for file in order {
+    invariant seen.has_all(except)
+    invariant every a in 0..leaders.size {
+      seen.has(leaders[a].identity)
+        and not except.has(leaders[a].identity)
+        and every b in 0..a { leaders[a].identity != leaders[b].identity }
+    }
+
     if leaders.size == count { break }
     sighting = @check(files, file) else continue
     if seen.add(sighting.identity) { leaders.push(sighting) }

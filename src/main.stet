@@ -7,6 +7,9 @@ import ./conversation { say }
 import ./survey { Survey, Surveyor }
 import ./wording
 
+// Searching never changes her files.
+claim never uses files except [files.read]
+
 // Finds a half-remembered file by asking questions about it. It searches each FOLDER, or else your
 // home folder.
 data Options { folders: List<cli.File> }

@@ -25,6 +25,19 @@ table contradicts(answer: Answer, truth: Truth) -> Bool {
 pub fn Ranking.hear(edit self, answer: Answer, truths: [Truth], penalty: Penalty) {
   require truths.size == @doubts.size
 
+  claim if answer is :dont_know { identical(self, old self) }
+
+  // No file is dropped. One that the answer is wrong about loses 3 to 5 points, so any two answers
+  // outweigh any one, and the others lose nothing.
+  claim @doubts.size == (old @doubts).size
+  claim every file in 0..truths.size {
+    if (answer, truths[file]) is (:yes, :no) | (:no, :yes) {
+      3 <= @doubts[file] - (old @doubts)[file] <= 5
+    } else {
+      @doubts[file] == (old @doubts)[file]
+    }
+  }
+
   for file, truth in truths {
     if contradicts(answer, truth) { @doubts[file] += penalty }
   }
@@ -32,6 +45,10 @@ pub fn Ranking.hear(edit self, answer: Answer, truths: [Truth], penalty: Penalty
 
 // Returns every file's number, likeliest first. A tie goes to the lower number.
 pub fn Ranking.order(self) -> List<Int> {
+  // However much doubt a file has, it has exactly one place.
+  claim is_permutation(result, range_list(0, @doubts.size))
+  claim every place in 1..result.size { @doubts[result[place - 1]] <= @doubts[result[place]] }
+
   var files = List.filled_by(@doubts.size, file => file)
   files.sort_by_int(file => @doubts[file])
   files

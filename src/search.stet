@@ -33,6 +33,14 @@ pub fn Search.new(take catalog: Catalog) -> Search {
 // Returns the question to ask now, and never returns it again. It offers no file but `candidate`,
 // which the caller has just seen on the disk. Files that are `missing` don't sway the choice.
 pub fn Search.next_question(edit self, candidate: Int?, missing: Set<Int>) -> Question? {
+  claim if result is some(question) { not (old @asked).has(question) and @asked.has(question) }
+  claim @asked.has_all(old @asked)
+  claim if result is some(:is_it(file)) { candidate == file }
+  claim identical(@ranking, old @ranking)
+
+  // It doesn't give up while there's a file to offer.
+  claim if candidate is some(file) and not (old @asked).has(:is_it(file)) { result is not none }
+
   var weights = @ranking.weights()
   for file in missing { weights[file] = 0.0 }
 
@@ -42,6 +50,13 @@ pub fn Search.next_question(edit self, candidate: Int?, missing: Set<Int>) -> Qu
 }
 
 pub fn Search.hear(edit self, question: Question, answer: Answer) {
+  claim if answer is :dont_know { identical(@ranking, old @ranking) }
+  claim identical(@asked, old @asked)
+
+  // No answer rules a file out, not even turning it down.
+  claim @ranking.doubts.size == (old @ranking).doubts.size
+  claim every file, doubt in @ranking.doubts { doubt <= (old @ranking).doubts[file] + 5 }
+
   match question {
     :about(clue) => {
       topic = @catalog.clues[clue].topic()
