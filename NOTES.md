@@ -13,3 +13,17 @@
 5. A file is listed once, however many names it has.
 6. I'm told about every folder that wasn't searched.
 7. Searching never changes my files.
+
+## Other rules that a user would notice
+- A file's date is when it was last modified, in the local time zone. An unknown TZ is refused.
+- Seasons are the northern ones, and each question names their months.
+- Files with equal doubt are listed newest first.
+- Hidden files, and those in hidden folders such as the trash, are searched but start about two answers behind. They don't count as "what else was saved that day", unless all the files are hidden.
+- The words of a path include those of the folders above the one that was searched. Single letters and numbers of over four digits aren't asked about.
+- A hard link or a link to a file is another name for it. Where a file's names disagree about a question, neither answer counts against it.
+- A link to a folder isn't followed, and a mount with no storage, such as /proc, isn't entered. Each is reported as not searched, unless its folder was searched anyway, and can be named as a FOLDER.
+- Each "don't know" makes further questions on that topic less likely.
+- A file is offered once it's as likely as all the others that haven't been offered, or when no question would tell more. "Yes" to an offer ends the search.
+- The survey is made once. A file that's moved or renamed after it counts as gone, until it's back under a name that it had. A question about what else was saved that day may still mention it.
+- A reply that isn't understood, or is blank, brings the help and leaves the question open.
+- In a name, control characters and bytes that aren't UTF-8 are shown as `\xNN`, and a backslash is doubled.
