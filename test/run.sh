@@ -4,12 +4,14 @@ set -eu
 export TZ=UTC
 here=$(pwd -P)
 
+restricted=  # a command to run the program under
+
 # Usage: run EXIT_CODE REPLIES FOLDER... What the program prints is saved in the file out.
 run() {
   expected_code=$1 replies=$2
   shift 2
   code=0
-  printf "$replies" | "$PROGRAM" "$@" > out 2>&1 || code=$?
+  printf "$replies" | $restricted "$PROGRAM" "$@" > out 2>&1 || code=$?
   [ "$code" = "$expected_code" ] || { echo "$*: exit code $code: $(cat out)"; exit 1; }
 }
 
@@ -63,11 +65,29 @@ expect_text 'I found 0 files.'
 run 2 '' missing
 expect_text 'missing: no such file or folder'
 
-# Root can read any folder, so for root this is only tested on the simulated disk.
-if [ "$(id -u)" != 0 ]; then
-  mkdir links/locked
-  chmod 0 links/locked
-  run 0 '1\n' links
-  rmdir links/locked
-  expect_text "$here/links/locked: access is denied"
+# Folders that can't be listed, can't be entered, or neither. Root could read them anyway, so for
+# root the program is started without the two capabilities that allow that.
+mkdir -p home/locked home/unlistable home/unenterable
+touch home/scores.ods home/locked/a home/unlistable/b home/unenterable/c
+trap 'chmod 700 home/locked home/unlistable home/unenterable' EXIT
+chmod 000 home/locked
+chmod 100 home/unlistable
+chmod 400 home/unenterable
+if ls home/locked > /dev/null 2>&1; then
+  overrides=-dac_override,-dac_read_search
+  restricted="setpriv --bounding-set=$overrides --inh-caps=$overrides"
+  if ! $restricted sh -c '! ls home/locked' > /dev/null 2>&1; then
+    echo "the rest passed, but no folder can be made unreadable here" > "$SKIP_FILE"
+    exit 0
+  fi
 fi
+
+run 0 '1\n' home
+expect_text 'I found 1 file.'
+expect_text "I couldn't search 3 folders:"
+for folder in locked unlistable unenterable; do
+  expect_text "$here/home/$folder: access is denied"
+done
+
+run 2 '' home/locked
+expect_text "$here/home/locked: access is denied"
