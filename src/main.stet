@@ -21,6 +21,13 @@ const not_found_code: u8 = 1
 const trouble_code: u8 = 2
 
 fn survey_folders(folders: [cli.File]) -> Survey {
+  // Each FOLDER is handed to the surveyor, which searches it or reports it.
+  claim if succeeds {
+    every folder in folders {
+      any Surveyor.search(_, root) returned _ { root == folder.path() }
+    }
+  }
+
   var surveyor = Surveyor()
   for folder in folders { surveyor.search(folder.path()) }
   if folders.is_empty() {

@@ -136,6 +136,19 @@ test "names a folder that it couldn't search, at first and after each answer" wi
   })
 }
 
+test "searches or reports each FOLDER, and nothing else" with scenarios {
+  with_home(() => {
+    folders = ["/home/ann/club/league", "/nowhere", "/home/ann/family"]
+    first = each(0..3)
+    result = run_command((folders[first..] + folders[..first]).join(" "), input: "more\n")
+    expect result.stdout.contains("I couldn't search 1 folder:\n  /nowhere: no such file")
+    expect result.stdout.contains("I found 5 files.") and result.stdout.contains("no more files")
+    for (path, _) in home {
+      expect result.stdout.contains(path) == (path != "club/picnic.jpg")
+    }
+  })
+}
+
 test "other replies leave the question open" with scenarios {
   with_home(() => {
     findit = start_command("")
