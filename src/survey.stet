@@ -36,8 +36,10 @@ pub type Surveyor {
   gaps: Map<Text, Obstacle> = Map(),
   // The folders that were entered, so that overlapping roots and bind mounts are walked once.
   entered: Set<Identity> = Set(),
-  // Symbolic links wait for the end, when it's known which folders were searched anyway.
+  // Symbolic links, and mounts with no storage, wait for the end, when it's known which folders
+  // were searched anyway.
   links: List<Text> = [],
+  skipped_mounts: Map<Text, Identity> = Map(),
 }
 
 pub fn Surveyor.new() -> Surveyor { Surveyor {} }
@@ -61,6 +63,10 @@ pub fn Surveyor.search(edit self, root: Path) {
 
 // Returns the files newest first, since a recent file is the likelier one to be wanted.
 pub fn Surveyor.finish(take self) -> Survey {
+  for folder, identity in replace(edit @skipped_mounts, Map()) {
+    if not @entered.has(identity) { @note_gap(folder, :no_storage) }
+  }
+
   for link in replace(edit @links, []) { @follow(link) }
 
   var files = @files.values()
@@ -88,7 +94,7 @@ fn Surveyor.examine(edit self, path: Str, top_device: Int, entry: WalkEntry) -> 
   metadata = found else return :skip  // It was removed just now.
   match metadata.kind {
     :folder if metadata.device != top_device and has_no_storage(path) =>
-      @note_gap(path, :no_storage)
+      @skipped_mounts[path] = identity_of(metadata)
     :folder => if @entered.add(identity_of(metadata)) { return :enter }
     :file => @add_name(path, metadata)
     :link => @links.push(path)

@@ -3,6 +3,8 @@ import unix { DiskSpace }
 
 with Fs, Disk, FileInfo, FileControl = FakeDisk.new()
 
+const no_space = DiskSpace { total: 0, free: 0, available: 0, files: 0, files_free: 0 }
+
 fn create(paths: [Str]) {
   for path in paths { Fs.files[path] = [] }
 }
@@ -107,8 +109,18 @@ test "a mounted disk is searched, unless it stores nothing" {
   Fs.mount("home/stick")
   expect survey_of(["home"]).names() == ["/here/home/stick/a"]
 
-  nothing = DiskSpace { total: 0, free: 0, available: 0, files: 0, files_free: 0 }
-  FileInfo.disk_space.answer_next(:ok(nothing))
+  FileInfo.disk_space.answer_next(:ok(no_space))
   expect survey_of(["home"])
     == Survey { files: [], gaps: [Gap { folder: "/here/home/stick", obstacle: :no_storage }] }
+}
+
+test "a mount that stores nothing isn't a gap if it was searched anyway" {
+  create(["home/proc/a"])
+  Fs.mount("home/proc")
+  FileInfo.disk_space.answer_next(:ok(no_space))
+
+  roots: List<Path> = ["home", "home/proc"]
+  survey = survey_of(if each(true, false) { roots } else { roots.reversed() })
+  expect survey.names() == ["/here/home/proc/a"]
+  expect survey.gaps == []
 }
