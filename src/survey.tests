@@ -124,3 +124,121 @@ test "a mount that stores nothing isn't a gap if it was searched anyway" {
   expect survey.names() == ["/here/home/proc/a"]
   expect survey.gaps == []
 }
+
+// A drawn tree has these folders. There are few, so that roots, links and locks often meet.
+table Folder | path: Str {
+  home       | "/here/home"
+  club       | "/here/home/club"
+  league     | "/here/home/club/league"
+  clubs      | "/here/home/clubs"
+  other      | "/here/other"
+}
+
+// Every folder starts with one file, which a link names by that folder.
+type Link = hard(to: Folder) | to_file(Folder) | to_folder(Folder) | dangling
+
+table Lock    | mode: Int {
+  shut        | 0o000
+  unlistable  | 0o100
+  unenterable | 0o400
+}
+
+data Tree { links: List<(Folder, Link)>, lock: (Folder, Lock)?, roots: List<Folder> }
+  where not roots.is_empty()
+
+fn Folder.holds(self, inner: Folder) -> Bool { "{inner.path}/".starts_with("{@path}/") }
+
+fn Folder.file(self) -> Text { "{@path}/file" }
+
+fn Tree.link_name(self, at: Int) -> Text { "{@links[at].0.path}/link{at}" }
+
+fn Tree.plant(self) {
+  for folder in Folder.all { create([folder.file()]) }
+  for at, (_, link) in @links {
+    name = on_disk(@link_name(at))
+    match link {
+      :hard(to) => file_details.make_hard_link(on_disk(to.file()), name)
+      :to_file(to) => file_details.make_symlink(on_disk(to.file()), name)
+      :to_folder(to) => file_details.make_symlink(on_disk(to.path), name)
+      :dangling => file_details.make_symlink("nowhere", name)
+    }
+  }
+
+  if @lock is some((folder, lock)) { file_details.chmod(on_disk(folder.path), lock.mode) }
+}
+
+// Whether a path can lead through the folder.
+fn Tree.is_open(self, folder: Folder) -> Bool {
+  not (@lock is some((locked, :shut | :unenterable)) and locked.holds(folder))
+}
+
+// Whether there's a way down to the folder from a root, by folders that can all be listed.
+fn Tree.is_searchable(self, folder: Folder) -> Bool {
+  @is_open(folder) and @roots.any(root => {
+    root.holds(folder)
+      and not (@lock is some((locked, _)) and root.holds(locked) and locked.holds(folder))
+  })
+}
+
+// The names that should be found for the file that a folder started with.
+fn Tree.names_of(self, folder: Folder) -> List<Text> {
+  var names = List<Text>()
+  if @is_searchable(folder) { names.push(folder.file()) }
+  for at, (place, link) in @links {
+    is_name = link == :hard(folder) or (link == :to_file(folder) and @is_open(folder))
+    if is_name and @is_searchable(place) { names.push(@link_name(at)) }
+  }
+
+  names.sorted()
+}
+
+fn Tree.survey(self) -> Survey {
+  @plant()
+  survey_of(@roots.map(root => on_disk(root.path)))
+}
+
+test "each file of a drawn tree is found once, with all the names that can be reached" (
+  tree: Tree,
+) {
+  found = tree.survey().files.map(file => file.names.sorted())
+  expected = Folder.all.map(folder => tree.names_of(folder)).filter(names => not names.is_empty())
+  expect found.sorted() == expected.sorted()
+}
+
+test "each folder of a drawn tree is searched or reported, and only a lock or a link is blamed" (
+  tree: Tree,
+) {
+  gaps = tree.survey().gaps
+  for folder in Folder.all {
+    if tree.roots.any(root => root.holds(folder)) and not tree.is_searchable(folder) {
+      expect gaps.any(gap => "{folder.path}/".starts_with("{gap.folder}/"))
+    }
+
+    if tree.is_searchable(folder) { expect not gaps.any(gap => gap.folder == folder.path) }
+  }
+
+  for at, (place, link) in tree.links {
+    is_reported = gaps.any(gap => gap.folder == tree.link_name(at))
+    match link {
+      _ if not tree.is_searchable(place) => {}
+      :to_folder(to) if tree.is_searchable(to) => expect not is_reported
+      :to_folder(to) => expect is_reported or gaps.any(gap => gap.folder == to.path)
+      :to_file(to) => expect is_reported == not tree.is_open(to)
+      :hard(_) | :dangling => expect not is_reported
+    }
+  }
+}
+
+test "whichever call fails in a drawn tree, each file is found or below a gap" (
+  tree: Tree,
+  failing_call: u8,
+) {
+  tree.plant()
+  Fs.failing_calls = [failing_call % 64]
+
+  survey = survey_of(tree.roots.map(root => on_disk(root.path)))
+  for folder in Folder.all.filter(folder => tree.is_searchable(folder)) {
+    expect survey.files.any(file => file.names.has(folder.file()))
+      or survey.gaps.any(gap => folder.file().starts_with("{gap.folder}/"))
+  }
+}
