@@ -63,9 +63,7 @@ pub fn Catalog.new(take files: List<File>, local: Zone, today: Date) -> Catalog 
   any_visible = files.any(file => file.visible_name() is not none)
   known_names = files.map(file => if any_visible { file.visible_name() } else { file.names[0][..] })
   var diary = Diary()
-  for file, name in known_names {
-    if name is some(path) { diary.add(dates[file], path) }
-  }
+  for file, name in known_names { diary.add(dates[file], name) }
 
   var numbering = Numbering {}, profiles = List<Profile>()
   for file, date in dates {

@@ -55,3 +55,9 @@ test "a hidden file is no companion, unless all are hidden" {
   hidden = catalog_of(["2026-07-14T09:00 /.old/a.ods", "2026-07-14T10:00 /.old/b.png"])
   expect hidden.about(:same_day_kind(:picture)) == [:yes, :no]
 }
+
+test "a file was saved on the same day as itself, even if its only companion is hidden" {
+  catalog = catalog_of(["2026-07-14T09:00 /a.ods", "2026-07-14T10:00 /.cache/b.png"])
+  expect catalog.about(:same_day_as("a.ods", Date { year: 2026, month: 7, day: 14 }))
+    == [:yes, :yes]
+}

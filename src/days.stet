@@ -4,20 +4,22 @@ import ./clues { Clue }
 import ./names { Kind }
 
 // `landmark` is the name of the day's most memorable file.
-type Day { files: Int = 0, kinds: Map<Kind, Int> = Map(), landmark: Text, landmark_score: Int }
+type Day { kinds: Map<Kind, Int> = Map(), landmark: Text, landmark_score: Int }
 
-pub type Diary { days: Map<Date, Day> = Map() }
+// `file_counts` includes the files that she doesn't know of, and `days` doesn't.
+pub type Diary { days: Map<Date, Day> = Map(), file_counts: Map<Date, Int> = Map() }
 
 pub fn Diary.new() -> Diary { Diary {} }
 
-// Notes that she saved the file at `path` on `date`.
-pub fn Diary.add(edit self, date: Date, path: Str) {
+// Notes that a file was saved on `date`. Its `known_path` is none if she doesn't know of it.
+pub fn Diary.add(edit self, date: Date, known_path: Str?) {
+  @file_counts.increment(date)
+  path = known_path else return
   parts = names.parts_of(path)
   name = path[parts.folder.size..].trim_prefix("/")
   score = memorability(parts)
 
   edit day = @days.get_or_insert_by(date, () => Day { landmark: name, landmark_score: score })
-  day.files += 1
   if parts.kind() is some(kind) { day.kinds.increment(kind) }
   if score > day.landmark_score {
     day.landmark = name
@@ -25,8 +27,8 @@ pub fn Diary.add(edit self, date: Date, path: Str) {
   }
 }
 
-// Returns the clues for a file of `date`. If that file was added, `own_path` is the path that it
-// was added by, so that it isn't taken for its own companion.
+// Returns the clues for a file of `date`. `own_path` is the path that it was added by, so that it
+// isn't taken for its own companion.
 pub fn Diary.clues_for(self, date: Date, own_path: Str?) -> List<Clue> {
   day = @days.get(date) else return []
   own_kind = if own_path is some(path) { names.parts_of(path).kind() } else { none }
@@ -36,7 +38,7 @@ pub fn Diary.clues_for(self, date: Date, own_path: Str?) -> List<Clue> {
     if count > 1 or kind != own_kind { found.push(:same_day_kind(kind)) }
   }
 
-  if day.files > 1 or own_path is none { found.push(:same_day_as(day.landmark, date)) }
+  if @file_counts[date] > 1 { found.push(:same_day_as(day.landmark, date)) }
   found
 }
 
