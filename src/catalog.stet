@@ -3,6 +3,7 @@ import time { Date }
 import zone { Zone }
 import ./clues { Clue }
 import ./days { Diary }
+import ./names
 import ./ranking { Truth }
 import ./survey { File }
 
@@ -56,6 +57,16 @@ fn Numbering.profile_of(edit self, file: File, day_clues: [Clue]) -> Profile {
   profile
 }
 
+// She may or may not say that the word "pdf" is in the name "scores.pdf". That's no reason to ask
+// about the word, so this waits until all the clues have their numbers.
+fn Profile.allow_endings_as_words(edit self, file: File, numbering: Numbering) {
+  for name in file.names {
+    ending = names.parts_of(name).ending else continue
+    number = numbering.numbers.get(:word(ending)) else continue
+    if not @always.has(number) { _ = @sometimes.push_unique(number) }
+  }
+}
+
 pub fn Catalog.new(take files: List<File>, local: Zone, today: Date) -> Catalog {
   dates = files.map(file => local.to_local(file.saved).date)
 
@@ -70,6 +81,8 @@ pub fn Catalog.new(take files: List<File>, local: Zone, today: Date) -> Catalog 
     day_clues = clues.of_day(date, today) + diary.clues_for(date, known_names[file])
     profiles.push(numbering.profile_of(files[file], day_clues))
   }
+
+  for file, edit profile in profiles { profile.allow_endings_as_words(files[file], numbering) }
 
   Catalog { files, clues: numbering.numbers.keys(), profiles }
 }

@@ -61,3 +61,15 @@ test "a file was saved on the same day as itself, even if its only companion is 
   expect catalog.about(:same_day_as("a.ods", Date { year: 2026, month: 7, day: 14 }))
     == [:yes, :yes]
 }
+
+test "either answer is right about a word that's only the file's ending" {
+  catalog = catalog_of([
+    "2026-07-14T12:00 /PDF/list.txt",
+    "2026-07-14T12:00 /PDF/rules.pdf",
+    "2026-07-14T12:00 /club/rota.PDF",
+    "2026-07-14T12:00 /club/scores.ods",
+  ])
+
+  expect catalog.about(:word("pdf")) == [:yes, :yes, :either, :no]
+  expect not catalog.clues.has(:word("ods"))
+}

@@ -4,7 +4,8 @@
 
 pub type Answer = yes | no | dont_know
 
-// The right answer to a question for one file. It's `either` if the file's names disagree.
+// The right answer to a question for one file. It's `either` if she could rightly say both, as when
+// the file's names disagree.
 pub type Truth = yes | no | either
 
 // The doubt that an answer adds to each file that it contradicts. The range is narrow so that any
