@@ -17,9 +17,10 @@
 ## Other rules that a user would notice
 - A file's date is when it was last modified, in the local time zone. An unknown TZ is refused.
 - Seasons are the northern ones, and each question names their months.
+- The past week, month, three years and ten years reach back 7, 31, 1,096 and 3,653 days, the longest that each can be. A file that's dated in the future is in none of them.
 - Files with equal doubt are listed newest first.
-- Hidden files, and those in hidden folders such as the trash, are searched but start about two answers behind. They don't count as "what else was saved that day", unless all the files are hidden.
-- The words of a path include those of the folders above the one that was searched. Single letters and numbers of over four digits aren't asked about.
+- Hidden files, and those in hidden folders such as the trash, are searched but start about two answers behind. They don't count as "what else was saved that day", unless all the files are hidden. There, a file with several names goes by its first visible one.
+- The words of a path include those of the folders above the one that was searched. Single letters and numbers of over four digits aren't asked about. In a script with no capitals, such as Chinese, one character counts as a word.
 - Where a word that's asked about is only a file's ending, as "pdf" is in scores.pdf, neither answer counts against the file.
 - A hard link or a link to a file is another name for it. Where a file's names disagree about a question, neither answer counts against it.
 - A link to a folder isn't followed, and a mount with no storage, such as /proc, isn't entered. Each is reported as not searched, unless its folder was searched anyway, and can be named as a FOLDER.

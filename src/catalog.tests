@@ -1,4 +1,5 @@
 import ./samples { catalog_of }
+import ./scorekeeper { Scorekeeper, Sketch }
 
 fn Catalog.number_of(self, clue: Clue) -> Int {
   @clues.find(clue) else panic("no file has this clue")
@@ -72,4 +73,44 @@ test "either answer is right about a word that's only the file's ending" {
 
   expect catalog.about(:word("pdf")) == [:yes, :yes, :either, :no]
   expect not catalog.clues.has(:word("ods"))
+}
+
+// The files are saved just after her midnight, which is the day before in UTC.
+fn catalog_in_tokyo(keeper: Scorekeeper) -> Catalog {
+  tokyo = zone.parse_posix("JST-9") else panic("it's a valid rule")
+  files = List.filled_by(keeper.files.size, inode => File {
+    identity: survey.Identity { device: 1, inode },
+    names: keeper.files[inode].names.map(name => name.path()),
+    saved: keeper.files[inode].day.start_of_day() - 9h,
+  })
+
+  Catalog(files, tokyo, keeper.today)
+}
+
+test "in a drawn tree, each question's right answers are those that its words call for" (
+  sketches: List<Sketch>,
+  days_from_today: u16,
+) {
+  today = Date.from_day_number(samples.today.day_number() + days_from_today)
+  keeper = Scorekeeper(sketches, today)
+  catalog = catalog_in_tokyo(keeper)
+  weights = List.filled_by(keeper.files.size, file => F64(file + 1))
+  shares = catalog.shares(weights)
+
+  var questions = Set<Text>()
+  for number, clue in catalog.clues {
+    question = clue.question(today)
+    expect questions.add(question)
+
+    answers = List.filled_by(keeper.files.size, file => keeper.answer(question, file))
+    expect (question, catalog.truths(number)) == (question, answers)
+
+    var share = Share {}
+    for file, answer in answers {
+      if answer is :yes { share.yes += weights[file] }
+      if answer is :either { share.either += weights[file] }
+    }
+
+    expect shares[number] == share
+  }
 }

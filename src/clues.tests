@@ -1,3 +1,5 @@
+import ./scorekeeper
+
 const today = Date { year: 2027, month: 1, day: 8 }
 
 fn questions(clues: [Clue]) -> List<Text> { clues.map(clue => clue.question(today)) }
@@ -35,4 +37,28 @@ test "the past week has neither the day before it nor the future" {
 
 test "different clues are asked in different words" (a: Clue, b: Clue) {
   expect (a.question(today) == b.question(today)) == (a == b)
+}
+
+test "each question about a date is true of just the days that its words describe" {
+  // The past three and ten years of these have the most leap days, and the fewest.
+  now = each(Date { year: 2028, month: 3, day: 1 }, Date { year: 2027, month: 12, day: 31 })
+  days = List.filled_by(3700, age => Date.from_day_number(now.day_number() + 10 - age))
+  possible = Set.of(days.flat_map(day => of_day(day, now)))
+  expect possible.count(clue => clue is :within(_)) == 4
+
+  for clue in possible {
+    question = clue.question(now)
+    for day in days {
+      expect scorekeeper.answer_about_day(question, day, now) == of_day(day, now).has(clue)
+    }
+  }
+}
+
+test "whatever the day, the same date a month or some years back is within that span" {
+  for now in today.through(Date { year: 2031, month: 1, day: 8 }) {
+    for (span, months) in [(Span.month, 1), (:three_years, 36), (:ten_years, 120)] {
+      day = now.plus_months(-months) else panic("it's a recent date")
+      expect of_day(day, now).has(:within(span))
+    }
+  }
 }

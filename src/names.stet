@@ -116,6 +116,10 @@ fn memorable(run: Str, class: CharClass) -> Text? {
     :digit => if run.size <= 4 { "{try run.to_int()}" } else { none }
     :capital | :letter if run.size < 2 => none
     :capital | :letter if run.is_ascii() => run.lower_ascii()
-    :capital | :letter => unicode.nfc(unicode.lower(run))
+    :capital | :letter => {
+      word = unicode.nfc(unicode.lower(run))
+      if word.char_count() == 1 and word.char_list().all(c => unicode.is_lower(c)) { return none }
+      word
+    }
   }
 }

@@ -9,6 +9,9 @@ expect words_in("").is_empty()
 expect words_in("E\u{301}te\u{301} \u{c9}T\u{c9}") == ["été", "été"]
 expect words_in("हिंदी 写真") == ["हिंदी", "写真"]
 
+// A lone letter is left out in any alphabet, but one Chinese character can be a whole word.
+expect words_in("a \u{e0} a\u{300} Я 猫") == ["猫"]
+
 expect parts_of("/a.b/Scores.old.XLSX")
   == Parts { folder: "/a.b", stem: "Scores.old", ending: "xlsx" }
 
