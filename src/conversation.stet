@@ -43,6 +43,7 @@ pub fn hold(take survey: Survey, take local: Zone) -> Sighting? {
 pub fn say(text: Str) { io.write_stdout("{text}\n") }
 
 fn Conversation.take_turn(edit self) -> Outcome {
+  @lookout.look_for_missing(@search.catalog.files)
   order = @search.ranking.order()
   @listed = @lookout.leaders(@search.catalog.files, order, leader_count)
   if @listed.is_empty() {

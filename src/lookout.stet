@@ -23,6 +23,10 @@ pub fn Lookout.check(edit self, files: [File], file: Int) -> Sighting? {
   sighting
 }
 
+pub fn Lookout.look_for_missing(edit self, files: [File]) {
+  @missing.retain(file => look_for(file, files[file]) is none)
+}
+
 // Returns the first `count` files in `order` that are still there, apart from those in `except`.
 // Two that have become one since the survey are listed once.
 pub fn Lookout.leaders(

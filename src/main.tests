@@ -125,6 +125,19 @@ test "a file that goes while it's on offer isn't found" with scenarios {
   })
 }
 
+test "a file that's back is no longer said to be left out, however low it ranks" with scenarios {
+  with_home(() => {
+    findit = start_command("")
+    _ = screen(findit)
+    remove_file("/home/ann/family/letter.odt")
+    expect reply(findit, "more") == "There are no more files.\n> "
+    expect reply(findit, "?").contains("Left out: 1 file")
+
+    scenarios.write_file("/home/ann/family/letter.odt", "")
+    expect not reply(findit, "?").contains("Left out")
+  })
+}
+
 test "names a folder that it couldn't search, at first and after each answer" with scenarios {
   with_home(() => {
     main_host().edit_disk(disk => disk.denied.push("/home/ann/family"))
