@@ -26,6 +26,7 @@
 - A link to a folder isn't followed, and a mount with no storage, such as /proc, isn't entered. Each is reported as not searched, unless its folder was searched anyway, and can be named as a FOLDER.
 - Each "don't know" makes further questions on that topic less likely.
 - A file is offered once it's as likely as all the others that haven't been offered, or when no question would tell more. "Yes" to an offer ends the search.
+- Files that become one during the search, by being linked, are listed and offered as one from then on.
 - The survey is made once. A file that's moved or renamed after it counts as gone, until it's back under a name that it had. A question about what else was saved that day may still mention it.
 - A reply that isn't understood, or is blank, brings the help and leaves the question open.
 - In a name, control characters and bytes that aren't UTF-8 are shown as `\xNN`, and a backslash is doubled.

@@ -8,7 +8,7 @@ import ./lookout { Lookout, Sighting }
 import ./names
 import ./ranking { Answer }
 import ./search { Question, Search }
-import ./survey { Gap, Survey }
+import ./survey { Gap, Identity, Survey }
 import ./wording
 
 const leader_count = 5
@@ -85,11 +85,20 @@ fn Conversation.ask(edit self, order: [Int]) -> Question? {
   question
 }
 
-// Returns the likeliest file that's still there and hasn't been offered.
+// Returns the likeliest file that's still there and hasn't been offered, under any name.
 fn Conversation.candidate(edit self, order: [Int]) -> Sighting? {
+  // These are looked up afresh, since an inode that has been freed is soon given to another file.
+  var offered = Set<Identity>()
+  for question in @search.asked {
+    if question is :is_it(file) and @lookout.check(@search.catalog.files, file) is some(sighting) {
+      _ = offered.add(sighting.identity)
+    }
+  }
+
   for file in order {
     if @search.asked.has(:is_it(file)) { continue }
-    if @lookout.check(@search.catalog.files, file) is some(sighting) { return sighting }
+    sighting = @lookout.check(@search.catalog.files, file) else continue
+    if not offered.has(sighting.identity) { return sighting }
   }
 
   none

@@ -1,4 +1,5 @@
 // These tests run the real main on a simulated machine.
+import file_details
 import time
 import server/scenarios { HostProcess, main_host, run_command, start_command }
 import server/scenarios { becomes_true, remove_file }
@@ -135,6 +136,24 @@ test "a file that's back is no longer said to be left out, however low it ranks"
 
     scenarios.write_file("/home/ann/family/letter.odt", "")
     expect not reply(findit, "?").contains("Left out")
+  })
+}
+
+test "two files that have become one are offered once" with scenarios {
+  with_home(() => {
+    findit = start_command("/home/ann/club/league")
+    expect skip_to_offer(findit) == "/home/ann/club/league/scores.ods"
+
+    remove_file("/home/ann/club/league/fixtures.odt")
+    main_host().run_function(
+      () => file_details.make_hard_link(
+        "/home/ann/club/league/scores.ods",
+        "/home/ann/club/league/fixtures.odt",
+      )
+    )
+
+    for _ in 0..30 { expect not reply(findit, "no").contains("Is it /") }
+    expect findit.stdout().contains("I have no questions left")
   })
 }
 
