@@ -18,15 +18,16 @@
 - A file's date is when it was last modified, in the local time zone. An unknown TZ is refused.
 - Seasons are the northern ones, and each question names their months.
 - The past week, month, three years and ten years reach back 7, 31, 1,096 and 3,653 days, the longest that each can be. A file that's dated in the future is in none of them.
+- An answer adds doubt to each file that it's wrong about: 5 points for a kind or an offer, 4 for a word, a season, a year or "the past week" and the like, and 3 for the rest.
 - Files with equal doubt are listed newest first.
-- Hidden files, and those in hidden folders such as the trash, are searched but start about two answers behind. They don't count as "what else was saved that day", unless all the files are hidden. There, a file with several names goes by its first visible one.
+- Hidden files, and those in hidden folders such as the trash, are searched but start 8 points behind, which is about two answers. They don't count as "what else was saved that day", unless all the files are hidden. There, a file with several names goes by its first visible one.
 - The words of a path include those of the folders above the one that was searched. Single letters and numbers of over four digits aren't asked about. In a script with no capitals, such as Chinese, one character counts as a word.
 - Where a word that's asked about is only a file's ending, as "pdf" is in scores.pdf, neither answer counts against the file.
 - A hard link or a link to a file is another name for it. Where a file's names disagree about a question, neither answer counts against it.
 - A link to a folder isn't followed, and a mount with no storage, such as /proc, isn't entered. Each is reported as not searched, unless its folder was searched anyway, and can be named as a FOLDER.
 - Each "don't know" makes further questions on that topic less likely.
 - A file is offered once it's as likely as all the others that haven't been offered, or when no question would tell more. "Yes" to an offer ends the search.
-- Files that become one during the search, by being linked, are listed and offered as one from then on.
+- Files that become one during the search, by being linked, are listed and offered as one from then on. If a file's names come to lead to different files, it keeps those that lead to the original, or else its first.
 - The survey is made once. A file that's moved or renamed after it counts as gone, until it's back under a name that it had. A question about what else was saved that day may still mention it.
 - A reply that isn't understood, or is blank, brings the help and leaves the question open.
 - In a name, control characters and bytes that aren't UTF-8 are shown as `\xNN`, and a backslash is doubled.

@@ -8,7 +8,7 @@ import ./lookout { Lookout, Sighting }
 import ./names
 import ./ranking { Answer }
 import ./search { Question, Search }
-import ./survey { Gap, Identity, Survey }
+import ./survey { Gap, Survey }
 import ./wording
 
 const leader_count = 5
@@ -87,14 +87,8 @@ fn Conversation.ask(edit self, order: [Int]) -> Question? {
 
 // Returns the likeliest file that's still there and hasn't been offered, under any name.
 fn Conversation.candidate(edit self, order: [Int]) -> Sighting? {
-  // These are looked up afresh, since an inode that has been freed is soon given to another file.
-  var offered = Set<Identity>()
-  for question in @search.asked {
-    if question is :is_it(file) and @lookout.check(@search.catalog.files, file) is some(sighting) {
-      _ = offered.add(sighting.identity)
-    }
-  }
-
+  offers = @search.asked.filter_map(asked => if asked is :is_it(file) { file } else { none })
+  offered = @lookout.identities(@search.catalog.files, offers)
   for file in order {
     if @search.asked.has(:is_it(file)) { continue }
     sighting = @lookout.check(@search.catalog.files, file) else continue
@@ -143,9 +137,10 @@ fn Conversation.confirm(edit self, file: Int) -> Outcome? {
 // Adds to the end of the list, so that the numbers on her screen keep their meaning.
 fn Conversation.list_more(edit self, order: [Int]) {
   first = @listed.size
-  shown = Set.of(@listed.map(sighting => sighting.file))
-  identities = Set.of(@listed.map(sighting => sighting.identity))
-  rest = order.filter(file => not shown.has(file))
+  shown = @listed.map(sighting => sighting.file)
+  identities = @lookout.identities(@search.catalog.files, shown)
+  skipped = Set.of(shown)
+  rest = order.filter(file => not skipped.has(file))
   @listed.append(@lookout.leaders(@search.catalog.files, rest, more_count, except: identities))
   if @listed.size == first { say("There are no more files.") } else { @show_entries(first) }
 }

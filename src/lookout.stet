@@ -27,6 +27,17 @@ pub fn Lookout.look_for_missing(edit self, files: [File]) {
   @missing.retain(file => look_for(file, files[file]) is none)
 }
 
+// Returns what these files are now. An earlier sighting won't do, since a file may have been linked
+// or saved again, and an inode that has been freed is soon given to another file.
+pub fn Lookout.identities(edit self, files: [File], numbers: [Int]) -> Set<Identity> {
+  var identities = Set<Identity>()
+  for file in numbers {
+    if @check(files, file) is some(sighting) { _ = identities.add(sighting.identity) }
+  }
+
+  identities
+}
+
 // Returns the first `count` files in `order` that are still there, apart from those in `except`.
 // Two that have become one since the survey are listed once.
 pub fn Lookout.leaders(

@@ -1,8 +1,12 @@
 // These tests run the real main on a simulated machine.
 import file_details
+import io
 import time
 import server/scenarios { HostProcess, main_host, run_command, start_command }
 import server/scenarios { becomes_true, remove_file }
+import ./ranking { Answer }
+import ./referee { Referee }
+import ./scorekeeper { Name, Scorekeeper, Sketch }
 
 const home: [(Str, Str); 6] = [
   ("club/league/scores.ods", "2025-07-14"),
@@ -157,6 +161,23 @@ test "two files that have become one are offered once" with scenarios {
   })
 }
 
+test "more doesn't list a file that has become one with a listed file" with scenarios {
+  with_home(() => {
+    findit = start_command("")
+    expect screen(findit).contains("budget.ods") and not screen(findit).contains("letter.odt")
+
+    budget: Path = "/home/ann/family/budget.ods"
+    letter: Path = "/home/ann/family/letter.odt"
+    (kept, replaced) = if each(true, false) { (budget, letter) } else { (letter, budget) }
+    main_host().run_function(() => {
+      io.remove(replaced)
+      file_details.make_hard_link(kept, replaced)
+    })
+
+    expect reply(findit, "more") == "There are no more files.\n> "
+  })
+}
+
 test "names a folder that it couldn't search, at first and after each answer" with scenarios {
   with_home(() => {
     main_host().edit_disk(disk => disk.denied.push("/home/ann/family"))
@@ -213,5 +234,135 @@ test "refuses a time zone that it doesn't know, since every date could be wrong"
   scenarios.run(main, autostart: false, settings: ["TZ=Nowhere/Land"], () => {
     result = run_command(".")
     expect result.exit_code == 2 and result.stderr.starts_with("findit: TZ is Nowhere/Land")
+  })
+}
+
+// What she types, or what happens to her files meanwhile. A u8 chooses one of their names.
+type Step =
+  | answer(Answer)
+  | answers(Answer, Answer, Answer)
+  | more
+  | aside(is_folders: Bool)
+  | pick(u8)
+  | move_away_or_back(u8)
+  | save_again(u8)
+  | link(u8, to: u8)
+
+fn path_of(name: Name) -> Path { system.any_path(name.path()) }
+
+fn inode_of(name: Name) -> Int {
+  metadata = file_details.metadata(path_of(name), follow: false) else panic("it has gone")
+  metadata.inode
+}
+
+fn plant(keeper: Scorekeeper) {
+  for folder in scorekeeper.Folder.all { io.make_folders(system.any_path(folder.path)) }
+  for at, file in keeper.files {
+    path = path_of(file.names[0])
+    io.save(path, "")
+    saved = system.FileTime.of(file.day.start_of_day() + 8h - 1s * at)
+    file_details.set_times(path, saved, saved)
+    for other in file.names[1..] { file_details.make_hard_link(path, path_of(other)) }
+  }
+}
+
+// Makes a change both to the disk and to the referee's picture of it.
+fn change_files(edit referee: Referee, names: [Name], step: Step) {
+  match step {
+    :move_away_or_back(choice) => {
+      name = names[choice % names.size]
+      away: Path = "/away{choice % names.size}"
+      if referee.is_there(name) {
+        io.rename(path_of(name), away)
+        referee.move_away(name)
+      } else {
+        io.rename(away, path_of(name))
+        referee.put_back(name)
+      }
+    }
+    :save_again(choice) if referee.is_there(names[choice % names.size]) => {
+      io.save(path_of(names[choice % names.size]), "new")
+      referee.save_again(names[choice % names.size], inode_of(names[choice % names.size]))
+    }
+    :link(choice, other) => {
+      (name, to) = (names[choice % names.size], names[other % names.size])
+      if name == to or not referee.is_there(name) or not referee.is_there(to) { return }
+      io.remove(path_of(name))
+      file_details.make_hard_link(path_of(to), path_of(name))
+      referee.link(name, to)
+    }
+    else => {}
+  }
+}
+
+// Returns false if the search has ended. She holds back a yes that would end it.
+fn give_answer(findit: HostProcess, edit referee: Referee, answer: Answer) -> Bool {
+  if answer is :yes and referee.ending_for_yes() is not none { return true }
+  text = reply(findit, match answer {
+    :yes => "yes"
+    :no => "no"
+    :dont_know => "?"
+  })
+
+  if not referee.has_question() {
+    expect text == "Type a file's number, more or quit.\n> "
+    return true
+  }
+
+  referee.hear(answer)
+  is_going_on = referee.check_turn(text)
+  expect text.contains("\nNot searched: /ann/locked\n") == is_going_on
+  is_going_on
+}
+
+fn converse(keeper: Scorekeeper, steps: [Step], last_pick: Int) {
+  inodes = main_host().run_function(() => keeper.files.map(file => inode_of(file.names[0])))
+  var referee = Referee(keeper, inodes)
+  names = keeper.files.flat_map(file => file.names)
+  findit = start_command("/ann")
+  expect referee.check_turn(screen(findit))
+
+  for step in steps {
+    match step {
+      :answer(answer) => if not give_answer(findit, edit referee, answer) { return }
+      :answers(a, b, c) => for answer in [a, b, c] {
+        if not give_answer(findit, edit referee, answer) { return }
+      }
+      :more => referee.check_more(reply(findit, "more"))
+      :aside(is_folders) =>
+        expect reply(findit, if is_folders { "folders" } else { "" }).ends_with("\n> ")
+      :pick(place) => if referee.ending_for_pick(place) is none {
+        expect not reply(findit, "{place}").contains("Found it")
+      }
+      else => main_host().run_function(() => change_files(edit referee, names, step))
+    }
+  }
+
+  (last_words, ending) = if referee.ending_for_yes() is some(found) and last_pick == 0 {
+    ("yes", found)
+  } else if referee.ending_for_pick(last_pick) is some(found) {
+    ("{last_pick}", found)
+  } else {
+    ("quit", "")
+  }
+
+  expect reply(findit, last_words) == ending
+  expect findit.exit_code() == if ending.is_empty() { 1 } else { 0 }
+}
+
+test "every screen of a drawn conversation is as the rules say" (
+  sketches: [Sketch; 18],
+  file_count: u8,
+  steps: [Step; 24],
+  last_pick: u8,
+) with scenarios {
+  scenarios.run(main, autostart: false, settings: ["TZ=UTC"], () => {
+    keeper = Scorekeeper(sketches[..1 + file_count % 18], time.date(Clock.now()))
+    main_host().run_function(() => {
+      plant(keeper)
+      file_details.make_folder("/ann/locked", 0)
+    })
+
+    converse(keeper, steps, last_pick % 8)
   })
 }

@@ -61,13 +61,14 @@ pub data Scorekeeper { files: List<Memory>, today: Date }
 // A file to draw, with a name and perhaps a second one.
 pub data Sketch { name: Name, other_name: Name?, age: Age }
 
-// A name that's drawn twice stays with the first file.
+// A name that's drawn twice stays with the first file. A file's names are in the order of a walk.
 pub fn Scorekeeper.new(sketches: [Sketch], today: Date) -> Scorekeeper {
   var files = List<Memory>(), taken = Set<Name>()
   for sketch in sketches {
     var names = List<Name>()
     if taken.add(sketch.name) { names.push(sketch.name) }
     if sketch.other_name is some(other) and taken.add(other) { names.push(other) }
+    names.sort_by(name => name.path().replace("/", "\u{0}"))
 
     day = Date.from_day_number(today.day_number() - sketch.age.days)
     if not names.is_empty() { files.push(Memory { names, day }) }

@@ -1,0 +1,174 @@
+// Follows a conversation, and says what each screen must show. It's a model of the rules in
+// NOTES.md, so it mustn't call the program's own code.
+import time { Date }
+import ./ranking { Answer }
+import ./scorekeeper { Name, Scorekeeper, between, spoken }
+
+// What a name leads to now. An inode that has been freed may be used again.
+data Contents { inode: Int, day: Date }
+
+// A file as it is now, with its visible names first.
+data Entry { file: Int, contents: Contents, names: List<Name> }
+
+pub type Referee {
+  keeper: Scorekeeper,
+  surveyed_inodes: List<Int>,
+  doubts: List<Int>,
+  disk: Map<Name, Contents>,
+  stored_away: Map<Name, Contents> = Map(),
+  listed: List<Int> = [],
+  asked: Set<Text> = Set(),
+  offered: List<Int> = [],
+  turned_down: Set<Int> = Set(),
+  question: Text? = none,
+}
+
+// Of two files from one day, the earlier in the keeper's list has to be the newer.
+pub fn Referee.new(take keeper: Scorekeeper, take inodes: List<Int>) -> Referee {
+  var disk = Map<Name, Contents>()
+  for at, file in keeper.files {
+    for name in file.names { disk[name] = Contents { inode: inodes[at], day: file.day } }
+  }
+
+  doubts = keeper.files.map(file => if file.is_hidden() { 8 } else { 0 })
+  Referee { keeper, surveyed_inodes: inodes, doubts, disk }
+}
+
+pub fn Referee.is_there(self, name: Name) -> Bool { @disk.has(name) }
+
+pub fn Referee.move_away(edit self, name: Name) {
+  @stored_away[name] = @disk.swap_remove(name) else panic("it isn't there")
+}
+
+pub fn Referee.put_back(edit self, name: Name) { @disk[name] = @stored_away[name] }
+
+pub fn Referee.save_again(edit self, name: Name, inode: Int) {
+  @disk[name] = Contents { inode, day: @keeper.today }
+}
+
+pub fn Referee.link(edit self, name: Name, to: Name) { @disk[name] = @disk[to] }
+
+fn Referee.entry(self, file: Int) -> Entry? {
+  present = @keeper.files[file].names.filter(name => @disk.has(name))
+  main = try (present.first_where(name => @disk[name].inode == @surveyed_inodes[file])
+    else present.first())
+  names = present.filter(name => @disk[name] == @disk[main])
+  Entry { file, contents: @disk[main], names: names.sorted_by(name => name.folder is :trash) }
+}
+
+fn Referee.order(self) -> List<Int> {
+  List
+    .filled_by(@doubts.size, file => file)
+    .sorted_by(file => (@doubts[file], -@keeper.files[file].day.day_number(), file))
+}
+
+// Adds up to `count` files to the list, and returns their lines.
+fn Referee.extend_list(edit self, count: Int) -> List<Text> {
+  var lines = List<Text>()
+  for file in @order() {
+    entry = @entry(file) else continue
+    is_listed = @listed.any(other => @entry(other)?.contents == entry.contents)
+    if is_listed or lines.size == count { continue }
+
+    var notes = "saved {spoken(entry.contents.day)}"
+    if entry.names.size > 1 { notes.add(", 1 other name") }
+    if @turned_down.has(file) { notes.add(", you said no") }
+    lines.push("  {@listed.size + 1}. {entry.names[0].path()} ({notes})")
+    @listed.push(file)
+  }
+
+  lines
+}
+
+// Checks what's shown after an answer. Returns false if that ends the search.
+pub fn Referee.check_turn(edit self, screen: Str) -> Bool {
+  @listed = []
+  list = @extend_list(5)
+  if list.is_empty() {
+    expect screen.ends_with("All the files have gone, or can't be reached any more.\n")
+    return false
+  }
+
+  lines = screen.lines()
+  expect lines.filter(line => line.contains(" (saved ")).map(line => "{line}") == list
+
+  // It has to know of the files that would have been listed if they hadn't gone.
+  order = @order()
+  last = if list.size < 5 { order.size } else { order.find(@listed[4]) else panic("it's listed") }
+
+  known_gone = order[..last].filter(file => @entry(file) is none)
+  left_out = lines.filter_map(line => (try line.strip_prefix("Left out: ")).cut(' ').0.to_int())
+  expect known_gone.size <= left_out.sum() <= order.count(file => @entry(file) is none)
+
+  @check_question(lines[lines.size - 2], order.filter(file => not known_gone.has(file)))
+  true
+}
+
+fn Referee.check_question(edit self, question: Str, contenders: [Int]) {
+  offered_now = @offered.filter_map(file => @entry(file)?.contents)
+  unoffered =
+    @order().filter_map(file => @entry(file)).filter(entry => not offered_now.has(entry.contents))
+  if question.starts_with("I have no questions left") {
+    expect unoffered.is_empty()
+    @question = none
+    return
+  }
+
+  expect @asked.add(question)
+  @question = question
+  if @is_offering() {
+    expect unoffered.first() is some(best) and question == "Is it {best.names[0].path()}?"
+    @offered.push(unoffered[0].file)
+  } else {
+    answers = contenders.map(file => @keeper.answer(question, file))
+    expect answers.any(answer => answer != answers[0])
+  }
+}
+
+pub fn Referee.has_question(self) -> Bool { @question is not none }
+
+pub fn Referee.is_offering(self) -> Bool { @question is some(text) and text.starts_with("Is it /") }
+
+pub fn Referee.check_more(edit self, screen: Str) {
+  lines = @extend_list(10)
+  expect screen
+    == "{if lines.is_empty() { "There are no more files." } else { lines.join("\n") }}\n> "
+}
+
+// Returns how the search has to end if she picks this number, or none if it has to go on.
+pub fn Referee.ending_for_pick(self, place: Int) -> Text? { @ending(try @listed.get(place - 1)) }
+
+// The same, if she says yes.
+pub fn Referee.ending_for_yes(self) -> Text? {
+  if @is_offering() { @ending(@offered[@offered.size - 1]) } else { none }
+}
+
+fn Referee.ending(self, file: Int) -> Text? {
+  paths = (try @entry(file)).names.map(name => name.path())
+  "Found it: {paths.join("\nAlso named: ")}\n"
+}
+
+pub fn Referee.hear(edit self, answer: Answer) {
+  question = @question else panic("nothing was asked")
+  if answer is :dont_know { return }
+
+  on_offer = if @is_offering() { @offered.last() } else { none }
+  if on_offer is some(file) and answer is :no { _ = @turned_down.add(file) }
+  for file in 0..@doubts.size {
+    is_wrong = if on_offer is some(offered) {
+      (file == offered) != (answer is :yes)
+    } else {
+      (answer, @keeper.answer(question, file)) is (:yes, :no) | (:no, :yes)
+    }
+
+    if is_wrong { @doubts[file] += points(question) }
+  }
+}
+
+fn points(question: Str) -> Int {
+  if question.starts_with("Is it ") { return 5 }
+  is_hazy = ["end in", "the number", "the month of", "same day", "that day"].any(
+    words => question.contains(words)
+  )
+  if is_hazy { 3 } else { 4 }
+}
