@@ -16,6 +16,7 @@ pub type Catalog {
   pub readonly clues: List<Clue>,  // no two are equal
   profiles: List<Profile>,
 }
+  claim @profiles.size == @files.size
 
 // The total weight of the files for which a question's right answer is yes, and for which it's
 // either.
@@ -68,6 +69,8 @@ fn Profile.allow_endings_as_words(edit self, file: File, numbering: Numbering) {
 }
 
 pub fn Catalog.new(take files: List<File>, local: Zone, today: Date) -> Catalog {
+  claim identical(result.files, old files)
+
   dates = files.map(file => local.to_local(file.saved).date)
 
   // She doesn't know what programs saved in hidden places, unless that's all she's searching.
@@ -87,8 +90,18 @@ pub fn Catalog.new(take files: List<File>, local: Zone, today: Date) -> Catalog 
   Catalog { files, clues: numbering.numbers.keys(), profiles }
 }
 
+// The right answer about one clue for one file, as the catalog has it.
+pub spec fn Catalog.truth(self, clue: Int, file: Int) -> Truth {
+  profile = @profiles.get(file) else return :no
+  if any number in profile.always { number == clue } { return :yes }
+  if any number in profile.sometimes { number == clue } { :either } else { :no }
+}
+
 // Returns the right answer about one clue, for each file.
 pub fn Catalog.truths(self, clue: Int) -> List<Truth> {
+  claim result.size == @files.size
+  claim every file, truth in result { truth == @truth(clue, file) }
+
   number = u32(clue)
   @profiles.map(profile => {
     if profile.always.has(number) {

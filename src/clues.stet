@@ -75,6 +75,13 @@ pub fn date_text(date: Date) -> Text { "{date.day} {time.month_names[date.month 
 
 // Returns what's true of a file that was last saved on `day`.
 pub fn of_day(day: Date, today: Date) -> List<Clue> {
+  // A span reaches back as far as it can by the calendar, and never into the future.
+  spec days_ago = today.day_number() - day.day_number()
+  claim result.has(:within(:week)) == (0 <= days_ago <= 7)
+  claim result.has(:within(:month)) == (0 <= days_ago <= 31)
+  claim result.has(:within(:three_years)) == (0 <= days_ago <= 3 * 365 + 1)
+  claim result.has(:within(:ten_years)) == (0 <= days_ago <= 10 * 365 + 3)
+
   age = time.days_between(day, today)
   var clues: List<Clue> = [
     :season(Season.all[day.month % 12 / 3]),

@@ -24,8 +24,14 @@ pub type Search {
   pub readonly asked: Set<Question> = Set(),
   recalls: Map<Topic, Recall> = Map(),
 }
+  // Every file that was surveyed is in the ranking.
+  claim @ranking.doubts.size == @catalog.files.size
 
 pub fn Search.new(take catalog: Catalog) -> Search {
+  // No file starts so far behind that three right answers, of 3 points each, can't make it up.
+  claim every doubt in result.ranking.doubts { 0 <= doubt < 3 * 3 }
+  claim identical(result.catalog, old catalog)
+
   doubts = catalog.files.map(file => if file.visible_name() is none { hidden_doubt } else { 0 })
   Search { catalog, ranking: Ranking(doubts) }
 }
@@ -49,6 +55,13 @@ pub fn Search.next_question(edit self, candidate: Int?, missing: Set<Int>) -> Qu
   question
 }
 
+spec fn is_wrong_about(catalog: Catalog, file: Int, question: Question, answer: Answer) -> Bool {
+  match question {
+    :about(clue) => (answer, catalog.truth(clue, file)) is (:yes, :no) | (:no, :yes)
+    :is_it(offered) => if file == offered { answer is :no } else { answer is :yes }
+  }
+}
+
 pub fn Search.hear(edit self, question: Question, answer: Answer) {
   claim if answer is :dont_know { identical(@ranking, old @ranking) }
   claim identical(@asked, old @asked)
@@ -56,6 +69,15 @@ pub fn Search.hear(edit self, question: Question, answer: Answer) {
   // No answer rules a file out, not even turning it down.
   claim @ranking.doubts.size == (old @ranking).doubts.size
   claim every file, doubt in @ranking.doubts { doubt <= (old @ranking).doubts[file] + 5 }
+
+  // It sets back just the files that it's wrong about, each by at least 3 points.
+  claim every file, doubt in @ranking.doubts {
+    if is_wrong_about(@catalog, file, question, answer) {
+      doubt >= (old @ranking).doubts[file] + 3
+    } else {
+      doubt == (old @ranking).doubts[file]
+    }
+  }
 
   match question {
     :about(clue) => {

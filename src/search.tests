@@ -65,6 +65,17 @@ test "a hidden file starts behind, unless it has a visible name too" {
   expect search.ranking.order() == [1, 0]
 }
 
+test "a file in the trash comes first after three right answers" {
+  catalog = catalog_of(["2026-07-02T12:00 /club/a.jpg", "2025-01-01T12:00 /.trash/b.ods"])
+  var search = Search(catalog)
+  for clue in [clues.Clue.ending("ods"), :month(1), :word("trash")] {
+    expect search.ranking.order() == [0, 1]
+    search.hear(:about(catalog.clues.find(clue) else panic("the file has this clue")), :yes)
+  }
+
+  expect search.ranking.order() == [1, 0]
+}
+
 test "whatever she answers, each file is offered once and no question is repeated" (
   answers: List<Answer>,
 ) {
@@ -100,4 +111,17 @@ test "finds any of 300 files quickly, even after a wrong answer" {
     expect answers_needed(catalog, wanted, none) <= 10
     expect answers_needed(catalog, wanted, wanted % 6) <= 20
   }
+}
+
+test "whichever answer is the wrong one, no file ends up ahead of hers" {
+  catalog = samples.home(12)
+  (wanted, wrong) = (each(0..12), each(0..20))
+  var search = Search(catalog), answers = 0
+  while search.ask() is some(question) {
+    is_yes = search.is_true(question, wanted) != (answers == wrong)
+    search.hear(question, if is_yes { :yes } else { :no })
+    answers += 1
+  }
+
+  expect answers > wrong and search.ranking.order()[0] == wanted
 }
