@@ -23,6 +23,9 @@ type Conversation {
   listed: List<Sighting> = [],  // what the numbers on her screen stand for
   turned_down: Set<Int> = Set(),
 }
+  // Nothing but an answer changes the ranking, and no question is ever forgotten.
+  claim every method except [hear] { identical(@search.ranking, (old @search).ranking) }
+  claim every method { @search.asked.has_all((old @search).asked) }
 
 type Outcome = answered(Question, Answer) | found(Sighting) | gave_up
 
@@ -70,6 +73,20 @@ fn Conversation.show_entries(self, first: Int) {
 }
 
 fn Conversation.ask(edit self, order: [Int]) -> Question? {
+  claim if succeeds and result is some(question) {
+    not (old @search).asked.has(question) and @search.asked.has(question)
+  }
+
+  // A file is only offered if the latest look at the disk found it.
+  claim if succeeds and result is some(:is_it(file)) {
+    last Lookout.check(_, _, checked) returned some(_) and checked == file
+  }
+
+  // The choice allows for every file that's known to have gone.
+  claim every Search.next_question(_, _, missing) returned _ {
+    identical(missing, @lookout.missing)
+  }
+
   candidate = @candidate(order)
   question = @search.next_question(candidate?.file, @lookout.missing)
   text = match question {
@@ -146,6 +163,8 @@ fn Conversation.list_more(edit self, order: [Int]) {
 }
 
 fn Conversation.hear(edit self, question: Question, answer: Answer) {
+  claim if answer is :dont_know { identical(@search.ranking, (old @search).ranking) }
+
   @search.hear(question, answer)
   if question is :is_it(file) and answer is :no { _ = @turned_down.add(file) }
 }

@@ -4,11 +4,23 @@ import settings
 import system
 import zone
 import ./conversation { say }
+import ./ranking { Ranking }
+import ./search { Search }
 import ./survey { Survey, Surveyor }
 import ./wording
 
 // Searching never changes her files.
 claim never uses files except [files.read]
+
+// The ranking is only told what she has just typed, about the question that she was just asked.
+claim before Search.hear(_, question, answer) {
+  last wording.parse_reply returned some(:answer(typed))
+    and typed == answer
+    and last Search.next_question returned some(asked)
+    and asked == question
+}
+
+claim never uses Ranking.hear except [Search.hear]
 
 // Finds a half-remembered file by asking questions about it. It searches each FOLDER, or else your
 // home folder.
