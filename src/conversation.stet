@@ -31,6 +31,18 @@ type Outcome = answered(Question, Answer) | found(Sighting) | gave_up
 
 // Returns her file, if she finds it.
 pub fn hold(take survey: Survey, take local: Zone) -> Sighting? {
+  // However long it goes on, the search is never told to forget a question, so none comes twice.
+  claim before Search.next_question(search, _, _) {
+    every Search.next_question(_, _, _) returned earlier {
+      if earlier is some(question) { search.asked.has(question) }
+    }
+  }
+
+  // The file that she's given was there at the last look.
+  claim if succeeds and result is some(sighting) {
+    last Lookout.check returned seen and identical(seen, some(sighting))
+  }
+
   today = local.to_local(Clock.now()).date
   search = Search(Catalog(take survey.files, local, today))
   var conversation = Conversation { search, gaps: take survey.gaps, local, today }
@@ -153,6 +165,17 @@ fn Conversation.confirm(edit self, file: Int) -> Outcome? {
 
 // Adds to the end of the list, so that the numbers on her screen keep their meaning.
 fn Conversation.list_more(edit self, order: [Int]) {
+  claim identical(@listed[..(old @listed).size], (old @listed)[..])
+
+  // No file is added twice, or is what one of the listed files has just been seen to be.
+  claim any Lookout.identities(_, _, numbers) returned current {
+    numbers == (old @listed).map(sighting => sighting.file)
+      and every a in (old @listed).size..@listed.size {
+        not current.has(@listed[a].identity)
+          and every b in (old @listed).size..a { @listed[a].identity != @listed[b].identity }
+      }
+  }
+
   first = @listed.size
   shown = @listed.map(sighting => sighting.file)
   identities = @lookout.identities(@search.catalog.files, shown)

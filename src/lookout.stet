@@ -18,6 +18,10 @@ pub type Lookout { pub readonly missing: Set<Int> = Set() }
 pub fn Lookout.new() -> Lookout { Lookout {} }
 
 pub fn Lookout.check(edit self, files: [File], file: Int) -> Sighting? {
+  // The answer comes from the disk, and never from an earlier look.
+  claim last look_for(number, _) returned seen and number == file and identical(seen, result)
+  claim @missing.has(file) == (result is none)
+
   sighting = look_for(file, files[file])
   if sighting is none { _ = @missing.add(file) } else { _ = @missing.swap_remove(file) }
   sighting
@@ -30,6 +34,12 @@ pub fn Lookout.look_for_missing(edit self, files: [File]) {
 // Returns what these files are now. An earlier sighting won't do, since a file may have been linked
 // or saved again, and an inode that has been freed is soon given to another file.
 pub fn Lookout.identities(edit self, files: [File], numbers: [Int]) -> Set<Identity> {
+  claim every file in numbers {
+    any look_for(number, _) returned seen {
+      number == file and if seen is some(sighting) { result.has(sighting.identity) }
+    }
+  }
+
   var identities = Set<Identity>()
   for file in numbers {
     if @check(files, file) is some(sighting) { _ = identities.add(sighting.identity) }
@@ -58,8 +68,30 @@ pub fn Lookout.leaders(
     any look_for(_, _) returned seen { identical(seen, some(leader)) }
   }
 
+  // The list is only short if each file has gone, or is in it or in `except` under some name.
+  claim result.size <= count
+  claim result.size == count or every file in order {
+    any look_for(number, _) returned seen {
+      number == file
+        and if seen is some(sighting) {
+          except.has(sighting.identity)
+            or any leader in result { leader.identity == sighting.identity }
+        }
+    }
+  }
+
   var leaders = List<Sighting>(), seen = copy except
-  for file in order {
+  for at, file in order {
+    invariant every identity in seen {
+      except.has(identity) or any leader in leaders { leader.identity == identity }
+    }
+
+    invariant every done in order[..at] {
+      any look_for(number, _) returned found {
+        number == done and if found is some(sighting) { seen.has(sighting.identity) }
+      }
+    }
+
     invariant seen.has_all(except)
     invariant every a in 0..leaders.size {
       seen.has(leaders[a].identity)
