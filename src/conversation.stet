@@ -58,6 +58,13 @@ pub fn hold(take survey: Survey, take local: Zone) -> Sighting? {
 pub fn say(text: Str) { io.write_stdout("{text}\n") }
 
 fn Conversation.take_turn(edit self) -> Outcome {
+  claim if succeeds and result is :answered(question, answer) {
+    last wording.parse_reply returned some(:answer(typed))
+      and typed == answer
+      and last Search.next_question returned some(asked)
+      and asked == question
+  }
+
   @lookout.look_for_missing(@search.catalog.files)
   order = @search.ranking.order()
   @listed = @lookout.leaders(@search.catalog.files, order, leader_count)

@@ -16,6 +16,11 @@ pub fn identity_of(metadata: Metadata) -> Identity {
   Identity { device: metadata.device, inode: metadata.inode }
 }
 
+// Files on two disks can have the same inode, and mustn't be taken for one.
+pub proof fn identity_tells_files_apart(a: Metadata, b: Metadata) {
+  claim (identity_of(a) == identity_of(b)) == a.is_same_file(b)
+}
+
 // Each name is an absolute path, as `system.decode_file_name` spells it.
 pub data File { identity: Identity, names: List<Text>, saved: Moment }
 
