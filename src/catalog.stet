@@ -3,7 +3,6 @@ import time { Date }
 import zone { Zone }
 import ./clues { Clue }
 import ./days { Diary }
-import ./names
 import ./ranking { Truth }
 import ./survey { File }
 
@@ -60,11 +59,19 @@ fn Numbering.profile_of(edit self, file: File, day_clues: [Clue]) -> Profile {
 
 // She may or may not say that the word "pdf" is in the name "scores.pdf". That's no reason to ask
 // about the word, so this waits until all the clues have their numbers.
-fn Profile.allow_endings_as_words(edit self, file: File, numbering: Numbering) {
-  for name in file.names {
-    ending = names.parts_of(name).ending else continue
-    number = numbering.numbers.get(:word(ending)) else continue
-    if not @always.has(number) { _ = @sometimes.push_unique(number) }
+fn Numbering.allow_endings_as_words(self, edit profiles: List<Profile>) {
+  word_for = @numbers.map((clue, _) => match clue {
+    :ending(ending) => @numbers.get(:word(ending))
+    :kind(kind) => @numbers.get(:word(kind.endings))  // A kind with one ending stands in for it.
+    else => none
+  })
+
+  for edit profile in profiles {
+    words = profile.always.filter_map(clue => word_for[clue])
+      + profile.sometimes.filter_map(clue => word_for[clue])
+    for word in words {
+      if not profile.always.has(word) { _ = profile.sometimes.push_unique(word) }
+    }
   }
 }
 
@@ -85,8 +92,7 @@ pub fn Catalog.new(take files: List<File>, local: Zone, today: Date) -> Catalog 
     profiles.push(numbering.profile_of(files[file], day_clues))
   }
 
-  for file, edit profile in profiles { profile.allow_endings_as_words(files[file], numbering) }
-
+  numbering.allow_endings_as_words(edit profiles)
   Catalog { files, clues: numbering.numbers.keys(), profiles }
 }
 

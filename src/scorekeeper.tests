@@ -8,7 +8,7 @@ pub table Folder | path: Str               | words: Str {
   home           | "/ann"                  | "ann"
   club           | "/ann/Club"             | "ann club"
   league         | "/ann/Club/league 2026" | "ann club league 2026"
-  papers         | "/ann/old.PDF"          | "ann old pdf"
+  papers         | "/ann/bak.PDF"          | "ann bak pdf"
   trash          | "/ann/.trash"           | "ann trash"
 }
 
