@@ -35,15 +35,19 @@ After each answer it shows the leading files, and the folders that it couldn't s
 It exits with 0 if you found your file, with 1 if you didn't, and with 2 for trouble, such as having no files because a folder couldn't be read. A million files took about 7 seconds and 400 MB to survey from a warm cache, and each answer then took a twentieth of a second.
 
 ## What's proved
-- An answer adds at most 5 points of doubt to a file, even if you turn that very file down. The ranking always has every file once, in order of doubt.
-- An answer adds at least 3 points to each file that it's wrong about, and none to the others, so two right answers outweigh one wrong one. Working out which files it's wrong about is only tested.
-- "Don't know" changes no file's doubt.
-- The search never chooses the same question twice, or offers the same file twice. That different questions read differently is only tested.
-- No two of the leading files have the same device and inode, and each was looked for as the list was made. The look itself is only tested.
-- The program can only read from the disk, and never changes a file. The compiler checks this.
+- **A wrong answer doesn't lose your file.** The ranking always has every surveyed file once, in order of doubt. An answer adds 3 to 5 points of doubt to each file that it's wrong about, even if you turn that very file down, and none to the others, so two right answers outweigh one wrong one. No file starts more than 8 points behind. The proof takes each file's right answers from the catalog. Working those out is only tested, apart from how many days "the past week", month, three years and ten years cover.
+- **"Don't know" changes no file's doubt.** Nothing but an answer changes the ranking, and it's only given the answer that was just read, about the question that was just chosen. Reading your words as yes, no or don't know is only tested.
+- **No question is chosen twice in a run,** and that includes an offer. That different questions read differently is only tested, and so is offering two files once after they've been linked.
+- **A file is looked for before it's shown.** Each listed file was found as its part of the list was made. A file is only offered, or given to you at the end, if the latest look found it. The look itself is only tested.
+- **A file is listed once.** No two of the leading files have the same device and inode, and `more` adds none that a listed file has at that moment. The search for files to list only stops short when all the others have gone or are listed. That it keeps the ranking's order, and what's printed, are only tested.
+- **Files that are known to have gone are passed to the choice of question.** That it then ignores them is only tested.
+- **Every FOLDER is handed to the survey.** What the survey does with it is only tested.
+- **The program can only read from the disk,** and never changes a file. The compiler checks this.
+
+These are about runs that don't crash. Indexes and arithmetic that the compiler can't prove safe are checked at run time.
 
 ## What's only tested
-- The survey: links, mounts, odd names, very deep folders, and naming each folder that can't be read. Failing disks are tested in a simulation.
-- A file is checked again before it's offered, and when you pick it.
-- The questions narrow things down. test/play.py finds files among 50,000 in about 20 answers, with one of them wrong.
-- The conversation, which joins the proved parts together.
+- **The survey, and naming each folder that wasn't searched.** It's compared with a model on drawn trees that have links, a locked folder, several FOLDERs and a failing disk. Mounts have examples on a simulated disk. test/run.sh tries odd names, very deep folders and unreadable ones on a real disk. As root it needs `setpriv` for the last, and is reported as skipped without it.
+- **Which files an answer is wrong about.** On drawn trees, each question's right answers are compared with those of a model that reads only the question's words (src/scorekeeper.tests).
+- **What's on the screen.** In drawn conversations, while files are moved, saved again and linked, a model checks each list, each offer and the ending, and that each question is new and divides the files (src/referee.tests).
+- **The questions narrow things down.** test/play.py finds files among 50,000 in about 20 answers, with one of them wrong.
