@@ -105,6 +105,16 @@ test "a file that she turned down can still be picked" with scenarios {
   })
 }
 
+test "a mistaken yes to an offer doesn't lose her file" with scenarios {
+  with_home(() => {
+    findit = start_command("/home/ann/club/league")
+    expect skip_to_offer(findit) == "/home/ann/club/league/scores.ods"
+    _ = reply(findit, "yes")
+    expect findit.exit_code() is none
+    expect reply(findit, "2") == "Found it: /home/ann/club/league/fixtures.odt\n"
+  })
+}
+
 test "a file that goes during the search is neither listed nor offered" with scenarios {
   with_home(() => {
     findit = start_command("")
