@@ -115,6 +115,19 @@ test "a mistaken yes to an offer doesn't lose her file" with scenarios {
   })
 }
 
+test "whichever question she gets wrong, she can still have any of her files" with scenarios {
+  with_home(() => {
+    (path, _) = home[each(0..6)]
+    turn = each(0..questions(run_command("", input: "?\n".repeat(100)).stdout).size)
+    typed = "{"?\n".repeat(turn)}{each("yes", "no")}\nmore\n"
+
+    shown = run_command("", input: typed).stdout
+    expect listing(shown).last_items(6).find_where(line => line.contains(path)) is some(at)
+      and run_command("", input: "{typed}{at + 1}\n").stdout
+        .ends_with("Found it: /home/ann/{path}\n")
+  })
+}
+
 test "a file that goes during the search is neither listed nor offered" with scenarios {
   with_home(() => {
     findit = start_command("")
