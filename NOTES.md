@@ -2,7 +2,7 @@
 
 ## Open questions about the spec
 - **Can "no" to "Is it this file?" be the mistaken answer?** Taken as yes. The file isn't offered again, since no question is repeated, but it stays in the list and can be picked by its number.
-- **Can "yes" to "Is it this file?" be the mistaken answer?** Taken as no, since she can see the file's whole path. It ends the search, and she would have to start again.
+- **Can picking a number be the mistaken answer?** Taken as no, since it's her own choice and answers no question. It ends the search at once.
 - **When does it say which folders it couldn't search?** All of them after the survey, and the first few again after every answer.
 - **Is a file "still there" once it has been saved again?** Taken as yes, even where the editor put a new file under the old name.
 
@@ -28,6 +28,7 @@
 - A link to a folder isn't followed, and a mount with no storage, such as /proc, isn't entered. Each is reported as not searched, unless its folder was searched anyway, and can be named as a FOLDER.
 - Each "don't know" makes further questions on that topic less likely.
 - A file is offered once it's as likely as all the others that haven't been offered, or when no question would tell more.
+- A "yes" to an offer only ends the search once she repeats it, or her input ends. If she gives another answer instead, only that one counts.
 - Files that become one during the search, by being linked, are listed and offered as one from then on. If a file's names come to lead to different files, it keeps those that lead to the original, or else its first.
 - The survey is made once. A file that's moved or renamed after it counts as gone, until it's back under a name that it had. A question about what else was saved that day may still mention it.
 - A reply that isn't understood, or is blank, brings the help and leaves the question open.

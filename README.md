@@ -32,6 +32,8 @@ After each answer it shows the leading files, and the folders that it couldn't s
 | `folders` | list every folder that wasn't searched, and why |
 | `quit` or Ctrl-D | give up |
 
+If you say yes to a file, it waits while you open it. Say yes again (or Ctrl-D) to finish, or no to go on looking.
+
 It exits with 0 if you found your file, with 1 if you didn't, and with 2 for trouble, such as having no files because a folder couldn't be read. A million files took about 7 seconds and 400 MB to survey from a warm cache, and each answer then took a twentieth of a second.
 
 ## What's proved

@@ -22,6 +22,7 @@ type Conversation {
   lookout: Lookout = Lookout(),
   listed: List<Sighting> = [],  // what the numbers on her screen stand for
   turned_down: Set<Int> = Set(),
+  accepted: Int? = none,  // the file on offer, once she has said yes to it
 }
   // Nothing but an answer changes the ranking, and no question is ever forgotten.
   claim every method except [hear] { identical(@search.ranking, (old @search).ranking) }
@@ -79,6 +80,7 @@ fn Conversation.take_turn(edit self) -> Outcome {
   if wording.gap_reminder(@gaps) is some(reminder) { say(reminder) }
 
   question = @ask(order)
+  @accepted = none
   loop {
     if @read_reply(question, order) is some(outcome) { return outcome }
   }
@@ -139,6 +141,7 @@ fn Conversation.read_reply(edit self, question: Question?, order: [Int]) -> Outc
   io.write_stdout("> ")
   line = io.read_stdin_line(system.no_limit) else {
     say("")
+    if @accepted is some(file) and @confirm(file) is some(found) { return found }
     return :gave_up
   }
 
@@ -158,8 +161,15 @@ fn Conversation.read_reply(edit self, question: Question?, order: [Int]) -> Outc
   none
 }
 
-fn Conversation.outcome_of(edit self, question: Question, answer: Answer) -> Outcome {
-  if question is :is_it(file) and answer is :yes and @confirm(file) is some(found) { return found }
+// A yes to an offer may be her one mistake, so she has a chance to take it back.
+fn Conversation.outcome_of(edit self, question: Question, answer: Answer) -> Outcome? {
+  if question is :is_it(file) and answer is :yes and @confirm(file) is some(found) {
+    if @accepted == file { return found }
+    @accepted = file
+    say("Open it to be sure. Then type yes to finish, or no to go on looking.")
+    return none
+  }
+
   :answered(question, answer)
 }
 

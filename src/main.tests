@@ -5,7 +5,7 @@ import time
 import server/scenarios { HostProcess, main_host, run_command, start_command }
 import server/scenarios { becomes_true, remove_file }
 import ./ranking { Answer }
-import ./referee { Referee }
+import ./referee { Referee, make_sure }
 import ./scorekeeper { Name, Scorekeeper, Sketch }
 
 const home: [(Str, Str); 6] = [
@@ -76,6 +76,7 @@ test "a whole search" with scenarios {
       "Is it /home/ann/club/league/scores.ods?",
       "> ",
     ]
+    expect reply(findit, "yes") == make_sure
     expect reply(findit, "yes") == "Found it: /home/ann/club/league/scores.ods\n"
     expect findit.exit_code() == 0
   })
@@ -112,6 +113,16 @@ test "a mistaken yes to an offer doesn't lose her file" with scenarios {
     _ = reply(findit, "yes")
     expect findit.exit_code() is none
     expect reply(findit, "2") == "Found it: /home/ann/club/league/fixtures.odt\n"
+  })
+}
+
+test "a yes that she takes back leaves no trace" with scenarios {
+  with_home(() => {
+    correction = each("no", "?", "quit")
+    direct = run_command("/home/ann/club/league", input: "{correction}\n")
+    corrected = run_command("/home/ann/club/league", input: "yes\n{correction}\n")
+    expect corrected.stdout.replace(make_sure, "") == direct.stdout
+    expect corrected.exit_code == 1
   })
 }
 
@@ -318,9 +329,14 @@ fn change_files(edit referee: Referee, names: [Name], step: Step) {
   }
 }
 
-// Returns false if the search has ended. She holds back a yes that would end it.
+// Returns false if the search has ended. She holds back the second yes to an offer, which would end
+// it.
 fn give_answer(findit: HostProcess, edit referee: Referee, answer: Answer) -> Bool {
-  if answer is :yes and referee.ending_for_yes() is not none { return true }
+  if answer is :yes and referee.ending_for_yes() is not none {
+    if referee.accept() { expect reply(findit, "yes") == make_sure }
+    return true
+  }
+
   text = reply(findit, match answer {
     :yes => "yes"
     :no => "no"
@@ -362,6 +378,7 @@ fn converse(keeper: Scorekeeper, steps: [Step], last_pick: Int) {
   }
 
   (last_words, ending) = if referee.ending_for_yes() is some(found) and last_pick == 0 {
+    expect give_answer(findit, edit referee, :yes)
     ("yes", found)
   } else if referee.ending_for_pick(last_pick) is some(found) {
     ("{last_pick}", found)

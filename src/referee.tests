@@ -4,6 +4,8 @@ import time { Date }
 import ./ranking { Answer }
 import ./scorekeeper { Name, Scorekeeper, between, spoken }
 
+pub const make_sure = "Open it to be sure. Then type yes to finish, or no to go on looking.\n> "
+
 // What a name leads to now. An inode that has been freed may be used again.
 data Contents { inode: Int, day: Date }
 
@@ -19,6 +21,7 @@ pub type Referee {
   listed: List<Int> = [],
   asked: Set<Text> = Set(),
   offered: List<Int> = [],
+  accepted: Set<Int> = Set(),
   turned_down: Set<Int> = Set(),
   question: Text? = none,
 }
@@ -138,10 +141,13 @@ pub fn Referee.check_more(edit self, screen: Str) {
 // Returns how the search has to end if she picks this number, or none if it has to go on.
 pub fn Referee.ending_for_pick(self, place: Int) -> Text? { @ending(try @listed.get(place - 1)) }
 
-// The same, if she says yes.
+// The same, if she says yes and stands by it.
 pub fn Referee.ending_for_yes(self) -> Text? {
   if @is_offering() { @ending(@offered[@offered.size - 1]) } else { none }
 }
+
+// Notes a yes to the offer, and returns whether it's her first.
+pub fn Referee.accept(edit self) -> Bool { @accepted.add(@offered[@offered.size - 1]) }
 
 fn Referee.ending(self, file: Int) -> Text? {
   paths = (try @entry(file)).names.map(name => name.path())

@@ -77,9 +77,12 @@ def play(path, days, wrong):
 
             assert line not in asked, f"asked twice: {line}"
             assert len(asked) < MOST_ANSWERS, f"no sign of {path} after {asked}"
-            # A yes to another file would end the search, and she can see that it isn't hers.
-            slips = len(asked) == wrong and not line.startswith("Is it /")
-            print("yes" if is_true(line, path, days) != slips else "no", file=program.stdin, flush=True)
+            right = is_true(line, path, days)
+            answers = [right != (len(asked) == wrong)]
+            if answers[0] and line.startswith("Is it /"):
+                answers.append(right)  # She opens it, and sees whether it's hers.
+            for answer in answers:
+                print("yes" if answer else "no", file=program.stdin, flush=True)
             asked.append(line)
     raise AssertionError(f"the program gave up on {path}")
 
