@@ -177,6 +177,19 @@ test "a file that's back is no longer said to be left out, however low it ranks"
   })
 }
 
+test "saving her file again doesn't swap it for its backup" with scenarios {
+  with_home(() => {
+    sheet: Path = "/home/ann/club/league/scores.ods"
+    main_host().run_function(() => file_details.make_hard_link(sheet, "/home/ann/club/league/.old"))
+    findit = start_command("/home/ann/club/league")
+    expect skip_to_offer(findit) == "/home/ann/club/league/scores.ods"
+    expect reply(findit, "yes") == make_sure
+
+    main_host().run_function(() => io.save(sheet, "new scores"))
+    expect reply(findit, "yes") == "Found it: /home/ann/club/league/scores.ods\n"
+  })
+}
+
 test "two files that have become one are offered once" with scenarios {
   with_home(() => {
     findit = start_command("/home/ann/club/league")
