@@ -190,6 +190,45 @@ test "saving her file again doesn't swap it for its backup" with scenarios {
   })
 }
 
+type Change = nothing | save | move_away_or_back
+
+fn Change.make(self, name: Str) {
+  (path, away) = (system.any_path(name), system.any_path("{name}~"))
+  main_host().run_function(() => match self {
+    :nothing => {}
+    :save => io.save(path, "new")
+    :move_away_or_back => if io.exists(path) {
+      io.rename(path, away)
+    } else {
+      io.rename(away, path)
+    }
+  })
+}
+
+fn is_there(name: Str) -> Bool {
+  main_host().run_function(() => io.exists(system.any_path(name)))
+}
+
+fn first_listed(text: Str) -> Text { listing(text)[0].words().list()[1] }
+
+test "whatever happens to a file's names, she gets the one that she chose if it's there"
+    with scenarios {
+  scenarios.run(main, autostart: false, settings: ["TZ=UTC"], () => {
+    names = ["/ann/b", each("/ann/.a", "/ann/c")]
+    scenarios.write_file("/ann/b", "")
+    main_host().run_function(() => file_details.make_hard_link("/ann/b", system.any_path(names[1])))
+    findit = start_command("/ann")
+    first = first_listed(screen(findit))
+
+    Change.all[each(0..3)].make(names[each(0..2)])
+    shown = first_listed(reply(findit, "?"))
+    if is_there(first) { expect shown == first }
+
+    Change.all[each(0..3)].make(names[each(0..2)])
+    if is_there(shown) { expect reply(findit, "1").starts_with("Found it: {shown}\n") }
+  })
+}
+
 test "two files that have become one are offered once" with scenarios {
   with_home(() => {
     findit = start_command("/home/ann/club/league")
