@@ -29,7 +29,7 @@
 - Each "don't know" makes further questions on that topic less likely.
 - A file is offered once it's as likely as all the others that haven't been offered, or when no question would tell more.
 - A "yes" to an offer only ends the search once she repeats it, or her input ends. If she gives another answer instead, only that one counts.
-- Files that become one during the search, by being linked, are listed and offered as one from then on. If a file's names come to lead to different files, it keeps those that lead to the original, or else its first.
+- Files that become one during the search, by being linked, are listed and offered as one from then on. If a file's names come to lead to different files, it goes with its first visible name, or else its first. When she picks it or says yes, she gets the name that she was shown, if that's still there.
 - The survey is made once. A file that's moved or renamed after it counts as gone, until it's back under a name that it had. A question about what else was saved that day may still mention it.
 - A reply that isn't understood, or is blank, brings the help and leaves the question open.
 - In a name, control characters and bytes that aren't UTF-8 are shown as `\xNN`, and a backslash is doubled.

@@ -78,10 +78,9 @@ test "either answer is right about a word that's only the file's ending" {
 // The files are saved just after her midnight, which is the day before in UTC.
 fn catalog_in_tokyo(keeper: Scorekeeper) -> Catalog {
   tokyo = zone.parse_posix("JST-9") else panic("it's a valid rule")
-  files = List.filled_by(keeper.files.size, inode => File {
-    identity: survey.Identity { device: 1, inode },
-    names: keeper.files[inode].names.map(name => name.path()),
-    saved: keeper.files[inode].day.start_of_day() - 9h,
+  files = keeper.files.map(file => File {
+    names: file.names.map(name => name.path()),
+    saved: file.day.start_of_day() - 9h,
   })
 
   Catalog(files, tokyo, keeper.today)

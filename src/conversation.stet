@@ -22,7 +22,8 @@ type Conversation {
   lookout: Lookout = Lookout(),
   listed: List<Sighting> = [],  // what the numbers on her screen stand for
   turned_down: Set<Int> = Set(),
-  accepted: Int? = none,  // the file on offer, once she has said yes to it
+  offer: Sighting? = none,  // the file that the open question offers
+  is_offer_accepted: Bool = false,
 }
   // Nothing but an answer changes the ranking, and no question is ever forgotten.
   claim every method except [hear] { identical(@search.ranking, (old @search).ranking) }
@@ -80,7 +81,6 @@ fn Conversation.take_turn(edit self) -> Outcome {
   if wording.gap_reminder(@gaps) is some(reminder) { say(reminder) }
 
   question = @ask(order)
-  @accepted = none
   loop {
     if @read_reply(question, order) is some(outcome) { return outcome }
   }
@@ -110,10 +110,13 @@ fn Conversation.ask(edit self, order: [Int]) -> Question? {
 
   candidate = @candidate(order)
   question = @search.next_question(candidate?.file, @lookout.missing)
+  @offer = if question is some(:is_it(_)) { candidate } else { none }
+  @is_offer_accepted = false
+
   text = match question {
     some(:about(clue)) => @search.catalog.clues[clue].question(@today)
     some(:is_it(_)) => {
-      offered = candidate else panic("only the candidate is offered")
+      offered = @offer else panic("only the candidate is offered")
       "Is it {names.printable(offered.names[0])}?"
     }
     none => "I have no questions left. Type a file's number, more or quit."
@@ -141,7 +144,7 @@ fn Conversation.read_reply(edit self, question: Question?, order: [Int]) -> Outc
   io.write_stdout("> ")
   line = io.read_stdin_line(system.no_limit) else {
     say("")
-    if @accepted is some(file) and @confirm(file) is some(found) { return found }
+    if @is_offer_accepted and @confirm_offer() is some(found) { return found }
     return :gave_up
   }
 
@@ -150,7 +153,7 @@ fn Conversation.read_reply(edit self, question: Question?, order: [Int]) -> Outc
       if question is some(asked) { return @outcome_of(asked, answer) }
       say("Type a file's number, more or quit.")
     }
-    some(:pick(place)) if 1 <= place <= @listed.size => return @confirm(@listed[place - 1].file)
+    some(:pick(place)) if 1 <= place <= @listed.size => return @confirm(@listed[place - 1])
     some(:pick(_)) => say("The list goes from 1 to {@listed.size}.")
     some(:more) => @list_more(order)
     some(:folders) => say(wording.all_gaps(@gaps))
@@ -163,9 +166,9 @@ fn Conversation.read_reply(edit self, question: Question?, order: [Int]) -> Outc
 
 // A yes to an offer may be her one mistake, so she has a chance to take it back.
 fn Conversation.outcome_of(edit self, question: Question, answer: Answer) -> Outcome? {
-  if question is :is_it(file) and answer is :yes and @confirm(file) is some(found) {
-    if @accepted == file { return found }
-    @accepted = file
+  if answer is :yes and @confirm_offer() is some(found) {
+    if @is_offer_accepted { return found }
+    @is_offer_accepted = true
     say("Open it to be sure. Then type yes to finish, or no to go on looking.")
     return none
   }
@@ -173,9 +176,12 @@ fn Conversation.outcome_of(edit self, question: Question, answer: Answer) -> Out
   :answered(question, answer)
 }
 
+fn Conversation.confirm_offer(edit self) -> Outcome? { @confirm(try @offer) }
+
 // The file may have gone while she was thinking.
-fn Conversation.confirm(edit self, file: Int) -> Outcome? {
-  if @lookout.check(@search.catalog.files, file) is some(sighting) { return :found(sighting) }
+fn Conversation.confirm(edit self, chosen: Sighting) -> Outcome? {
+  current = @lookout.check(@search.catalog.files, chosen.file, chosen.names[0])
+  if current is some(sighting) { return :found(sighting) }
   say("That file has just gone, or can't be reached any more.")
   none
 }

@@ -3,7 +3,7 @@
 import ./names
 import ./survey { File, Identity }
 
-// A file as it is now, with the names that still lead to it, visible ones first.
+// A file as it is now, with the names that still lead to it. The first is the one to show.
 pub type Sighting {
   pub readonly file: Int,
   pub readonly identity: Identity,
@@ -17,12 +17,13 @@ pub type Lookout { pub readonly missing: Set<Int> = Set() }
 
 pub fn Lookout.new() -> Lookout { Lookout {} }
 
-pub fn Lookout.check(edit self, files: [File], file: Int) -> Sighting? {
+// If she has chosen the file by a name, that name comes first.
+pub fn Lookout.check(edit self, files: [File], file: Int, chosen_name: Str? = none) -> Sighting? {
   // The answer comes from the disk, and never from an earlier look.
   claim last look_for(number, _) returned seen and number == file and identical(seen, result)
   claim @missing.has(file) == (result is none)
 
-  sighting = look_for(file, files[file])
+  sighting = look_for(file, files[file], chosen_name)
   if sighting is none { _ = @missing.add(file) } else { _ = @missing.swap_remove(file) }
   sighting
 }
@@ -107,21 +108,20 @@ pub fn Lookout.leaders(
   leaders
 }
 
-fn look_for(number: Int, file: File) -> Sighting? {
+fn look_for(number: Int, file: File, chosen_name: Str? = none) -> Sighting? {
   // A name that can't be checked, for whatever reason, isn't known to be there.
-  present = file.names.filter_map(name => {
+  var present = file.names.filter_map(name => {
     metadata = try (survey.metadata_at(name) catch _ { none })
     if metadata.kind is :file { (name, metadata) } else { none }
   })
 
   // Many editors save by putting a new file under the old name, and to her that's the same file.
-  (_, current) = try (present.first_where(
-    ((_, metadata)) => survey.identity_of(metadata) == file.identity
-  ) else present.first())
+  // So if its names have parted, it goes with the one that she sees.
+  present.sort_by(((name, _)) => (chosen_name != name[..], names.is_hidden(name)))
+  (_, current) = try present.first()
 
-  var kept =
+  kept =
     present.filter(((_, metadata)) => metadata.is_same_file(current)).map(((name, _)) => "{name}")
-  kept.sort_by(name => names.is_hidden(name))
   Sighting {
     file: number,
     identity: survey.identity_of(current),

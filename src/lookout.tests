@@ -38,8 +38,8 @@ test "a file is listed under the names that it still has" {
   var lookout = Lookout()
   expect lookout.listing(files) == [".a", "b", "c/d"]
 
-  io.save("home/a", "something else")
-  expect lookout.listing(files) == [".a", "b", "c/d"]
+  io.save("home/a", "new scores")
+  expect lookout.listing(files) == ["a=z", "b", "c/d"]
 }
 
 test "a file that an editor saved again is still there" {

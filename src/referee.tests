@@ -9,32 +9,31 @@ pub const make_sure = "Open it to be sure. Then type yes to finish, or no to go 
 // What a name leads to now. An inode that has been freed may be used again.
 data Contents { inode: Int, day: Date }
 
-// A file as it is now, with its visible names first.
+// A file as it is now, with the name that she sees first.
 data Entry { file: Int, contents: Contents, names: List<Name> }
 
 pub type Referee {
   keeper: Scorekeeper,
-  surveyed_inodes: List<Int>,
   doubts: List<Int>,
   disk: Map<Name, Contents>,
   stored_away: Map<Name, Contents> = Map(),
-  listed: List<Int> = [],
+  listed: List<Entry> = [],
   asked: Set<Text> = Set(),
-  offered: List<Int> = [],
+  offered: List<Entry> = [],
   accepted: Set<Int> = Set(),
   turned_down: Set<Int> = Set(),
   question: Text? = none,
 }
 
 // Of two files from one day, the earlier in the keeper's list has to be the newer.
-pub fn Referee.new(take keeper: Scorekeeper, take inodes: List<Int>) -> Referee {
+pub fn Referee.new(take keeper: Scorekeeper, inodes: [Int]) -> Referee {
   var disk = Map<Name, Contents>()
   for at, file in keeper.files {
     for name in file.names { disk[name] = Contents { inode: inodes[at], day: file.day } }
   }
 
   doubts = keeper.files.map(file => if file.is_hidden() { 8 } else { 0 })
-  Referee { keeper, surveyed_inodes: inodes, doubts, disk }
+  Referee { keeper, doubts, disk }
 }
 
 pub fn Referee.is_there(self, name: Name) -> Bool { @disk.has(name) }
@@ -51,12 +50,12 @@ pub fn Referee.save_again(edit self, name: Name, inode: Int) {
 
 pub fn Referee.link(edit self, name: Name, to: Name) { @disk[name] = @disk[to] }
 
-fn Referee.entry(self, file: Int) -> Entry? {
-  present = @keeper.files[file].names.filter(name => @disk.has(name))
-  main = try (present.first_where(name => @disk[name].inode == @surveyed_inodes[file])
-    else present.first())
-  names = present.filter(name => @disk[name] == @disk[main])
-  Entry { file, contents: @disk[main], names: names.sorted_by(name => name.folder is :trash) }
+fn Referee.entry(self, file: Int, chosen: Name? = none) -> Entry? {
+  var present = @keeper.files[file].names.filter(name => @disk.has(name))
+  present.sort_by(name => name.folder is :trash)
+  present.sort_by(name => chosen != name)
+  contents = @disk[try present.first()]
+  Entry { file, contents, names: present.filter(name => @disk[name] == contents) }
 }
 
 fn Referee.order(self) -> List<Int> {
@@ -70,14 +69,14 @@ fn Referee.extend_list(edit self, count: Int) -> List<Text> {
   var lines = List<Text>()
   for file in @order() {
     entry = @entry(file) else continue
-    is_listed = @listed.any(other => @entry(other)?.contents == entry.contents)
+    is_listed = @listed.any(other => @entry(other.file)?.contents == entry.contents)
     if is_listed or lines.size == count { continue }
 
     var notes = "saved {spoken(entry.contents.day)}"
     if entry.names.size > 1 { notes.add(", 1 other name") }
     if @turned_down.has(file) { notes.add(", you said no") }
     lines.push("  {@listed.size + 1}. {entry.names[0].path()} ({notes})")
-    @listed.push(file)
+    @listed.push(entry)
   }
 
   lines
@@ -97,7 +96,11 @@ pub fn Referee.check_turn(edit self, screen: Str) -> Bool {
 
   // It has to know of the files that would have been listed if they hadn't gone.
   order = @order()
-  last = if list.size < 5 { order.size } else { order.find(@listed[4]) else panic("it's listed") }
+  last = if list.size < 5 {
+    order.size
+  } else {
+    order.find(@listed[4].file) else panic("it's listed")
+  }
 
   known_gone = order[..last].filter(file => @entry(file) is none)
   left_out = lines.filter_map(line => (try line.strip_prefix("Left out: ")).cut(' ').0.to_int())
@@ -108,7 +111,7 @@ pub fn Referee.check_turn(edit self, screen: Str) -> Bool {
 }
 
 fn Referee.check_question(edit self, question: Str, contenders: [Int]) {
-  offered_now = @offered.filter_map(file => @entry(file)?.contents)
+  offered_now = @offered.filter_map(offer => @entry(offer.file)?.contents)
   unoffered =
     @order().filter_map(file => @entry(file)).filter(entry => not offered_now.has(entry.contents))
   if question.starts_with("I have no questions left") {
@@ -121,7 +124,7 @@ fn Referee.check_question(edit self, question: Str, contenders: [Int]) {
   @question = question
   if @is_offering() {
     expect unoffered.first() is some(best) and question == "Is it {best.names[0].path()}?"
-    @offered.push(unoffered[0].file)
+    @offered.push(unoffered[0])
   } else {
     answers = contenders.map(file => @keeper.answer(question, file))
     expect answers.any(answer => answer != answers[0])
@@ -147,10 +150,10 @@ pub fn Referee.ending_for_yes(self) -> Text? {
 }
 
 // Notes a yes to the offer, and returns whether it's her first.
-pub fn Referee.accept(edit self) -> Bool { @accepted.add(@offered[@offered.size - 1]) }
+pub fn Referee.accept(edit self) -> Bool { @accepted.add(@offered[@offered.size - 1].file) }
 
-fn Referee.ending(self, file: Int) -> Text? {
-  paths = (try @entry(file)).names.map(name => name.path())
+fn Referee.ending(self, chosen: Entry) -> Text? {
+  paths = (try @entry(chosen.file, chosen.names[0])).names.map(name => name.path())
   "Found it: {paths.join("\nAlso named: ")}\n"
 }
 
@@ -158,7 +161,7 @@ pub fn Referee.hear(edit self, answer: Answer) {
   question = @question else panic("nothing was asked")
   if answer is :dont_know { return }
 
-  on_offer = if @is_offering() { @offered.last() } else { none }
+  on_offer = if @is_offering() { @offered.last()?.file } else { none }
   if on_offer is some(file) and answer is :no { _ = @turned_down.add(file) }
   for file in 0..@doubts.size {
     is_wrong = if on_offer is some(offered) {

@@ -22,7 +22,7 @@ pub proof fn identity_tells_files_apart(a: Metadata, b: Metadata) {
 }
 
 // Each name is an absolute path, as `system.decode_file_name` spells it.
-pub data File { identity: Identity, names: List<Text>, saved: Moment }
+pub data File { names: List<Text>, saved: Moment }
 
 pub fn File.visible_name(self) -> Str? { @names.first_where(name => not names.is_hidden(name)) }
 
@@ -127,9 +127,8 @@ fn Surveyor.follow(edit self, link: Str) {
 }
 
 fn Surveyor.add_name(edit self, path: Str, metadata: Metadata) {
-  identity = identity_of(metadata)
   saved = metadata.modified.moment()
-  @files.get_or_insert(identity, File { identity, names: [], saved }).names.push(path)
+  @files.get_or_insert(identity_of(metadata), File { names: [], saved }).names.push(path)
 }
 
 fn Surveyor.note_gap(edit self, folder: Str, obstacle: Obstacle) { @gaps[folder] = obstacle }
