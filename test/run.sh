@@ -60,6 +60,15 @@ run 0 '1\n' deep
 expect_text 'd/buried.ods'
 rm -rf deep
 
+# A link whose path is only just short enough.
+touch target.ods
+long=$here/long
+while [ ${#long} -lt 4000 ]; do long=$long/a-folder-with-a-long-name; done
+mkdir -p "$long"
+ln -s "$here/target.ods" "$long/link.ods"
+run 0 '1\n' long
+expect_text "Found it: $long/link.ods"
+
 run 1 '' elsewhere
 expect_text 'I found 0 files.'
 run 2 '' missing
