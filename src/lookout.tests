@@ -65,3 +65,34 @@ test "two files that have become one are listed once" {
   var lookout = Lookout()
   expect lookout.listing(files) == ["a=z=.a", "b"]
 }
+
+test "at any length of path, a file that the survey found is there until it's changed" {
+  // A byte that isn't UTF-8 takes more room in a name than it does on the disk.
+  step = system.decode_file_name(List.filled(199, each(u8('d'), 0xff)))
+  name = "n".repeat(each(1, 83, 84, 85, 255))
+  is_link = each(false, true)
+
+  Fs.files["target"] = []
+  io.make_folders("home")
+  if is_link {
+    file_details.make_symlink("/here/target", "home/{name}")
+  } else {
+    io.save("home/{name}", "")
+  }
+
+  // Each step adds 200 bytes, so 20 of them and a name of 84 make the longest that Linux takes.
+  for _ in 0..each(0..22) {
+    io.make_folders("outer")
+    io.rename("home", "outer/{step}")
+    io.rename("outer", "home")
+  }
+
+  var surveyor = survey.Surveyor(), lookout = Lookout()
+  surveyor.search("home")
+  found = surveyor.finish()
+  if found.gaps is [gap] {
+    expect is_link and system.raw_name_bytes(gap.folder).size >= 4096
+  } else {
+    expect found.files.size == 1 and lookout.check(found.files, 0) is not none
+  }
+}
