@@ -80,7 +80,7 @@ test "at any length of path, a file that the survey found is there until it's ch
     io.save("home/{name}", "")
   }
 
-  // Each step adds 200 bytes, so 20 of them and a name of 84 make the longest that Linux takes.
+  // Each step adds 200 bytes, so 20 of them and a name of 83 make 4,094, a FakeDisk's limit.
   for _ in 0..each(0..22) {
     io.make_folders("outer")
     io.rename("home", "outer/{step}")
@@ -91,7 +91,7 @@ test "at any length of path, a file that the survey found is there until it's ch
   surveyor.search("home")
   found = surveyor.finish()
   if found.gaps is [gap] {
-    expect is_link and system.raw_name_bytes(gap.folder).size >= 4096
+    expect is_link and system.raw_name_bytes(gap.folder).size > 4094
   } else {
     expect found.files.size == 1 and lookout.check(found.files, 0) is not none
   }

@@ -6,7 +6,7 @@ import system { Disk, FsError }
 import unix { FileInfo, Metadata }
 import ./names
 
-// Linux refuses a path of 4,096 bytes, so a file that lies deeper is reached a folder at a time.
+// Linux refuses a path of 4,096 bytes.
 const safe_path_bytes = 4000
 
 // What all the names of one file have in common.
@@ -135,8 +135,17 @@ fn Surveyor.note_gap(edit self, folder: Str, obstacle: Obstacle) { @gaps[folder]
 
 // Returns what a name that the survey found leads to now, or none if there's nothing there.
 pub fn metadata_at(name: Str) -> Metadata? {
-  if name.size <= safe_path_bytes { return file_details.metadata(on_disk(name), follow: true) }
+  file_details.metadata(on_disk(name), follow: true) catch e {
+    if e.reason is :invalid and name.size > safe_path_bytes {
+      deep_metadata_at(name)
+    } else {
+      fail e
+    }
+  }
+}
 
+// Reaches a name that's too long for Linux, a folder at a time. This can't follow a link.
+fn deep_metadata_at(name: Str) -> Metadata? {
   top = parent(name.first_bytes(safe_path_bytes))
   steps = name[top.size..].trim_prefix("/").split('/').list()
   var folder = io.Folder.open_to_read(on_disk(top))

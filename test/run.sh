@@ -60,14 +60,16 @@ run 0 '1\n' deep
 expect_text 'd/buried.ods'
 rm -rf deep
 
-# A link whose path is only just short enough.
+# A link whose path has 4,095 bytes, the most that Linux takes.
 touch target.ods
 long=$here/long
 while [ ${#long} -lt 4000 ]; do long=$long/a-folder-with-a-long-name; done
 mkdir -p "$long"
-ln -s "$here/target.ods" "$long/link.ods"
+link=$long/link
+while [ ${#link} -lt 4095 ]; do link=${link}s; done
+ln -s "$here/target.ods" "$link"
 run 0 '1\n' long
-expect_text "Found it: $long/link.ods"
+expect_text "Found it: $link"
 
 run 1 '' elsewhere
 expect_text 'I found 0 files.'
