@@ -125,6 +125,46 @@ test "a mount that stores nothing isn't a gap if it was searched anyway" {
   expect survey.gaps == []
 }
 
+// Gives one folder another's identity, as a bind mount does. What's below the two can still differ,
+// since a bind mount leaves out the disks that are mounted below its source.
+type Disguise { real: Identity, shown: Identity }
+
+fn Disguise.new(folder: Str, like: Str) -> Disguise {
+  Disguise { real: identity_at(folder), shown: identity_at(like) }
+}
+
+fn identity_at(name: Str) -> Identity { identity_of(metadata_at(name) else panic("it's missing")) }
+
+fn Disguise.apply(self, metadata: Metadata) -> Metadata {
+  if identity_of(metadata) != @real { return metadata }
+  Metadata { ..metadata, device: @shown.device, inode: @shown.inode }
+}
+
+Disguise is FileInfo {
+  fn stat(self, at: system.At, follow: Bool) -> FileInfo.stat {
+    answer = FileInfo.stat(at, follow)
+    if answer is :ok(metadata) { :ok(@apply(metadata)) } else { answer }
+  }
+
+  fn stat_of(self, f: system.OpenFile) -> FileInfo.stat_of {
+    answer = FileInfo.stat_of(f)
+    if answer is :ok(metadata) { :ok(@apply(metadata)) } else { answer }
+  }
+
+  forward id_of, open_parent, read_folder, read_names, read_link_in, disk_space, get_attribute
+  forward read_attributes, check_access, has_writer_in, real_path_of, take_cause, forget_causes
+  forward are_new_files_private
+}
+
+test "a disk that's mounted in a folder is searched, though a bind mount of that folder came first" {
+  create(["home/club/stick/scores"])
+  Fs.mount("home/club/stick")
+  io.make_folders("home/bound/stick")
+  with FileInfo = Disguise("home/bound", like: "home/club") {
+    expect survey_of(["home"]).names() == ["/here/home/club/stick/scores"]
+  }
+}
+
 // A drawn tree has these folders. There are few, so that roots, links and locks often meet.
 table Folder | path: Str {
   home       | "/here/home"
