@@ -269,6 +269,14 @@ test "each folder of a drawn tree is searched or reported, and only a lock or a 
   }
 }
 
+fn Survey.has_file_of(self, folder: Folder) -> Bool {
+  @files.any(file => file.names.has(folder.file()))
+}
+
+fn Survey.accounts_for(self, folder: Folder) -> Bool {
+  @has_file_of(folder) or @gaps.any(gap => folder.file().starts_with("{gap.folder}/"))
+}
+
 test "whichever call fails in a drawn tree, each file is found or below a gap" (
   tree: Tree,
   failing_call: u8,
@@ -278,7 +286,29 @@ test "whichever call fails in a drawn tree, each file is found or below a gap" (
 
   survey = survey_of(tree.roots.map(root => on_disk(root.path)))
   for folder in Folder.all.filter(folder => tree.is_searchable(folder)) {
-    expect survey.files.any(file => file.names.has(folder.file()))
-      or survey.gaps.any(gap => folder.file().starts_with("{gap.folder}/"))
+    expect survey.accounts_for(folder)
+  }
+}
+
+test "whichever two folders of a drawn tree look the same, each file is found or below a gap" (
+  tree: Tree,
+  disguised: Folder,
+  original: Folder,
+) {
+  create([disguised.file(), original.file()])
+  survey = with FileInfo = Disguise(disguised.path, like: original.path) { tree.survey() }
+  for folder in Folder.all.filter(folder => tree.is_searchable(folder)) {
+    expect survey.accounts_for(folder)
+  }
+
+  for at, (place, link) in tree.links {
+    if link is :to_folder(to) and tree.is_searchable(place) and survey.has_file_of(place) {
+      expect survey.accounts_for(to) or survey.gaps.any(gap => gap.folder == tree.link_name(at))
+    }
+  }
+
+  // Only a folder that seems to be inside itself is an excuse.
+  if not disguised.holds(original) and not original.holds(disguised) {
+    expect survey == survey_of(tree.roots.map(root => on_disk(root.path)))
   }
 }
