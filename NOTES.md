@@ -26,6 +26,7 @@
 - Where a word that's asked about is only a file's ending, as "pdf" is in scores.pdf, neither answer counts against the file.
 - A hard link or a link to a file is another name for it. Where a file's names disagree about a question, neither answer counts against it.
 - A link to a folder isn't followed, and a mount with no storage, such as /proc, isn't entered. Each is reported as not searched, unless its folder was searched anyway, and can be named as a FOLDER.
+- A bind mount is searched as well as its source, and gives its files another name. A folder that seems to be inside itself is reported as not searched.
 - A link that can't be followed is reported as a folder that wasn't searched, since it may lead to one. That includes a loop of links, and a link whose own path has over 4,095 bytes.
 - Each "don't know" makes further questions on that topic less likely.
 - A file is offered once it's as likely as all the others that haven't been offered, or when no question would tell more.

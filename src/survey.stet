@@ -31,6 +31,7 @@ pub type Obstacle =
   | failed(FsError)
   | link_to(Text)  // It's a link to this folder, which is outside all the roots.
   | no_storage     // It's a mount such as /proc, where nothing can be saved.
+  | loop_to(Text)  // It seems to be this folder, which it's inside.
 
 pub data Gap { folder: Text, obstacle: Obstacle }
 
@@ -39,8 +40,9 @@ pub data Survey { files: List<File>, gaps: List<Gap> }
 pub type Surveyor {
   files: Map<Identity, File> = Map(),
   gaps: Map<Text, Obstacle> = Map(),
-  // The folders that were entered, so that overlapping roots and bind mounts are walked once.
-  entered: Set<Identity> = Set(),
+  // The paths by which each folder was entered. Overlapping roots are walked once, but a bind mount
+  // is walked as well as its source, since different disks may be mounted below the two.
+  entered: Map<Identity, List<Text>> = Map(),
   // Symbolic links, and mounts with no storage, wait for the end, when it's known which folders
   // were searched anyway.
   links: List<Text> = [],
@@ -59,7 +61,7 @@ pub fn Surveyor.search(edit self, root: Path) {
   {
     folder = io.Folder.open_to_read(root)
     identity = identity_of(file_details.metadata_of(folder))
-    if not @entered.add(identity) { return }
+    if not @try_to_enter(top, identity) { return }
     file_trees.walk_in(folder, entry => @visit(top, identity.device, entry))
   } catch e {
     @note_gap(top, :failed(e.reason))
@@ -69,7 +71,7 @@ pub fn Surveyor.search(edit self, root: Path) {
 // Returns the files newest first, since a recent file is the likelier one to be wanted.
 pub fn Surveyor.finish(take self) -> Survey {
   for folder, identity in replace(edit @skipped_mounts, Map()) {
-    if not @entered.has(identity) { @note_gap(folder, :no_storage) }
+    if not @was_entered(folder, identity) { @note_gap(folder, :no_storage) }
   }
 
   for link in replace(edit @links, []) { @follow(link) }
@@ -100,13 +102,31 @@ fn Surveyor.examine(edit self, path: Str, top_device: Int, entry: WalkEntry) -> 
   match metadata.kind {
     :folder if metadata.device != top_device and has_no_storage(path) =>
       @skipped_mounts[path] = identity_of(metadata)
-    :folder => if @entered.add(identity_of(metadata)) { return :enter }
+    :folder => if @try_to_enter(path, identity_of(metadata)) { return :enter }
     :file => @add_name(path, metadata)
     :link => @links.push(path)
     :pipe | :socket | :char_device | :block_device | :unknown => {}
   }
 
   :skip
+}
+
+fn Surveyor.was_entered(self, folder: Str, identity: Identity) -> Bool {
+  @entered.get(identity) is some(paths) and paths.any(path => path == folder)
+}
+
+// Returns false if the folder has been entered already, or is a gap because the walk might not end.
+fn Surveyor.try_to_enter(edit self, folder: Str, identity: Identity) -> Bool {
+  if @was_entered(folder, identity) { return false }
+
+  edit paths = @entered.get_or_insert(identity, [])
+  if paths.first_where(path => folder.starts_with("{path.trim_suffix("/")}/")) is some(above) {
+    @gaps[folder] = :loop_to(above)
+    return false
+  }
+
+  paths.push(folder)
+  true
 }
 
 // A link to a file is another name for it. A link to a folder is never entered, since one stray
@@ -118,11 +138,11 @@ fn Surveyor.follow(edit self, link: Str) {
 
   target = found else return  // It leads nowhere.
   if target.kind is :file { @add_name(link, target) }
-  if target.kind is :folder and not @entered.has(identity_of(target)) {
-    @note_gap(link, match Disk.real_path(on_disk(link)) {
-      :ok(folder) => :link_to(folder)
-      :failed(reason) => :failed(reason)
-    })
+  if target.kind is not :folder { return }
+  match Disk.real_path(on_disk(link)) {
+    :ok(folder) if @was_entered(folder, identity_of(target)) => {}
+    :ok(folder) => @note_gap(link, :link_to(folder))
+    :failed(reason) => @note_gap(link, :failed(reason))
   }
 }
 

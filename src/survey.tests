@@ -165,6 +165,16 @@ test "a disk that's mounted in a folder is searched, though a bind mount of that
   }
 }
 
+test "a folder that seems to be inside itself is a gap" {
+  create(["home/a", "home/club/again/b"])
+  with FileInfo = Disguise("home/club/again", like: "home") {
+    survey = survey_of(["home"])
+    expect survey.names() == ["/here/home/a"]
+    expect survey.gaps
+      == [Gap { folder: "/here/home/club/again", obstacle: :loop_to("/here/home") }]
+  }
+}
+
 // A drawn tree has these folders. There are few, so that roots, links and locks often meet.
 table Folder | path: Str {
   home       | "/here/home"

@@ -25,6 +25,8 @@ expect all_gaps(four_gaps()).lines() == [
   "  /proc: it isn't on a disk, but you can name it as a FOLDER",
 ]
 
+expect reason(:loop_to("/a")) == "it seems to lead back to /a"
+
 expect gap_reminder([]) is none
 expect gap_reminder(four_gaps()[1..]) == "Not searched: /b, /c, /proc"
 expect gap_reminder(four_gaps()) == `Not searched: /a\x0a, /b, /c and 1 more (type folders)`
