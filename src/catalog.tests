@@ -75,6 +75,13 @@ test "either answer is right about a word that's only the file's ending" {
   expect not catalog.clues.has(:word("ods"))
 }
 
+test "a yes about a word that's plain to see in a file's name doesn't count against it" {
+  (name, word) =
+    each(("McDonald.ods", "mcdonald"), ("AGMMinutes.ods", "minutes"), ("scores.July2026", "july"))
+  catalog = catalog_of(["2026-07-14T12:00 /{name}", "2026-07-14T12:00 /{word}"])
+  expect catalog.about(:word(word))[0] is not :no
+}
+
 // The files are saved just after her midnight, which is the day before in UTC.
 fn catalog_in_tokyo(keeper: Scorekeeper) -> Catalog {
   tokyo = zone.parse_posix("JST-9") else panic("it's a valid rule")
