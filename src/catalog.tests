@@ -82,6 +82,47 @@ test "a yes about a word that's plain to see in a file's name doesn't count agai
   expect catalog.about(:word(word))[0] is not :no
 }
 
+table Word | lower: Str | title: Str | upper: Str {
+  mc       | "mc"       | "Mc"       | "MC"
+  agm      | "agm"      | "Agm"      | "AGM"
+  scores   | "scores"   | "Scores"   | "SCORES"
+  summer   | "été"      | "Été"      | "ÉTÉ"
+}
+
+type Style = lower | title | upper
+data Piece { word: Word, style: Style }
+
+fn Piece.spelling(self) -> Str {
+  match @style {
+    :lower => @word.lower
+    :title => @word.title
+    :upper => @word.upper
+  }
+}
+
+// Whether she can see where one piece ends and the one numbered `at` begins.
+fn is_seam_visible(pieces: [Piece], at: Int) -> Bool {
+  if at == 0 or at == pieces.size { return true }
+  (pieces[at - 1].style, pieces[at].style) is not (:lower | :title, :lower) | (:upper, :upper)
+}
+
+test "however words are joined by capitals, a yes about any that she can make out is right" (
+  pieces: [Piece; 3],
+) {
+  joined = pieces.map(piece => piece.spelling()).join("")
+  path = each("/{joined}/a", "/{joined}.ods", "/a.{joined}", "/a /b/2{joined}2")
+  start = each(0..3)
+  end = each(start + 1..=3)
+  word = pieces[start..end].map(piece => piece.word.lower).join("")
+
+  catalog = catalog_of(["2026-07-14T12:00 {path}", "2026-07-14T12:00 /{word}/ore"])
+  if is_seam_visible(pieces, start) and is_seam_visible(pieces, end) {
+    expect catalog.about(:word(word))[0] is not :no
+  }
+
+  expect catalog.about(:word("ore"))[0] is :no
+}
+
 // The files are saved just after her midnight, which is the day before in UTC.
 fn catalog_in_tokyo(keeper: Scorekeeper) -> Catalog {
   tokyo = zone.parse_posix("JST-9") else panic("it's a valid rule")
