@@ -3,6 +3,7 @@ import time { Date }
 import zone { Zone }
 import ./clues { Clue }
 import ./days { Diary }
+import ./names
 import ./ranking { Truth }
 import ./survey { File }
 
@@ -57,21 +58,26 @@ fn Numbering.profile_of(edit self, file: File, day_clues: [Clue]) -> Profile {
   profile
 }
 
-// She may or may not say that the word "pdf" is in the name "scores.pdf". That's no reason to ask
-// about the word, so this waits until all the clues have their numbers.
-fn Numbering.allow_endings_as_words(self, edit profiles: List<Profile>) {
-  word_for = @numbers.map((clue, _) => match clue {
-    :ending(ending) => @numbers.get(:word(ending))
-    :kind(kind) => @numbers.get(:word(kind.endings))  // A kind with one ending stands in for it.
-    else => none
-  })
-
-  for edit profile in profiles {
-    words = profile.always.filter_map(clue => word_for[clue])
-      + profile.sometimes.filter_map(clue => word_for[clue])
-    for word in words {
-      if not profile.always.has(word) { _ = profile.sometimes.push_unique(word) }
+// She may or may not say that "pdf" is a word in "scores.pdf", or "minutes" in "AGMMinutes". That's
+// no reason to ask about such a word, so this waits until all the clues have their numbers.
+fn Numbering.allow_possible_words(self, files: [File], edit profiles: List<Profile>) {
+  var by_folder = Map<Text, List<u32>>()
+  for file, edit profile in profiles {
+    for path in files[file].names {
+      (folder, _) = path.cut_last('/')
+      profile.allow(by_folder.get_or_insert_by(folder, () => @possible_words_in(folder)))
+      profile.allow(@possible_words_in(path[folder.size..]))
     }
+  }
+}
+
+fn Numbering.possible_words_in(self, text: Str) -> List<u32> {
+  names.possible_words_in(text).filter_map(word => @numbers.get(clues.of_word(word)))
+}
+
+fn Profile.allow(edit self, numbers: [u32]) {
+  for number in numbers {
+    if not @always.has(number) { _ = @sometimes.push_unique(number) }
   }
 }
 
@@ -92,7 +98,7 @@ pub fn Catalog.new(take files: List<File>, local: Zone, today: Date) -> Catalog 
     profiles.push(numbering.profile_of(files[file], day_clues))
   }
 
-  numbering.allow_endings_as_words(edit profiles)
+  numbering.allow_possible_words(files, edit profiles)
   Catalog { files, clues: numbering.numbers.keys(), profiles }
 }
 

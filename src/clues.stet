@@ -107,9 +107,11 @@ pub fn of_path(path: Str) -> List<Clue> {
     if kind?.endings != ending { clues.push(:ending(ending)) }
   }
 
-  for word in take names.words_in("{parts.folder}/{parts.stem}") {
-    clues.push(if word[0].is_digit() { :number(word) } else { :word(word) })
-  }
+  for word in take names.words_in("{parts.folder}/{parts.stem}") { clues.push(of_word(word)) }
 
   clues
+}
+
+pub fn of_word(take word: Text) -> Clue {
+  if word[0].is_digit() { :number(word) } else { :word(word) }
 }

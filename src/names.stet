@@ -109,6 +109,40 @@ pub fn words_in(text: Str) -> List<Text> {
   words
 }
 
+// Returns every word and number that she might see in `text`, since capitals can be read in several
+// ways. "McDonald" may be one word, and "AGMMinutes" two.
+pub fn possible_words_in(text: Str) -> List<Text> {
+  var words = List<Text>()
+  var edges: List<Int> = [0]  // where a word may begin or end, in this run of letters or of digits
+  var class = CharClass.separator, class_at = 0, earlier = CharClass.separator
+  for (at, c) in unicode.char_indices("{text}/") {
+    next = class_of(c)
+    match (earlier, class, next) {
+      (:capital, :capital, :letter) => edges.extend([class_at, at])
+      (_, :letter, :capital) => edges.push(at)
+      _ if continues_word(class, next) => {}
+      else => {
+        edges.push(at)
+        add_words_between(edit words, text, edges, class)
+        edges.clear()
+        edges.push(at)
+      }
+    }
+
+    (earlier, class, class_at) = (class, next, at)
+  }
+
+  words
+}
+
+fn add_words_between(edit words: List<Text>, text: Str, edges: [Int], class: CharClass) {
+  for first, start in edges {
+    for end in edges[first + 1..] {
+      if memorable(text[start..end], class) is some(word) { words.push(word) }
+    }
+  }
+}
+
 // Nobody remembers a lone letter or a number longer than a year, or whether 7 was written as 07.
 fn memorable(run: Str, class: CharClass) -> Text? {
   match class {

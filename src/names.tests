@@ -12,6 +12,9 @@ expect words_in("हिंदी 写真") == ["हिंदी", "写真"]
 // A lone letter is left out in any alphabet, but one Chinese character can be a whole word.
 expect words_in("a \u{e0} a\u{300} Я 猫") == ["猫"]
 
+expect possible_words_in("McDonald 07.ods") == ["mc", "mcdonald", "donald", "7", "ods"]
+expect possible_words_in("PDFs") == ["pd", "pdf", "pdfs", "fs"]
+
 expect parts_of("/a.b/Scores.old.XLSX")
   == Parts { folder: "/a.b", stem: "Scores.old", ending: "xlsx" }
 
@@ -36,4 +39,9 @@ test "any name gives words that are safe to print" (name: List<u8>) {
   for word in words_in(system.decode_file_name(name)) {
     expect not word.is_empty() and not word.char_list().any(c => c.is_unsafe_to_print())
   }
+}
+
+test "each word of any name is among its possible words" (name: Text) {
+  possible = possible_words_in(name)
+  for word in words_in(name) { expect possible.has(word) }
 }
