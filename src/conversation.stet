@@ -40,6 +40,19 @@ pub fn hold(take survey: Survey, take local: Zone) -> Sighting? {
     }
   }
 
+  // Each answer counts before the next turn, and none counts twice.
+  claim before Conversation.take_turn(_) {
+    every Conversation.take_turn(_) returned outcome {
+      if outcome is :answered(question, answer) {
+        any Search.hear(_, about, heard) returned _ { about == question and heard == answer }
+      }
+    }
+  }
+
+  claim before Search.hear(_, question, _) {
+    every Search.hear(_, earlier, _) returned _ { earlier != question }
+  }
+
   // The file that she's given was there at the last look.
   claim if succeeds and result is some(sighting) {
     last Lookout.check returned seen and identical(seen, some(sighting))
@@ -49,6 +62,8 @@ pub fn hold(take survey: Survey, take local: Zone) -> Sighting? {
   search = Search(Catalog(take survey.files, local, today))
   var conversation = Conversation { search, gaps: take survey.gaps, local, today }
   loop {
+    invariant every Search.hear(_, heard, _) returned _ { conversation.search.asked.has(heard) }
+
     match conversation.take_turn() {
       :answered(question, answer) => conversation.hear(question, answer)
       :found(sighting) => return sighting
@@ -65,6 +80,8 @@ fn Conversation.take_turn(edit self) -> Outcome {
       and typed == answer
       and last Search.next_question returned some(asked)
       and asked == question
+      and not (old @search).asked.has(question)
+      and @search.asked.has(question)
   }
 
   @lookout.look_for_missing(@search.catalog.files)
