@@ -28,6 +28,7 @@ type Conversation {
   // Nothing but an answer changes the ranking, and no question is ever forgotten.
   claim every method except [hear] { identical(@search.ranking, (old @search).ranking) }
   claim every method { @search.asked.has_all((old @search).asked) }
+  claim every method { identical(@search.catalog, (old @search).catalog) }
 
 type Outcome = answered(Question, Answer) | found(Sighting) | gave_up
 
@@ -39,6 +40,9 @@ pub fn hold(take survey: Survey, take local: Zone) -> Sighting? {
       if earlier is some(question) { search.asked.has(question) }
     }
   }
+
+  // Every list is chosen from all the files that were surveyed.
+  claim before Lookout.leaders(_, files, _, _, _) { identical(files, survey.files[..]) }
 
   // Each answer counts before the next turn, and none counts twice.
   claim before Conversation.take_turn(_) {
@@ -74,6 +78,11 @@ pub fn hold(take survey: Survey, take local: Zone) -> Sighting? {
 
 pub fn say(text: Str) { io.write_stdout("{text}\n") }
 
+// No file is kept from her, whatever she has answered.
+spec fn Conversation.has_every_file(self, order: [Int]) -> Bool {
+  is_permutation(order, range_list(0, @search.catalog.files.size))
+}
+
 fn Conversation.take_turn(edit self) -> Outcome {
   claim if succeeds and result is :answered(question, answer) {
     last wording.parse_reply returned some(:answer(typed))
@@ -82,6 +91,15 @@ fn Conversation.take_turn(edit self) -> Outcome {
       and asked == question
       and not (old @search).asked.has(question)
       and @search.asked.has(question)
+  }
+
+  // Each question follows a new list, for which every file had its chance.
+  claim before Conversation.ask(conversation, _) {
+    any Lookout.leaders(_, _, order, _, except) returned leaders {
+      conversation.has_every_file(order)
+        and except.is_empty()
+        and identical(leaders, conversation.listed)
+    }
   }
 
   @lookout.look_for_missing(@search.catalog.files)
@@ -111,6 +129,8 @@ fn Conversation.show_entries(self, first: Int) {
 }
 
 fn Conversation.ask(edit self, order: [Int]) -> Question? {
+  proved require @has_every_file(order)
+
   claim if succeeds and result is some(question) {
     not (old @search).asked.has(question) and @search.asked.has(question)
   }
@@ -158,6 +178,8 @@ fn Conversation.candidate(edit self, order: [Int]) -> Sighting? {
 
 // Acts on one line of input. Returns none if the question is still open.
 fn Conversation.read_reply(edit self, question: Question?, order: [Int]) -> Outcome? {
+  proved require @has_every_file(order)
+
   io.write_stdout("> ")
   line = io.read_stdin_line(system.no_limit) else {
     say("")
@@ -205,6 +227,15 @@ fn Conversation.confirm(edit self, chosen: Sighting) -> Outcome? {
 
 // Adds to the end of the list, so that the numbers on her screen keep their meaning.
 fn Conversation.list_more(edit self, order: [Int]) {
+  proved require @has_every_file(order)
+
+  // Every file that isn't listed yet has its chance.
+  claim any Lookout.leaders(_, _, rest, _, _) returned added {
+    identical(@listed[(old @listed).size..], added[..]) and every file in order {
+      rest.has(file) or any shown in old @listed { shown.file == file }
+    }
+  }
+
   claim identical(@listed[..(old @listed).size], (old @listed)[..])
 
   // No file is added twice, or is what one of the listed files has just been seen to be.

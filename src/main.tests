@@ -106,6 +106,23 @@ test "a file that she turned down can still be picked" with scenarios {
   })
 }
 
+test "each of many files that look alike is offered, and is still listed after a no"
+    with scenarios {
+  scenarios.run(main, autostart: false, settings: ["TZ=UTC"], () => {
+    paths = List.filled_by(120, number => "/ann/IMG_{10000 + number}.jpg")
+    for path in paths { scenarios.write_file(path, "") }
+
+    result = run_command("/ann", input: "no\n".repeat(120) + "more\n".repeat(12))
+    (offers, some(rest)) =
+      result.stdout.cut_text("I have no questions left") else panic("it has some left")
+    last_list = listing(offers).last_items(5) + listing(rest)
+    expect questions(offers).size == 120 and last_list.size == 120
+    for path in paths {
+      expect offers.contains("Is it {path}?") and last_list.any(line => line.contains(path))
+    }
+  })
+}
+
 test "a mistaken yes to an offer doesn't lose her file" with scenarios {
   with_home(() => {
     findit = start_command("/home/ann/club/league")
