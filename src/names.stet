@@ -135,9 +135,12 @@ pub fn possible_words_in(text: Str) -> List<Text> {
   words
 }
 
+// Without a limit, a name such as "aBaBaB…" would take time in the cube of its length.
+const max_word_parts = 8
+
 fn add_words_between(edit words: List<Text>, text: Str, edges: [Int], class: CharClass) {
   for first, start in edges {
-    for end in edges[first + 1..] {
+    for end in edges[first + 1..].first_items(max_word_parts) {
       if memorable(text[start..end], class) is some(word) { words.push(word) }
     }
   }

@@ -13,6 +13,7 @@ expect words_in("हिंदी 写真") == ["हिंदी", "写真"]
 expect words_in("a \u{e0} a\u{300} Я 猫") == ["猫"]
 
 expect possible_words_in("McDonald 07.ods") == ["mc", "mcdonald", "donald", "7", "ods"]
+expect possible_words_in("éK".repeat(2000)).sum(word => word.size) < 50 * 6000
 expect possible_words_in("PDFs") == ["pd", "pdf", "pdfs", "fs"]
 
 expect parts_of("/a.b/Scores.old.XLSX")
