@@ -106,13 +106,13 @@ test "a file that she turned down can still be picked" with scenarios {
   })
 }
 
-test "each of many files that look alike is offered, and is still listed after a no"
+test "each of many files that look alike is offered, and is still listed afterwards"
     with scenarios {
   scenarios.run(main, autostart: false, settings: ["TZ=UTC"], () => {
     paths = List.filled_by(120, number => "/ann/IMG_{10000 + number}.jpg")
     for path in paths { scenarios.write_file(path, "") }
 
-    result = run_command("/ann", input: "no\n".repeat(120) + "more\n".repeat(12))
+    result = run_command("/ann", input: each("no\n", "?\n").repeat(120) + "more\n".repeat(12))
     (offers, some(rest)) =
       result.stdout.cut_text("I have no questions left") else panic("it has some left")
     last_list = listing(offers).last_items(5) + listing(rest)
