@@ -1,10 +1,14 @@
 # Notes
 
 ## Open questions about the spec
-- **Can "no" to "Is it this file?" be the mistaken answer?** Taken as yes. The file isn't offered again, since no question is repeated, but it stays in the list and can be picked by its number.
+- **Can "no" to "Is it this file?" be the mistaken answer?** Taken as yes. The file isn't offered again, since no question is repeated, but it stays in the ranking and can be picked by its number. If no question tells it from many others, it drops behind them all: among 300 photos of one day, it takes 295 more offers to come back, or 30 `more`s. A command to take back an answer would avoid that.
 - **Can picking a number be the mistaken answer?** Taken as no, since it's her own choice and answers no question. It ends the search at once.
 - **When does it say which folders it couldn't search?** All of them after the survey, and the first few again after every answer.
 - **Is a file "still there" once it has been saved again?** Taken as yes, even where the editor put a new file under the old name.
+- **Is "sheet" a word in scoresheet, 2026 a number in 20260714, or "cafe" a word in café?** Taken as no, so a "yes" counts against the file like a mistake. Allowing both answers would also excuse "art" in party, and make each question tell less.
+- **What kind is a file whose ending is unknown or missing, such as scores.fods?** Taken as none, so a "yes" to "Is it a spreadsheet?" counts against it. Allowing both answers would keep every cache file in the running. Reading the files would make the survey slower.
+- **Does a link to a folder give its files another name?** Taken as no: they go by their real paths, even if the link is the FOLDER. So the link's own words don't count, and if it leads into a hidden folder, her files there rank no higher than caches do. The alternative is to go by both paths.
+- **Should it follow a file that's moved during the search?** Taken as no, since that needs another survey. The file is counted as left out.
 
 ## Rules that must always hold
 1. One wrong answer never loses my file. It stays in the ranking, and right answers bring it back up.
