@@ -144,6 +144,7 @@ test "a yes that she takes back leaves no trace" with scenarios {
 }
 
 test "whichever question she gets wrong, she can still have any of her files" with scenarios {
+  run_as_written()  // The shorter tests here try damaged input.
   with_home(() => {
     (path, _) = home[each(0..6)]
     turn = each(0..questions(run_command("", input: "?\n".repeat(100)).stdout).size)
