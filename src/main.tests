@@ -95,6 +95,55 @@ test "not knowing shows the same list each time, and no question comes twice" wi
   })
 }
 
+// The files are in her home, were saved on one day, and are given newest first.
+fn with_files(names: [Text], scene: fn()) {
+  scenarios.run(main, autostart: false, settings: ["HOME=/x", "TZ=UTC"], () => {
+    noon = time.parse("2025-07-14T12:00:00Z") else panic("it's a valid date")
+    for at, name in names {
+      main_host().edit_disk(disk => {
+        disk.time = (noon - 1s * at).ms() * 1_000_000
+        disk.write_file("/x/{name}", "")
+      })
+    }
+
+    scene()
+  })
+}
+
+// The first word of each listed file's name.
+fn leaders(text: Str) -> Text {
+  listing(text).map(line => line.cut_last('/').1?.cut(' ').0.cut('.').0 else "").join(", ")
+}
+
+// Four of eight files have `word` in their names, so she's asked about it. The second is `stem`.
+fn expect_list_after(stem: Str, word: Str, answer: Str, expected: Str) {
+  stems: List<Text> = [
+    "rota",
+    stem,
+    "budget",
+    "dues",
+    "a {word}",
+    "b {word}",
+    "c {word}",
+    "d {word}",
+  ]
+  with_files(stems.map(each => "{each}.ods"), () => {
+    findit = start_command("")
+    expect questions(screen(findit))[0].replace("\"", "").contains(" {word} in its name")
+    expect leaders(reply(findit, answer)) == expected
+  })
+}
+
+test "neither answer about a word inside a longer one counts against the file" with scenarios {
+  (answer, list) =
+    each(("yes", "scoresheet, a, b, c, d"), ("no", "rota, scoresheet, budget, dues, a"))
+  expect_list_after("scoresheet", "sheet", answer, list)
+}
+
+test "a word of three letters isn't in a longer one" with scenarios {
+  expect_list_after("party", "art", "yes", "a, b, c, d, rota")
+}
+
 test "a file that she turned down can still be picked" with scenarios {
   with_home(() => {
     findit = start_command("/home/ann/club/league")
