@@ -116,11 +116,65 @@ test "however words are joined by capitals, a yes about any that she can make ou
   word = pieces[start..end].map(piece => piece.word.lower).join("")
 
   catalog = catalog_of(["2026-07-14T12:00 {path}", "2026-07-14T12:00 /{word}/ore"])
-  if is_seam_visible(pieces, start) and is_seam_visible(pieces, end) {
+  if word.char_count() >= 4 or (is_seam_visible(pieces, start) and is_seam_visible(pieces, end)) {
     expect catalog.about(:word(word))[0] is not :no
   }
 
   expect catalog.about(:word("ore"))[0] is :no
+}
+
+// There are few letters, so that drawn words often lie inside each other.
+table Letter | lower: Str | upper: Str {
+  e          | "e"        | "E"
+  zhe        | "ж"        | "Ж"
+}
+
+// A word of 2 to 8 letters.
+data Run { letters: [Letter; 8], length: u8, style: Style }
+
+fn Run.used(self) -> [Letter] { @letters[..2 + @length % 7] }
+
+fn Run.text(self) -> Text {
+  var text = ""
+  for at, letter in @used() {
+    is_capital = @style is :upper or (@style is :title and at == 0)
+    text.add(if is_capital { letter.upper } else { letter.lower })
+  }
+
+  text
+}
+
+fn Run.word(self) -> Text { @used().map(letter => letter.lower).join("") }
+
+// What she may say of a path that has this word, when she's asked about `asked`.
+fn Run.answer_about(self, asked: Run) -> Truth {
+  if @word() == asked.word() { return :yes }
+  if asked.used().size >= 4 and @word().contains(asked.word()) { :either } else { :no }
+}
+
+test "a word is in a drawn path just where she could see it" (paths: [(Run, Run, Run); 12]) {
+  catalog = catalog_of(
+    paths
+      .map(((folder, first, second)) => {
+        "2026-07-14T12:00 /{folder.text()}/{first.text()}_{second.text()}.ods"
+      })
+      .map(line => line[..])
+  )
+
+  runs = paths.map(((folder, first, second)) => [folder, first, second])
+  words = runs.flat_map(three => three.map(run => clues.of_word(run.word())))
+  expect Set.of(catalog.clues.filter(clue => clue is :word(_) | :number(_))) == Set.of(words)
+
+  for three in runs {
+    for asked in three {
+      expected = runs.map(own => {
+        answers = own.map(run => run.answer_about(asked))
+        if answers.has(:yes) { Truth.yes } else if answers.has(:either) { :either } else { :no }
+      })
+
+      expect (asked.word(), catalog.about(clues.of_word(asked.word()))) == (asked.word(), expected)
+    }
+  }
 }
 
 // The files are saved just after her midnight, which is the day before in UTC.

@@ -14,6 +14,8 @@ pub table Folder | path: Str               | words: Str {
 
 pub table Stem | text: Str        | words: Str {
   scores       | "ClubScores"     | "club scores"
+  sheet        | "ScoreSheets"    | "score sheets"
+  ground       | "playground"     | "playground"
   round        | "round 07"       | "round 7"
   photo        | "IMG_20260714"   | "img"
   trip         | "à E\u{301}vian" | "évian"
@@ -129,7 +131,9 @@ fn answer_about_name(question: Str, name: Name) -> Truth {
     else between(question, "Is the number ", place)
     else panic("she doesn't understand: {question}")
   if "{name.folder.words} {name.stem.words}".words().has(word) { return :yes }
-  if ending == ".{word}" { :either } else { :no }
+  is_inside =
+    word.char_count() >= 4 and not word[0].is_digit() and name.path().lower_ascii().contains(word)
+  if is_inside or ending == ".{word}" { :either } else { :no }
 }
 
 fn is_kind(name: Name, phrase: Str) -> Bool { phrase.cut(' ').1 == name.ending.kind }
