@@ -3,7 +3,7 @@ import time { Date }
 import zone { Zone }
 import ./clues { Clue }
 import ./days { Diary }
-import ./names
+import ./lexicon { Lexicon }
 import ./ranking { Truth }
 import ./survey { File }
 
@@ -58,26 +58,32 @@ fn Numbering.profile_of(edit self, file: File, day_clues: [Clue]) -> Profile {
   profile
 }
 
-// She may or may not say that "pdf" is a word in "scores.pdf", or "minutes" in "AGMMinutes". That's
+// She may or may not say that "pdf" is a word in "scores.pdf", or "sheet" in "scoresheet". That's
 // no reason to ask about such a word, so this waits until all the clues have their numbers.
-fn Numbering.allow_possible_words(self, files: [File], edit profiles: List<Profile>) {
+fn allow_possible_words(lexicon: Lexicon, files: [File], edit profiles: List<Profile>) {
   var by_folder = Map<Text, List<u32>>()
-  for file, edit profile in profiles {
-    for path in files[file].names {
+  for file in files {
+    for path in file.names {
       (folder, _) = path.cut_last('/')
-      profile.allow(by_folder.get_or_insert_by(folder, () => @possible_words_in(folder)))
-      profile.allow(@possible_words_in(path[folder.size..]))
+      _ = by_folder.get_or_insert_by(folder, () => lexicon.seen_in(folder).keys())
     }
   }
-}
 
-fn Numbering.possible_words_in(self, text: Str) -> List<u32> {
-  names.possible_words_in(text).filter_map(word => @numbers.get(clues.of_word(word)))
+  profiles.parallel_each((file, edit profile) => {
+    for path in files[file].names {
+      (folder, _) = path.cut_last('/')
+      profile.allow(by_folder[folder])
+      profile.allow(lexicon.seen_in(path[folder.size..]).keys())
+    }
+
+    profile.sometimes.sort()
+    profile.sometimes.dedup()
+  })
 }
 
 fn Profile.allow(edit self, numbers: [u32]) {
   for number in numbers {
-    if not @always.has(number) { _ = @sometimes.push_unique(number) }
+    if not @always.has(number) { @sometimes.push(number) }
   }
 }
 
@@ -98,8 +104,9 @@ pub fn Catalog.new(take files: List<File>, local: Zone, today: Date) -> Catalog 
     profiles.push(numbering.profile_of(files[file], day_clues))
   }
 
-  numbering.allow_possible_words(files, edit profiles)
-  Catalog { files, clues: numbering.numbers.keys(), profiles }
+  numbered = (take numbering.numbers).keys()
+  allow_possible_words(Lexicon(numbered), files, edit profiles)
+  Catalog { files, clues: numbered, profiles }
 }
 
 // The right answer about one clue for one file, as the catalog has it.

@@ -1,0 +1,26 @@
+// Returns those of `words` that she might see in `text`.
+fn seen(words: Str, text: Str) -> Text {
+  known = words.words().list()
+  numbers = Lexicon(known.map(word => clues.of_word(word))).seen_in(text)
+  numbers.keys().sorted().map(number => known[number]).join(" ")
+}
+
+expect seen("score sheet sheets scoresheet core ore", "/SCORESHEET.ods")
+  == "score sheet scoresheet core"
+
+// A word can run over a capital, or be in the ending, but a gap ends it.
+expect seen("mcdon html sheet", "/McDonald/she et.xhtml") == "mcdon html"
+
+// Length is in letters, and not in bytes or in how the capitals are spelled.
+expect seen("год годы fuß straße", "/Погоды/Fußball/STRASSENFEST") == "годы straße"
+expect seen("οδος", "/ΟΔΟΣΤΡΩΜΑ") == "οδος"
+
+test "the longest names are read quickly, however many words they have inside" {
+  lexicon = Lexicon(List.filled_by(250, size => clues.of_word("a".repeat(size + 4))))
+  for _ in 0..200 { expect lexicon.seen_in("a".repeat(253)).size == 250 }
+}
+
+test "each possible word of any name is seen in it" (name: Text) {
+  words = names.possible_words_in(name)
+  expect Lexicon(words.map(word => clues.of_word(word))).seen_in(name).size == words.size
+}
