@@ -144,6 +144,11 @@ test "a word of three letters isn't in a longer one" with scenarios {
   expect_list_after("party", "art", "yes", "a, b, c, d, rota")
 }
 
+test "neither answer about a year inside a date counts against the file" with scenarios {
+  (answer, list) = each(("yes", "20260714, a, b, c, d"), ("no", "rota, 20260714, budget, dues, a"))
+  expect_list_after("20260714", "2026", answer, list)
+}
+
 test "a file that she turned down can still be picked" with scenarios {
   with_home(() => {
     findit = start_command("/home/ann/club/league")
