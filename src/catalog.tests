@@ -177,6 +177,35 @@ test "a word is in a drawn path just where she could see it" (paths: [(Run, Run,
   }
 }
 
+// A run of 1 to 10 digits, each of them 0 or 2.
+data Digits { are_zeros: [Bool; 10], length: u8 }
+
+fn Digits.text(self) -> Text {
+  @are_zeros[..1 + @length % 10].map(is_zero => if is_zero { "0" } else { "2" }).join("")
+}
+
+fn Digits.answer_about(self, asked: Int) -> Truth {
+  if @text().size <= 4 and @text().to_int() == asked { return :yes }
+  if 1000 <= asked <= 9999 and @text().contains("{asked}") { :either } else { :no }
+}
+
+test "a number is in a drawn path just where she could see it" (runs: [Digits; 16]) {
+  (before, after) = each(("/", "/a.ods"), ("/IMG", "x.jpg"), ("/a.v", "x"), ("/a.", ""))
+  lines = runs.map(run => "2026-07-14T12:00 {before}{run.text()}{after}")
+  numbers = [0, 2, 20, 22, 200, 202, 220, 222, 2000, 2002, 2020, 2022, 2200, 2202, 2220, 2222]
+  others = "2026-07-14T12:00 /{numbers.map(number => "{number}").join("/")}"
+  catalog = catalog_of((lines + [others]).map(line => line[..]))
+  expect catalog.clues.count(clue => clue is :number(_)) == numbers.size
+
+  for asked in numbers {
+    // A number that's part of an ending never needs a yes.
+    expected = runs
+      .map(run => run.answer_about(asked))
+      .map(truth => if before == "/a.v" and truth is :yes { Truth.either } else { truth })
+    expect (asked, catalog.about(:number("{asked}"))) == (asked, expected + [Truth.yes])
+  }
+}
+
 // The files are saved just after her midnight, which is the day before in UTC.
 fn catalog_in_tokyo(keeper: Scorekeeper) -> Catalog {
   tokyo = zone.parse_posix("JST-9") else panic("it's a valid rule")

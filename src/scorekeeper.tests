@@ -131,8 +131,7 @@ fn answer_about_name(question: Str, name: Name) -> Truth {
     else between(question, "Is the number ", place)
     else panic("she doesn't understand: {question}")
   if "{name.folder.words} {name.stem.words}".words().has(word) { return :yes }
-  is_inside =
-    word.char_count() >= 4 and not word[0].is_digit() and name.path().lower_ascii().contains(word)
+  is_inside = word.char_count() >= 4 and name.path().lower_ascii().contains(word)
   if is_inside or ending == ".{word}" { :either } else { :no }
 }
 
