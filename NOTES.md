@@ -23,6 +23,7 @@ None.
 - The words of a path include those of the folders above the one that was searched. Single letters and numbers of over four digits aren't asked about. In a script with no capitals, such as Chinese, one character counts as a word.
 - A word ends at anything that isn't a letter, and where a capital follows a small letter. Where a word that's asked about is only in a file's ending ("pdf" in scores.pdf), or takes another reading of its capitals ("mcdonald" in McDonald, "minutes" in AGMMinutes), neither answer counts against the file.
 - Neither answer counts where a word of four or more letters only lies inside a longer run of letters, whatever its capitals ("sheet" in scoresheet, but not "art" in party). Accents and vowel signs aren't counted as letters.
+- Nor does either count where a number from 1000 to 9999 only lies inside a longer run of digits (2026 in 20260714).
 - A file whose ending is unknown or missing has no kind, so a "yes" to any kind counts against it.
 - A hard link or a link to a file is another name for it. Where a file's names disagree about a question, neither answer counts against it.
 - A link to a folder isn't followed, and a mount with no storage, such as /proc, isn't entered. Each is reported as not searched, unless its folder was searched anyway, and can be named as a FOLDER.

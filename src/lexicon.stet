@@ -3,7 +3,7 @@ import unicode
 import ./clues { Clue }
 import ./names
 
-// She may see "sheet" in scoresheet, but not "art" in party.
+// She may see "sheet" in scoresheet and 2026 in 20260714, but not "art" in party.
 const min_inner_length = 4
 
 // `number` is the clue's, in the catalog.
@@ -71,4 +71,6 @@ fn spelling_of(text: Str) -> Text {
   if text.is_ascii() { text.lower_ascii() } else { unicode.nfc(unicode.fold_full(text)) }
 }
 
-fn length_of(word: Str) -> Int { word.char_list().count(c => unicode.is_letter(c)) }
+fn length_of(word: Str) -> Int {
+  word.char_list().count(c => unicode.is_letter(c) or c.is_digit())
+}

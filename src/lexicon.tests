@@ -11,6 +11,8 @@ expect seen("score sheet sheets scoresheet core ore", "/SCORESHEET.ods")
 // A word can run over a capital, or be in the ending, but a gap ends it.
 expect seen("mcdon html sheet", "/McDonald/she et.xhtml") == "mcdon html"
 
+expect seen("2026 6071 714 7 2027", "/20260714") == "2026 6071"
+
 // Length is in letters, and not in bytes or in how the capitals are spelled.
 expect seen("год годы fuß straße", "/Погоды/Fußball/STRASSENFEST") == "годы straße"
 expect seen("οδος", "/ΟΔΟΣΤΡΩΜΑ") == "οδος"
