@@ -149,6 +149,11 @@ test "neither answer about a year inside a date counts against the file" with sc
   expect_list_after("20260714", "2026", answer, list)
 }
 
+test "a yes about a word that differs by an accent doesn't count against the file" with scenarios {
+  (stem, word) = each(("café", "cafe"), ("cafe", "café"))
+  expect_list_after(stem, word, "yes", "{stem}, a, b, c, d")
+}
+
 test "a file that she turned down can still be picked" with scenarios {
   with_home(() => {
     findit = start_command("/home/ann/club/league")
