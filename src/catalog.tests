@@ -124,9 +124,11 @@ test "however words are joined by capitals, a yes about any that she can make ou
 }
 
 // There are few letters, so that drawn words often lie inside each other.
-table Letter | lower: Str | upper: Str {
-  e          | "e"        | "E"
-  zhe        | "ж"        | "Ж"
+table Letter | lower: Str | upper: Str | composed: Str | bare: Str {
+  e          | "e"        | "E"        | "e"           | "e"
+  zhe        | "ж"        | "Ж"        | "ж"           | "ж"
+  acute      | "é"        | "É"        | "é"           | "e"
+  grave      | "e\u{300}" | "È"        | "è"           | "e"
 }
 
 // A word of 2 to 8 letters.
@@ -144,12 +146,15 @@ fn Run.text(self) -> Text {
   text
 }
 
-fn Run.word(self) -> Text { @used().map(letter => letter.lower).join("") }
+fn Run.word(self) -> Text { @used().map(letter => letter.composed).join("") }
+
+fn Run.bare(self) -> Text { @used().map(letter => letter.bare).join("") }
 
 // What she may say of a path that has this word, when she's asked about `asked`.
 fn Run.answer_about(self, asked: Run) -> Truth {
   if @word() == asked.word() { return :yes }
-  if asked.used().size >= 4 and @word().contains(asked.word()) { :either } else { :no }
+  if @bare() == asked.bare() { return :either }
+  if asked.used().size >= 4 and @bare().contains(asked.bare()) { :either } else { :no }
 }
 
 test "a word is in a drawn path just where she could see it" (paths: [(Run, Run, Run); 12]) {

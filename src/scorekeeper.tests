@@ -19,6 +19,8 @@ pub table Stem | text: Str        | words: Str {
   round        | "round 07"       | "round 7"
   photo        | "IMG_20260714"   | "img"
   trip         | "à E\u{301}vian" | "évian"
+  water        | "evian ete"      | "evian ete"
+  summer       | "Été"            | "été"
   letter       | "x"              | ""
 }
 
@@ -130,9 +132,16 @@ fn answer_about_name(question: Str, name: Name) -> Truth {
   word = between(question, "Is the word \"", "\"{place}")
     else between(question, "Is the number ", place)
     else panic("she doesn't understand: {question}")
-  if "{name.folder.words} {name.stem.words}".words().has(word) { return :yes }
-  is_inside = word.char_count() >= 4 and name.path().lower_ascii().contains(word)
-  if is_inside or ending == ".{word}" { :either } else { :no }
+  words = "{name.folder.words} {name.stem.words}"
+  if words.words().has(word) { return :yes }
+  is_whole = bare("{words} {ending.trim_prefix(".")}").words().has(bare(word))
+  is_inside = word.char_count() >= 4 and bare(name.path()).contains(bare(word))
+  if is_whole or is_inside { :either } else { :no }
+}
+
+// Drops the capitals, and the accents that these names have.
+fn bare(text: Str) -> Text {
+  text.lower_ascii().replace("\u{301}", "").replace("é", "e").replace("É", "e")
 }
 
 fn is_kind(name: Name, phrase: Str) -> Bool { phrase.cut(' ').1 == name.ending.kind }
