@@ -12,6 +12,7 @@ None.
 6. I'm told about every folder that wasn't searched.
 7. Searching never changes my files.
 8. Once I take an answer back, the ranking is exactly as if I had said that I don't know.
+9. If I can see the word or the year in my file's path, within the limits below, saying yes never sets my file back.
 
 ## Other rules that a user would notice
 - A file's date is when it was last modified, in the local time zone. An unknown TZ is refused.
@@ -24,6 +25,7 @@ None.
 - A word ends at anything that isn't a letter, and where a capital follows a small letter. Where a word that's asked about is only in a file's ending ("pdf" in scores.pdf), or takes another reading of its capitals ("mcdonald" in McDonald, "minutes" in AGMMinutes), neither answer counts against the file.
 - Neither answer counts where a word of four or more letters only lies inside a longer run of letters, whatever its capitals ("sheet" in scoresheet, but not "art" in party). Accents and vowel signs aren't counted as letters.
 - Nor does either count where a number from 1000 to 9999 only lies inside a longer run of digits (2026 in 20260714).
+- Nor where a word is only there if accents are ignored, on either side: whole at any length ("ete" in été), or inside a longer word from four letters ("café" in cafeteria). That covers Latin, Greek and Cyrillic accents, the vowel marks of Arabic and Hebrew, and letters such as ø, ł, æ and ß, which read as o, l, ae and ss. Marks that spell another letter, as in й, が or a Hindi vowel sign, have to match.
 - A file whose ending is unknown or missing has no kind, so a "yes" to any kind counts against it.
 - A hard link or a link to a file is another name for it. Where a file's names disagree about a question, neither answer counts against it.
 - A link to a folder isn't followed, and a mount with no storage, such as /proc, isn't entered. Each is reported as not searched, unless its folder was searched anyway, and can be named as a FOLDER.

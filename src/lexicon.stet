@@ -1,4 +1,5 @@
 // Finds, among the words and numbers that can be asked about, those that she might see in a path.
+import text_search
 import unicode
 import ./clues { Clue }
 import ./names
@@ -66,9 +67,10 @@ fn add_prefixes(edit seen: Set<u32>, entries: [Entry], text: [u8]) {
   }
 }
 
-// Returns `text` without the differences that she would overlook.
+// Returns `text` without its capitals and accents, which she may overlook.
 fn spelling_of(text: Str) -> Text {
-  if text.is_ascii() { text.lower_ascii() } else { unicode.nfc(unicode.fold_full(text)) }
+  if text.is_ascii() { return text.lower_ascii() }
+  text_search.fold(unicode.nfc(unicode.lower(text)))
 }
 
 fn length_of(word: Str) -> Int {

@@ -17,6 +17,14 @@ expect seen("2026 6071 714 7 2027", "/20260714") == "2026 6071"
 expect seen("год годы fuß straße", "/Погоды/Fußball/STRASSENFEST") == "годы straße"
 expect seen("οδος", "/ΟΔΟΣΤΡΩΜΑ") == "οδος"
 
+// Accents are overlooked on either side, even in a short word, but that has to be a whole one.
+expect seen("cafe café cafè ete été", "/CAFE\u{301}TÉRIA") == "cafe café cafè"
+expect seen("ete été lodz łódź", "/ÉtéLodz") == "ete été lodz łódź"
+expect seen("αθηνα елка", "/Αθήνας/ёлка") == "αθηνα елка"
+
+// These marks spell different words.
+expect seen("कम かき мои", "/काम/かぎ/мой") == ""
+
 test "the longest names are read quickly, however many words they have inside" {
   lexicon = Lexicon(List.filled_by(250, size => clues.of_word("a".repeat(size + 4))))
   for _ in 0..200 { expect lexicon.seen_in("a".repeat(253)).size == 250 }
