@@ -7,6 +7,7 @@ expect words_in("").is_empty()
 
 // An accent counts the same whether it's one character or two, and a vowel sign stays in its word.
 expect words_in("E\u{301}te\u{301} \u{c9}T\u{c9}") == ["été", "été"]
+expect words_in("E\u{301}TE\u{301} PRE\u{301}SENTS") == ["été", "présents"]
 expect words_in("हिंदी 写真") == ["हिंदी", "写真"]
 
 // A lone letter is left out in any alphabet, but one Chinese character can be a whole word.
