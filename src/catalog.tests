@@ -128,7 +128,7 @@ table Letter | lower: Str | upper: Str | composed: Str | bare: Str {
   e          | "e"        | "E"        | "e"           | "e"
   zhe        | "ж"        | "Ж"        | "ж"           | "ж"
   acute      | "é"        | "É"        | "é"           | "e"
-  grave      | "e\u{300}" | "È"        | "è"           | "e"
+  grave      | "e\u{300}" | "E\u{300}" | "è"           | "e"
 }
 
 // A word of 2 to 8 letters.

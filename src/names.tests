@@ -47,3 +47,10 @@ test "each word of any name is among its possible words" (name: Text) {
   possible = possible_words_in(name)
   for word in words_in(name) { expect possible.has(word) }
 }
+
+test "a name has the same words whether its accents are one character or two" (picks: List<u8>) {
+  chars = "eEéÉệỆ2 ".char_list()
+  name = picks.map(pick => "{chars[pick % chars.size]}").join("")
+  expect words_in(unicode.nfd(name)) == words_in(name)
+  expect possible_words_in(unicode.nfd(name)) == possible_words_in(name)
+}
