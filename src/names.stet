@@ -78,12 +78,12 @@ type CharClass = capital | letter | digit | separator
 fn class_of(c: Char) -> CharClass {
   if c.is_digit() { return :digit }
   if unicode.is_upper(c) { return :capital }
-  if unicode.is_letter(c) or unicode.category(c).label.starts_with("M") {
-    :letter
-  } else {
-    :separator
-  }
+  if unicode.is_letter(c) or is_mark(c) { :letter } else { :separator }
 }
+
+// An accent or a vowel sign that's a character of its own. After a capital, it's part of that
+// capital, and not a small letter.
+fn is_mark(c: Char) -> Bool { unicode.category(c).label.starts_with("M") }
 
 table continues_word(before: CharClass, after: CharClass) -> Bool {
   :capital | :capital or :letter => true
@@ -96,6 +96,7 @@ table continues_word(before: CharClass, after: CharClass) -> Bool {
 pub fn words_in(text: Str) -> List<Text> {
   var words = List<Text>(), start = 0, class = CharClass.separator
   for (at, c) in unicode.char_indices(text) {
+    if class is :capital and is_mark(c) { continue }
     next = class_of(c)
     if not continues_word(class, next) {
       if memorable(text[start..at], class) is some(word) { words.push(word) }
@@ -116,6 +117,7 @@ pub fn possible_words_in(text: Str) -> List<Text> {
   var edges: List<Int> = [0]  // where a word may begin or end, in this run of letters or of digits
   var class = CharClass.separator, class_at = 0, earlier = CharClass.separator
   for (at, c) in unicode.char_indices("{text}/") {
+    if class is :capital and is_mark(c) { continue }
     next = class_of(c)
     match (earlier, class, next) {
       (:capital, :capital, :letter) => edges.extend([class_at, at])
