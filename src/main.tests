@@ -154,6 +154,14 @@ test "a yes about a word that differs by an accent doesn't count against the fil
   expect_list_after(stem, word, "yes", "{stem}, a, b, c, d")
 }
 
+test "a flat spreadsheet is a spreadsheet" with scenarios {
+  with_files(["rota.pdf", "scores.fods", "beach.jpg", "a.ods", "b.ods"], () => {
+    findit = start_command("")
+    expect questions(screen(findit)) == ["Is it a spreadsheet?"]
+    expect leaders(reply(findit, "yes")) == "scores, a, b, rota, beach"
+  })
+}
+
 test "a file that she turned down can still be picked" with scenarios {
   with_home(() => {
     findit = start_command("/home/ann/club/league")
