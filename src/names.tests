@@ -33,6 +33,24 @@ expect is_hidden("/home/.cache/a") and is_hidden("/home/.a") and not is_hidden("
 expect printable("été 1.ods") == "été 1.ods"
 expect printable(system.decode_file_name(['a', '\n', 0x1b, 0xff, '\\'])) == `a\x0a\x1b\xff\\`
 
+table office_endings(kind: Kind) -> Str {
+  :spreadsheet => "ods fods ots sxc xls xlsx xlsm xlsb xlt xltx csv tsv gnumeric numbers"
+  :document    => "odt fodt ott sxw doc docx docm dotx rtf txt md tex abw wpd pages"
+  :slides      => "odp fodp otp ppt pptx pptm pps ppsx"
+  else         => ""
+}
+
+test "each office ending has its kind, in any capitals, and no other ending has that kind" {
+  kind = each(Kind.spreadsheet, :document, :slides)
+  for ending in office_endings(kind).words() {
+    for spelling in ["{ending}", ending.upper_ascii()] {
+      expect (spelling, parts_of("/a.{spelling}").kind()) == (spelling, some(kind))
+    }
+  }
+
+  expect kinds_by_ending.count((_, other) => other == kind) == office_endings(kind).words().count()
+}
+
 test "no ending belongs to two kinds" {
   expect kinds_by_ending.size == Kind.all.sum(kind => kind.endings.words().count())
 }

@@ -27,6 +27,7 @@ pub table Stem | text: Str        | words: Str {
 pub table Ending | text: Str | kind: Str {
   ods            | ".ods"    | "spreadsheet"
   xlsx           | ".XLSX"   | "spreadsheet"
+  fodp           | ".fodp"   | "slide show"
   jpg            | ".jpg"    | "picture"
   pdf            | ".pdf"    | "PDF"
   epub           | ".epub"   | "e-book"
