@@ -3,10 +3,10 @@ import system
 import unicode
 
 pub table Kind | article: Str | noun: Str       | endings: Str {
-  spreadsheet  | "a"          | "spreadsheet"   | "csv gnumeric numbers ods tsv xls xlsb xlsm xlsx"
-  document     | "a"          | "text document" | "abw doc docx md odt pages rtf tex txt wpd"
+  spreadsheet  | "a"          | "spreadsheet"   | "csv fods gnumeric numbers ods ots sxc tsv xls xlsb xlsm xlsx xlt xltx"
+  document     | "a"          | "text document" | "abw doc docm docx dotx fodt md odt ott pages rtf sxw tex txt wpd"
   pdf          | "a"          | "PDF"           | "pdf"
-  slides       | "a"          | "slide show"    | "odp pps ppsx ppt pptx"
+  slides       | "a"          | "slide show"    | "fodp odp otp pps ppsx ppt pptm pptx"
   picture      | "a"          | "picture"       | "avif bmp dng gif heic jpeg jpg png psd svg tif tiff webp xcf"
   sound        | "a"          | "sound file"    | "aac flac m4a mid mp3 ogg opus wav wma"
   video        | "a"          | "video"         | "avi m4v mkv mov mp4 mpeg mpg webm wmv"
