@@ -44,6 +44,15 @@ pub fn Ranking.hear(edit self, answer: Answer, truths: [Truth], penalty: Penalty
   }
 }
 
+// Undoes a call of `hear` that had the same arguments.
+pub fn Ranking.take_back(edit self, answer: Answer, truths: [Truth], penalty: Penalty) {
+  require truths.size == @doubts.size
+
+  for file, truth in truths {
+    if contradicts(answer, truth) { @doubts[file] -= penalty }
+  }
+}
+
 // Returns every file's number, likeliest first. A tie goes to the lower number.
 pub fn Ranking.order(self) -> List<Int> {
   // However much doubt a file has, it has exactly one place.

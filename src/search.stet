@@ -6,6 +6,8 @@ import ./ranking { Answer, Penalty, Ranking, Truth }
 // Each holds a number from the catalog.
 pub type Question = about(clue: Int) | is_it(file: Int)
 
+pub data Heard { question: Question, answer: Answer }
+
 // Turning a file down is an answer like any other, so it may be the mistaken one.
 const offer_penalty: Penalty = 5
 
@@ -22,6 +24,7 @@ pub type Search {
   pub readonly catalog: Catalog,
   pub readonly ranking: Ranking,
   pub readonly asked: Set<Question> = Set(),
+  pub readonly counted: List<Heard> = [],  // each yes and no that still counts, oldest first
   recalls: Map<Topic, Recall> = Map(),
 }
   // Every file that was surveyed is in the ranking.
@@ -79,20 +82,37 @@ pub fn Search.hear(edit self, question: Question, answer: Answer) {
     }
   }
 
-  match question {
-    :about(clue) => {
-      topic = @catalog.clues[clue].topic()
-      @ranking.hear(answer, @catalog.truths(clue), topic.penalty)
+  @ranking.hear(answer, truths_of(@catalog, question), penalty_of(@catalog, question))
+  if answer is not :dont_know { @counted.push(Heard { question, answer }) }
+  if question is :about(clue) {
+    edit recall = @recalls.get_or_insert(@catalog.clues[clue].topic(), Recall {})
+    recall.asked += 1
+    if answer is not :dont_know { recall.known += 1 }
+  }
+}
 
-      edit recall = @recalls.get_or_insert(topic, Recall {})
-      recall.asked += 1
-      if answer is not :dont_know { recall.known += 1 }
-    }
-    :is_it(file) => {
-      truths =
-        List.filled_by(@catalog.files.size, each => if each == file { Truth.yes } else { :no })
-      @ranking.hear(answer, truths, offer_penalty)
-    }
+// Turns the latest answer that still counts into a "don't know", and returns what it was.
+pub fn Search.take_back(edit self) -> Heard? {
+  heard = try @counted.pop()
+  question = heard.question
+  @ranking.take_back(heard.answer, truths_of(@catalog, question), penalty_of(@catalog, question))
+  if question is :about(clue) { @recalls[@catalog.clues[clue].topic()].known -= 1 }
+  heard
+}
+
+// Returns the right answer to a question, for each file.
+fn truths_of(catalog: Catalog, question: Question) -> List<Truth> {
+  match question {
+    :about(clue) => catalog.truths(clue)
+    :is_it(file) =>
+      List.filled_by(catalog.files.size, each => if each == file { Truth.yes } else { :no })
+  }
+}
+
+fn penalty_of(catalog: Catalog, question: Question) -> Penalty {
+  match question {
+    :about(clue) => catalog.clues[clue].topic().penalty
+    :is_it(_) => offer_penalty
   }
 }
 

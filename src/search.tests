@@ -125,3 +125,27 @@ test "whichever answer is the wrong one, no file ends up ahead of hers" {
 
   expect answers > wrong and search.ranking.order()[0] == wanted
 }
+
+// A step is an answer to a new question, or none to take one back.
+test "a search in which she takes answers back is the one in which she didn't know them" (
+  steps: List<Answer?>,
+) {
+  var search = Search(samples.home(12)), said = List<Heard>()
+  for step in steps {
+    if step is some(answer) {
+      question = search.ask() else continue
+      expect said.all(heard => heard.question != question)
+      search.hear(question, answer)
+      said.push(Heard { question, answer })
+    } else if said.find_last_where(heard => heard.answer is not :dont_know) is some(at) {
+      expect search.take_back() == said[at]
+      said[at].answer = :dont_know
+    } else {
+      expect search.take_back() is none
+    }
+
+    var direct = Search(search.catalog)
+    for heard in said { direct.hear(heard.question, heard.answer) }
+    expect search.ranking.doubts == direct.ranking.doubts and search.recalls == direct.recalls
+  }
+}
