@@ -7,12 +7,17 @@ import ./catalog { Catalog }
 import ./lookout { Lookout, Sighting }
 import ./names
 import ./ranking { Answer }
-import ./search { Question, Search }
+import ./search { Heard, Question, Search }
 import ./survey { Gap, Survey }
 import ./wording
 
 const leader_count = 5
 const more_count = 10
+
+const no_questions_left = "I have no questions left. Type a file's number, more or quit."
+
+// Where the latest question stands.
+type Prompt = closed | open(Question) | none_left
 
 type Conversation {
   search: Search,
@@ -21,16 +26,18 @@ type Conversation {
   today: Date,
   lookout: Lookout = Lookout(),
   listed: List<Sighting> = [],  // what the numbers on her screen stand for
-  turned_down: Set<Int> = Set(),
-  offer: Sighting? = none,  // the file that the open question offers
+  prompt: Prompt = :closed,
+  as_shown: Map<Question, Text> = Map(),  // each question as she last saw it
+  offer: Sighting? = none,                // the file that the open question offers
   is_offer_accepted: Bool = false,
 }
-  // Nothing but an answer changes the ranking, and no question is ever forgotten.
-  claim every method except [hear] { identical(@search.ranking, (old @search).ranking) }
+  // Only giving an answer or taking one back changes the ranking, and no question is ever
+  // forgotten.
+  claim every method except [hear, take_back] { identical(@search.ranking, (old @search).ranking) }
   claim every method { @search.asked.has_all((old @search).asked) }
   claim every method { identical(@search.catalog, (old @search).catalog) }
 
-type Outcome = answered(Question, Answer) | found(Sighting) | gave_up
+type Outcome = answered(Question, Answer) | undo | found(Sighting) | gave_up
 
 // Returns her file, if she finds it.
 pub fn hold(take survey: Survey, take local: Zone) -> Sighting? {
@@ -70,6 +77,7 @@ pub fn hold(take survey: Survey, take local: Zone) -> Sighting? {
 
     match conversation.take_turn() {
       :answered(question, answer) => conversation.hear(question, answer)
+      :undo => conversation.take_back()
       :found(sighting) => return sighting
       :gave_up => return none
     }
@@ -115,7 +123,15 @@ fn Conversation.take_turn(edit self) -> Outcome {
   if wording.missing_note(@lookout.missing.size) is some(note) { say(note) }
   if wording.gap_reminder(@gaps) is some(reminder) { say(reminder) }
 
-  question = @ask(order)
+  question = match @prompt {
+    :closed => @ask(order)
+    :open(open) => if @remind(open) { open } else { @ask(order) }
+    :none_left => {
+      say("\n{no_questions_left}")
+      none
+    }
+  }
+
   loop {
     if @read_reply(question, order) is some(outcome) { return outcome }
   }
@@ -123,7 +139,8 @@ fn Conversation.take_turn(edit self) -> Outcome {
 
 fn Conversation.show_entries(self, first: Int) {
   for at in first..@listed.size {
-    entry = wording.entry(@listed[at], @local, @turned_down.has(@listed[at].file))
+    refusal = Heard { question: :is_it(@listed[at].file), answer: :no }
+    entry = wording.entry(@listed[at], @local, @search.counted.has(refusal))
     say("  {at + 1}. {entry}")
   }
 }
@@ -150,17 +167,41 @@ fn Conversation.ask(edit self, order: [Int]) -> Question? {
   @offer = if question is some(:is_it(_)) { candidate } else { none }
   @is_offer_accepted = false
 
+  if question is some(new) {
+    @prompt = :open(new)
+    @show_question("", new)
+  } else {
+    @prompt = :none_left
+    say("\n{no_questions_left}")
+  }
+
+  question
+}
+
+// Shows the open question again. Returns false, and shows nothing, if it offers a file that has
+// gone.
+fn Conversation.remind(edit self, question: Question) -> Bool {
+  if question is :is_it(file) {
+    offered = @offer else panic("an open offer has its file")
+    current = @lookout.check(@search.catalog.files, file, offered.names[0]) else return false
+    @offer = current
+  }
+
+  @show_question("Still open: ", question)
+  true
+}
+
+fn Conversation.show_question(edit self, label: Str, question: Question) {
   text = match question {
-    some(:about(clue)) => @search.catalog.clues[clue].question(@today)
-    some(:is_it(_)) => {
+    :about(clue) => @search.catalog.clues[clue].question(@today)
+    :is_it(_) => {
       offered = @offer else panic("only the candidate is offered")
       "Is it {names.printable(offered.names[0])}?"
     }
-    none => "I have no questions left. Type a file's number, more or quit."
   }
 
-  say("\n{text}")
-  question
+  say("\n{label}{text}")
+  @as_shown[question] = text
 }
 
 // Returns the likeliest file that's still there and hasn't been offered, under any name.
@@ -194,6 +235,8 @@ fn Conversation.read_reply(edit self, question: Question?, order: [Int]) -> Outc
     }
     some(:pick(place)) if 1 <= place <= @listed.size => return @confirm(@listed[place - 1])
     some(:pick(_)) => say("The list goes from 1 to {@listed.size}.")
+    some(:undo) if @is_offer_accepted or not @search.counted.is_empty() => return :undo
+    some(:undo) => say("There's no answer to take back.")
     some(:more) => @list_more(order)
     some(:folders) => say(wording.all_gaps(@gaps))
     some(:quit) => return :gave_up
@@ -260,5 +303,17 @@ fn Conversation.hear(edit self, question: Question, answer: Answer) {
   claim if answer is :dont_know { identical(@search.ranking, (old @search).ranking) }
 
   @search.hear(question, answer)
-  if question is :is_it(file) and answer is :no { _ = @turned_down.add(file) }
+  @prompt = :closed
+}
+
+fn Conversation.take_back(edit self) {
+  // A yes that waits to be repeated hasn't been counted yet.
+  heard = if @is_offer_accepted and @prompt is :open(offer) {
+    Heard { question: offer, answer: :yes }
+  } else {
+    @search.take_back() else panic("there's an answer to take back")
+  }
+
+  @is_offer_accepted = false
+  say("Taken back: {@as_shown[heard.question]} (you said {heard.answer.name})")
 }

@@ -5,7 +5,7 @@ import time
 import server/scenarios { HostProcess, main_host, run_command, start_command }
 import server/scenarios { becomes_true, remove_file }
 import ./ranking { Answer }
-import ./referee { Referee, make_sure }
+import ./referee { Referee, make_sure, no_questions_left }
 import ./scorekeeper { Name, Scorekeeper, Sketch }
 
 const home: [(Str, Str); 6] = [
@@ -159,6 +159,118 @@ test "a flat spreadsheet is a spreadsheet" with scenarios {
     findit = start_command("")
     expect questions(screen(findit)) == ["Is it a spreadsheet?"]
     expect leaders(reply(findit, "yes")) == "scores, a, b, rota, beach"
+  })
+}
+
+test "undo brings back a photo that she turned down among 300" with scenarios {
+  with_files(List.filled_by(300, number => "IMG_{number.zero_pad(6)}.jpg"), () => {
+    findit = start_command("")
+    expect screen(findit).contains("undo (u)")
+    expect questions(screen(findit)) == ["Is it /x/IMG_000000.jpg?"]
+    expect questions(reply(findit, "no")) == ["Is it /x/IMG_000001.jpg?"]
+    expect reply(findit, "undo").lines() == [
+      "Taken back: Is it /x/IMG_000000.jpg? (you said no)",
+      "",
+      "Most likely:",
+      "  1. /x/IMG_000000.jpg (saved 14 July 2025)",
+      "  2. /x/IMG_000001.jpg (saved 14 July 2025)",
+      "  3. /x/IMG_000002.jpg (saved 14 July 2025)",
+      "  4. /x/IMG_000003.jpg (saved 14 July 2025)",
+      "  5. /x/IMG_000004.jpg (saved 14 July 2025)",
+      "",
+      "Still open: Is it /x/IMG_000001.jpg?",
+      "> ",
+    ]
+    expect reply(findit, "1") == "Found it: /x/IMG_000000.jpg\n"
+    expect findit.exit_code() == 0
+  })
+}
+
+// Says undo, and checks the answer that's taken back, the new list and the line that follows it.
+fn expect_undo(findit: HostProcess, taken_back: Str, list: Str, last_line: Str) {
+  text = reply(findit, "u")
+  expect text.starts_with("Taken back: {taken_back}\n")
+  expect leaders(text) == list
+  expect text.ends_with("\n\n{last_line}\n> ")
+}
+
+test "each undo goes further back, past what she didn't know" with scenarios {
+  with_files(["a.ods", "b.ods", "c.pdf", "d.pdf"], () => {
+    findit = start_command("")
+    asked = ["Is it a spreadsheet?", "Is it /x/c.pdf?", "Is it /x/d.pdf?", "Is it /x/a.ods?"]
+    expect questions(screen(findit)) == [asked[0]]
+    for at, answer in ["no", "?", "no"] {
+      expect questions(reply(findit, answer)) == [asked[at + 1]]
+    }
+
+    expect_undo(findit, "{asked[2]} (you said no)", "c, d, a, b", "Still open: {asked[3]}")
+    expect_undo(findit, "{asked[0]} (you said no)", "a, b, c, d", "Still open: {asked[3]}")
+    expect reply(findit, "undo") == "There's no answer to take back.\n> "
+
+    var text = reply(findit, "no")
+    expect leaders(text) == "b, c, d, a"
+    while questions(text) is [question] {
+      expect not asked.has(question)
+      text = reply(findit, "?")
+    }
+
+    expect text.contains(no_questions_left)
+  })
+}
+
+test "undo takes back a yes that waits to be repeated" with scenarios {
+  with_files(["a.ods"], () => {
+    result = run_command("", input: "yes\nundo\n")
+    expect result.exit_code == 1 and result.stdout.cut_text(make_sure).1 == """
+      Taken back: Is it /x/a.ods? (you said yes)
+
+      Most likely:
+        1. /x/a.ods (saved 14 July 2025)
+
+      Still open: Is it /x/a.ods?
+      > \n
+      """
+
+    again = run_command("", input: "yes\nundo\nyes\nyes\n")
+    expect again.stdout.count(make_sure) == 2 and again.exit_code == 0
+  })
+}
+
+test "undo leaves her earlier answers alone while a yes waits" with scenarios {
+  with_files(["a.ods", "b.ods"], () => {
+    findit = start_command("")
+    _ = reply(findit, "no")
+    expect reply(findit, "yes") == make_sure
+    expect_undo(findit, "Is it /x/b.ods? (you said yes)", "b, a", "Still open: Is it /x/b.ods?")
+    expect_undo(findit, "Is it /x/a.ods? (you said no)", "a, b", "Still open: Is it /x/b.ods?")
+  })
+}
+
+test "undo asks a new question if the file on offer has gone" with scenarios {
+  with_files(["a.ods", "b.ods", "c.ods"], () => {
+    findit = start_command("")
+    expect questions(reply(findit, "no")) == ["Is it /x/b.ods?"]
+    remove_file("/x/b.ods")
+    expect_undo(findit, "Is it /x/a.ods? (you said no)", "a, c", "Is it /x/c.ods?")
+    expect findit.stdout().contains("Left out: 1 file")
+  })
+}
+
+test "undo keeps an offer open under a name that's still there" with scenarios {
+  with_files(["a.ods", "b.ods"], () => {
+    main_host().run_function(() => file_details.make_hard_link("/x/b.ods", "/x/c.ods"))
+    findit = start_command("")
+    expect questions(reply(findit, "no")) == ["Is it /x/b.ods?"]
+    remove_file("/x/b.ods")
+    expect_undo(findit, "Is it /x/a.ods? (you said no)", "a, c", "Still open: Is it /x/c.ods?")
+  })
+}
+
+test "undo says again that no questions are left" with scenarios {
+  with_files(["a.ods"], () => {
+    findit = start_command("")
+    expect reply(findit, "no").contains(no_questions_left)
+    expect_undo(findit, "Is it /x/a.ods? (you said no)", "a", no_questions_left)
   })
 }
 

@@ -5,6 +5,7 @@ import ./ranking { Answer }
 import ./scorekeeper { Name, Scorekeeper, between, spoken }
 
 pub const make_sure = "Open it to be sure. Then type yes to finish, or no to go on looking.\n> "
+pub const no_questions_left = "I have no questions left. Type a file's number, more or quit."
 
 // What a name leads to now. An inode that has been freed may be used again.
 data Contents { inode: Int, day: Date }

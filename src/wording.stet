@@ -7,11 +7,12 @@ import ./names { printable }
 import ./ranking { Answer }
 import ./survey { Gap, Obstacle }
 
-pub type Reply = answer(Answer) | pick(place: Int) | more | folders | quit
+pub type Reply = answer(Answer) | pick(place: Int) | undo | more | folders | quit
 
 pub const help = """
   Answer yes (y), no (n) or don't know (?). One mistake won't lose your file.
   If you see it in the list, type its number. You can also type more, folders or quit.
+  To take back your latest yes or no, type undo (u).
   """
 
 // Returns none for a line that isn't understood. That includes a blank one, which is too easy to
@@ -23,6 +24,7 @@ pub fn parse_reply(line: [u8]) -> Reply? {
     "y" | "yes" => :answer(:yes)
     "n" | "no" => :answer(:no)
     "?" | "d" | "dont know" | "i dont know" | "not sure" => :answer(:dont_know)
+    "u" | "undo" => :undo
     "m" | "more" => :more
     "f" | "folders" => :folders
     "q" | "quit" => :quit

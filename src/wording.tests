@@ -2,6 +2,7 @@ expect parse_reply(" YES ") == :answer(:yes)
 expect parse_reply("No.") == :answer(:no)
 expect parse_reply("I  don’t know") == :answer(:dont_know)
 expect parse_reply("?") == :answer(:dont_know)
+expect parse_reply("Undo") == :undo and parse_reply("u") == :undo
 expect parse_reply("12.") == :pick(12)
 expect parse_reply("") is none
 expect parse_reply("no idea") is none
