@@ -524,6 +524,8 @@ test "refuses a time zone that it doesn't know, since every date could be wrong"
 type Step =
   | answer(Answer)
   | answers(Answer, Answer, Answer)
+  | undo
+  | move_offer_and_undo
   | more
   | aside(is_folders: Bool)
   | pick(u8)
@@ -615,6 +617,15 @@ fn converse(keeper: Scorekeeper, steps: [Step], last_pick: Int) {
       :answer(answer) => if not give_answer(findit, edit referee, answer) { return }
       :answers(a, b, c) => for answer in [a, b, c] {
         if not give_answer(findit, edit referee, answer) { return }
+      }
+      :undo => if not referee.check_undo(reply(findit, "undo")) { return }
+      :move_offer_and_undo => {
+        if referee.name_on_offer() is some(name) and names.find(name) is some(at) {
+          main_host()
+            .run_function(() => change_files(edit referee, names, :move_away_or_back(u8(at))))
+        }
+
+        if not referee.check_undo(reply(findit, "undo")) { return }
       }
       :more => referee.check_more(reply(findit, "more"))
       :aside(is_folders) =>

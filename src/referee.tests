@@ -13,6 +13,9 @@ data Contents { inode: Int, day: Date }
 // A file as it is now, with the name that she sees first.
 data Entry { file: Int, contents: Contents, names: List<Name> }
 
+// A yes or a no that still counts, and how things stood before it.
+data Said { question: Text, answer: Answer, doubts: List<Int>, turned_down: Set<Int> }
+
 pub type Referee {
   keeper: Scorekeeper,
   doubts: List<Int>,
@@ -24,6 +27,7 @@ pub type Referee {
   accepted: Set<Int> = Set(),
   turned_down: Set<Int> = Set(),
   question: Text? = none,
+  said: List<Said> = [],
 }
 
 // Of two files from one day, the earlier in the keeper's list has to be the newer.
@@ -84,7 +88,7 @@ fn Referee.extend_list(edit self, count: Int) -> List<Text> {
 }
 
 // Checks what's shown after an answer. Returns false if that ends the search.
-pub fn Referee.check_turn(edit self, screen: Str) -> Bool {
+pub fn Referee.check_turn(edit self, screen: Str, is_after_undo: Bool = false) -> Bool {
   @listed = []
   list = @extend_list(5)
   if list.is_empty() {
@@ -107,8 +111,40 @@ pub fn Referee.check_turn(edit self, screen: Str) -> Bool {
   left_out = lines.filter_map(line => (try line.strip_prefix("Left out: ")).cut(' ').0.to_int())
   expect known_gone.size <= left_out.sum() <= order.count(file => @entry(file) is none)
 
-  @check_question(lines[lines.size - 2], order.filter(file => not known_gone.has(file)))
+  if is_after_undo and @reminder() is some(reminder) {
+    expect lines[lines.size - 2] == reminder
+  } else {
+    @check_question(lines[lines.size - 2], order.filter(file => not known_gone.has(file)))
+  }
+
   true
+}
+
+// Checks what's shown after `undo`. Returns false if that ends the search.
+pub fn Referee.check_undo(edit self, screen: Str) -> Bool {
+  if @is_offering() and @accepted.swap_remove(@offered[@offered.size - 1].file) {
+    expect screen.starts_with("Taken back: {@question else ""} (you said yes)\n")
+  } else if @said.pop() is some(said) {
+    word = if said.answer is :yes { "yes" } else { "no" }
+    expect screen.starts_with("Taken back: {said.question} (you said {word})\n")
+    (@doubts, @turned_down) = (said.doubts, said.turned_down)
+  } else {
+    expect screen == "There's no answer to take back.\n> "
+    return true
+  }
+
+  @check_turn(screen, is_after_undo: true)
+}
+
+// Returns the line that follows the list after `undo`, or none if a new question is due.
+fn Referee.reminder(edit self) -> Text? {
+  if @is_offering() {
+    last = @offered.size - 1
+    @offered[last] = try @entry(@offered[last].file, @offered[last].names[0])
+    @question = "Is it {@offered[last].names[0].path()}?"
+  }
+
+  if @question is some(question) { "Still open: {question}" } else { no_questions_left }
 }
 
 fn Referee.check_question(edit self, question: Str, contenders: [Int]) {
@@ -136,6 +172,10 @@ pub fn Referee.has_question(self) -> Bool { @question is not none }
 
 pub fn Referee.is_offering(self) -> Bool { @question is some(text) and text.starts_with("Is it /") }
 
+pub fn Referee.name_on_offer(self) -> Name? {
+  if @is_offering() { @offered[@offered.size - 1].names[0] } else { none }
+}
+
 pub fn Referee.check_more(edit self, screen: Str) {
   lines = @extend_list(10)
   expect screen
@@ -162,6 +202,7 @@ pub fn Referee.hear(edit self, answer: Answer) {
   question = @question else panic("nothing was asked")
   if answer is :dont_know { return }
 
+  @said.push(Said { question, answer, doubts: @doubts, turned_down: @turned_down })
   on_offer = if @is_offering() { @offered.last()?.file } else { none }
   if on_offer is some(file) and answer is :no { _ = @turned_down.add(file) }
   for file in 0..@doubts.size {
