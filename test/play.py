@@ -1,7 +1,8 @@
 #!/usr/bin/env python3
 """Plays the scorekeeper against the built program, $PROGRAM, in a home folder of 50,000 files.
 
-She answers from the words of each question alone, and gets one answer wrong in each game.
+She answers from the words of each question alone, and reads names as a person does. She gets one
+answer wrong in each game, and plays it once leaving that answer and once taking it back.
 """
 import calendar
 import datetime
@@ -19,7 +20,7 @@ KINDS = {"ods": "spreadsheet", "xlsx": "spreadsheet", "odt": "text document", "p
 SPANS = {"week": 7, "month": 31, "three years": 1096, "ten years": 3653}
 SEASONS = {"winter": (12, 1, 2), "spring": (3, 4, 5), "summer": (6, 7, 8), "autumn": (9, 10, 11)}
 FOLDERS = "club league cup family holidays garden house taxes work school choir archive".split()
-WORDS = "scores fixtures minutes budget letter plan list notes rota picnic bill map".split()
+WORDS = "scores fixtures minutes budget letter plan list notes rota picnic bill map cafe café".split()
 TODAY = datetime.datetime.now(datetime.timezone.utc).date()
 
 
@@ -28,7 +29,10 @@ def make_home(rng):
     days = {}
     while len(days) < FILE_COUNT:
         folder = os.path.join(os.getcwd(), "home", *rng.sample(FOLDERS, rng.randint(1, 3)))
-        name = f"{' '.join(rng.sample(WORDS, 2))} {rng.randint(1, 30)}.{rng.choice(list(KINDS))}"
+        words = rng.choice([" ", " ", ""]).join(rng.sample(WORDS, 2))
+        year = rng.randint(2023, 2026)
+        number = rng.choice([rng.randint(1, 30), year, f"{year}07{rng.randint(10, 31)}"])
+        name = f"{words} {number}.{rng.choice(list(KINDS))}"
         path = os.path.join(folder, name)
         days[path] = TODAY - datetime.timedelta(rng.randint(1, 5000))
         os.makedirs(folder, exist_ok=True)
@@ -36,6 +40,11 @@ def make_home(rng):
         noon = calendar.timegm(days[path].timetuple()) + 12 * 3600
         os.utime(path, (noon, noon))
     return days
+
+
+def can_see(word, stem):
+    word, stem = word.replace("é", "e"), stem.replace("é", "e")
+    return word in (stem if len(word) >= 4 else re.split("[/ ]", stem))
 
 
 def is_true(question, path, days):
@@ -46,7 +55,7 @@ def is_true(question, path, days):
         (r"Is it (/.*)\?", lambda offered: offered == path),
         (r"Is it an? (.*)\?", lambda kind: KINDS[ending] == kind),
         (r"Does its name end in \.(.*)\?", lambda asked: asked == ending),
-        (r'Is the (?:word|number) "?(\w+)', lambda word: word in re.split("[/ ]", stem)),
+        (r'Is the (?:word|number) "?(\w+)', lambda word: can_see(word, stem)),
         (r"Did you last save it in (\w+) \(", lambda season: day.month in SEASONS[season]),
         (r"Did you last save it in the month of (\w+)", lambda month: f"{day:%B}" == month),
         (r"Did you last save it .*(\d{4})", lambda year: day.year == int(year)),
@@ -60,11 +69,11 @@ def is_true(question, path, days):
     raise AssertionError(f"she doesn't understand: {question}")
 
 
-def play(path, days, wrong):
+def play(path, days, wrong, will_undo):
     """Returns how many answers it took for her file to come first."""
     with subprocess.Popen([os.environ["PROGRAM"], "home"], stdin=subprocess.PIPE, text=True,
                           stdout=subprocess.PIPE, env={**os.environ, "TZ": "UTC"}) as program:
-        asked, leader = [], None
+        asked, leader, still_open = [], None, None
         for line in program.stdout:
             if match := re.match(r"  1\. (.*) \(saved", line):
                 leader = match[1]
@@ -74,6 +83,15 @@ def play(path, days, wrong):
                 assert program.communicate("1\n")[0].endswith(f"Found it: {path}\n")
                 assert program.returncode == 0
                 return len(asked)
+
+            if will_undo and len(asked) == wrong + 1:
+                print("undo", file=program.stdin, flush=True)
+                assert program.stdout.readline().startswith(f"> Taken back: {asked[wrong][:-1]} (you")
+                will_undo, still_open = False, line
+                continue
+            if still_open:
+                assert line == f"Still open: {still_open}"
+                line, still_open = still_open, None
 
             assert line not in asked, f"asked twice: {line}"
             assert len(asked) < MOST_ANSWERS, f"no sign of {path} after {asked}"
@@ -89,4 +107,6 @@ def play(path, days, wrong):
 
 rng = random.Random(1)
 days = make_home(rng)
-print("answers:", [play(path, days, game) for game, path in enumerate(rng.sample(list(days), GAMES))])
+wanted = rng.sample(list(days), GAMES)
+for will_undo in False, True:
+    print("answers:", [play(path, days, game, will_undo) for game, path in enumerate(wanted)])
