@@ -36,6 +36,7 @@ type Conversation {
   claim every method except [hear, take_back] { identical(@search.ranking, (old @search).ranking) }
   claim every method { @search.asked.has_all((old @search).asked) }
   claim every method { identical(@search.catalog, (old @search).catalog) }
+  claim if @prompt is :open(question) { @search.asked.has(question) }
 
 type Outcome = answered(Question, Answer) | undo | found(Sighting) | gave_up
 
@@ -74,6 +75,16 @@ pub fn hold(take survey: Survey, take local: Zone) -> Sighting? {
   var conversation = Conversation { search, gaps: take survey.gaps, local, today }
   loop {
     invariant every Search.hear(_, heard, _) returned _ { conversation.search.asked.has(heard) }
+    invariant every Search.next_question(_, _, _) returned chosen {
+      if chosen is some(question) { conversation.search.asked.has(question) }
+    }
+
+    // A question that's still open is the latest one, and hasn't been answered.
+    invariant if conversation.prompt is :open(question) {
+      last Search.next_question returned some(asked)
+        and asked == question
+        and every Search.hear(_, heard, _) returned _ { heard != question }
+    }
 
     match conversation.take_turn() {
       :answered(question, answer) => conversation.hear(question, answer)
@@ -91,24 +102,46 @@ spec fn Conversation.has_every_file(self, order: [Int]) -> Bool {
   is_permutation(order, range_list(0, @search.catalog.files.size))
 }
 
+// Whether the list has just been made, and every file had its chance.
+spec fn Conversation.has_new_list(self) -> Bool {
+  any Lookout.leaders(_, _, order, _, except) returned leaders {
+    @has_every_file(order) and except.is_empty() and identical(leaders, @listed)
+  }
+}
+
 fn Conversation.take_turn(edit self) -> Outcome {
   claim if succeeds and result is :answered(question, answer) {
     last wording.parse_reply returned some(:answer(typed))
       and typed == answer
-      and last Search.next_question returned some(asked)
-      and asked == question
-      and not (old @search).asked.has(question)
-      and @search.asked.has(question)
+      and @prompt == :open(question)
   }
 
-  // Each question follows a new list, for which every file had its chance.
-  claim before Conversation.ask(conversation, _) {
-    any Lookout.leaders(_, _, order, _, except) returned leaders {
-      conversation.has_every_file(order)
-        and except.is_empty()
-        and identical(leaders, conversation.listed)
+  claim if succeeds and result is :undo { last wording.parse_reply returned some(:undo) }
+
+  // The open question is a new one, or else it was left open and none has been chosen since.
+  claim if succeeds and @prompt is :open(question) {
+    (Search.next_question never called and @prompt == old @prompt)
+      or (last Search.next_question returned some(asked)
+        and asked == question
+        and not (old @search).asked.has(question))
+  }
+
+  claim every Search.next_question(_, _, _) returned chosen {
+    if chosen is some(question) { @search.asked.has(question) }
+  }
+
+  // No offer is shown, even as a reminder, unless the latest look at the disk found its file.
+  claim before Conversation.show_question(conversation, _, question) {
+    if question is :is_it(file) {
+      last Lookout.check(_, _, checked) returned some(seen)
+        and checked == file
+        and identical(conversation.offer, some(seen))
     }
   }
+
+  // Each question or reminder follows a new list.
+  claim before Conversation.ask(conversation, _) { conversation.has_new_list() }
+  claim before Conversation.remind(conversation, _) { conversation.has_new_list() }
 
   @lookout.look_for_missing(@search.catalog.files)
   order = @search.ranking.order()
@@ -206,6 +239,12 @@ fn Conversation.show_question(edit self, label: Str, question: Question) {
 
 // Returns the likeliest file that's still there and hasn't been offered, under any name.
 fn Conversation.candidate(edit self, order: [Int]) -> Sighting? {
+  claim if result is some(sighting) {
+    last Lookout.check(_, _, checked) returned some(seen)
+      and checked == sighting.file
+      and identical(seen, sighting)
+  }
+
   offers = @search.asked.filter_map(asked => if asked is :is_it(file) { file } else { none })
   offered = @lookout.identities(@search.catalog.files, offers)
   for file in order {
@@ -307,6 +346,18 @@ fn Conversation.hear(edit self, question: Question, answer: Answer) {
 }
 
 fn Conversation.take_back(edit self) {
+  // It takes back just the latest answer, and leaves the open question open.
+  spec counted = (old @search).counted
+  claim if succeeds {
+    if old @is_offer_accepted and @prompt is :open(_) {
+      @search.counted == counted
+    } else {
+      not counted.is_empty() and @search.counted == counted[..counted.size - 1]
+    }
+  }
+
+  claim @prompt == old @prompt and not @is_offer_accepted
+
   // A yes that waits to be repeated hasn't been counted yet.
   heard = if @is_offer_accepted and @prompt is :open(offer) {
     Heard { question: offer, answer: :yes }

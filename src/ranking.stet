@@ -22,6 +22,20 @@ table contradicts(answer: Answer, truth: Truth) -> Bool {
   _    | _    => false
 }
 
+// Whether an answer is all that lies between two lists of doubts.
+spec fn is_shifted(
+  without: [Int],
+  with_it: [Int],
+  answer: Answer,
+  truths: [Truth],
+  penalty: Int,
+) -> Bool {
+  without.size == truths.size and with_it.size == truths.size and every file, truth in truths {
+    with_it[file]
+      == without[file] + if (answer, truth) is (:yes, :no) | (:no, :yes) { penalty } else { 0 }
+  }
+}
+
 // Takes in an answer to a question whose right answer for each file is in `truths`.
 pub fn Ranking.hear(edit self, answer: Answer, truths: [Truth], penalty: Penalty) {
   require truths.size == @doubts.size
@@ -39,6 +53,8 @@ pub fn Ranking.hear(edit self, answer: Answer, truths: [Truth], penalty: Penalty
     }
   }
 
+  claim is_shifted(old @doubts, @doubts, answer, truths, penalty)
+
   for file, truth in truths {
     if contradicts(answer, truth) { @doubts[file] += penalty }
   }
@@ -47,6 +63,8 @@ pub fn Ranking.hear(edit self, answer: Answer, truths: [Truth], penalty: Penalty
 // Undoes a call of `hear` that had the same arguments.
 pub fn Ranking.take_back(edit self, answer: Answer, truths: [Truth], penalty: Penalty) {
   require truths.size == @doubts.size
+
+  claim is_shifted(@doubts, old @doubts, answer, truths, penalty)
 
   for file, truth in truths {
     if contradicts(answer, truth) { @doubts[file] -= penalty }

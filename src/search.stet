@@ -2,6 +2,7 @@
 import ./catalog { Catalog, Share }
 import ./clues { Topic }
 import ./ranking { Answer, Penalty, Ranking, Truth }
+import ./survey { File }
 
 // Each holds a number from the catalog.
 pub type Question = about(clue: Int) | is_it(file: Int)
@@ -30,13 +31,26 @@ pub type Search {
   // Every file that was surveyed is in the ranking.
   claim @ranking.doubts.size == @catalog.files.size
 
+  // The ranking depends on the answers that still count, and on nothing else that she has said. So
+  // one that's taken back leaves no more trace than a "don't know".
+  claim every file, doubt in @ranking.doubts {
+    doubt
+      == first_doubt(@catalog.files[file]) + @counted.sum(heard => setback(@catalog, file, heard))
+  }
+
+  claim every method except [hear, take_back] { @counted == old @counted }
+
 pub fn Search.new(take catalog: Catalog) -> Search {
   // No file starts so far behind that three right answers, of 3 points each, can't make it up.
   claim every doubt in result.ranking.doubts { 0 <= doubt < 3 * 3 }
   claim identical(result.catalog, old catalog)
 
-  doubts = catalog.files.map(file => if file.visible_name() is none { hidden_doubt } else { 0 })
+  doubts = catalog.files.map(file => first_doubt(file))
   Search { catalog, ranking: Ranking(doubts) }
+}
+
+fn first_doubt(file: File) -> Int {
+  if file.visible_name() is none { hidden_doubt } else { 0 }
 }
 
 // Returns the question to ask now, and never returns it again. It offers no file but `candidate`,
@@ -65,7 +79,17 @@ spec fn is_wrong_about(catalog: Catalog, file: Int, question: Question, answer: 
   }
 }
 
+spec fn setback(catalog: Catalog, file: Int, heard: Heard) -> Int {
+  if not is_wrong_about(catalog, file, heard.question, heard.answer) { return 0 }
+  match heard.question {
+    :about(clue) => catalog.clues.get(clue)?.topic().penalty else 0
+    :is_it(_) => offer_penalty
+  }
+}
+
 pub fn Search.hear(edit self, question: Question, answer: Answer) {
+  claim @counted
+    == old @counted + if answer is :dont_know { [] } else { [Heard { question, answer }] }
   claim if answer is :dont_know { identical(@ranking, old @ranking) }
   claim identical(@asked, old @asked)
 
@@ -93,6 +117,10 @@ pub fn Search.hear(edit self, question: Question, answer: Answer) {
 
 // Turns the latest answer that still counts into a "don't know", and returns what it was.
 pub fn Search.take_back(edit self) -> Heard? {
+  claim old @counted == @counted + if result is some(heard) { [heard] } else { [] }
+  claim (result is none) == (old @counted).is_empty()
+  claim identical(@asked, old @asked)
+
   heard = try @counted.pop()
   question = heard.question
   @ranking.take_back(heard.answer, truths_of(@catalog, question), penalty_of(@catalog, question))
