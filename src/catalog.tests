@@ -82,6 +82,11 @@ test "a yes about a word that's plain to see in a file's name doesn't count agai
   expect catalog.about(:word(word))[0] is not :no
 }
 
+test "a yes about a word that follows an emoji doesn't count against the file" {
+  catalog = catalog_of(["2026-07-14T12:00 /❤\u{fe0f}mum.jpg", "2026-07-14T12:00 /mum"])
+  expect catalog.about(:word("mum")) == [:yes, :yes]
+}
+
 table Word | lower: Str | title: Str | upper: Str {
   mc       | "mc"       | "Mc"       | "MC"
   agm      | "agm"      | "Agm"      | "AGM"
