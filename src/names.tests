@@ -72,3 +72,10 @@ test "a name has the same words whether its accents are one character or two" (p
   expect words_in(unicode.nfd(name)) == words_in(name)
   expect possible_words_in(unicode.nfd(name)) == possible_words_in(name)
 }
+
+test "a mark that follows no letter is no part of any word" (name: Text) {
+  before = each("❤", " ", "7")
+  marked = "{before}{each("\u{fe0f}", "\u{fe0f}\u{20e3}", "\u{301}")}{name}"
+  expect words_in(marked) == words_in("{before} {name}")
+  expect possible_words_in(marked) == possible_words_in("{before} {name}")
+}
