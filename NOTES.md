@@ -22,7 +22,7 @@ None.
 - Files with equal doubt are listed newest first.
 - Hidden files, and those in hidden folders such as the trash, are searched but start 8 points behind, which is about two answers. They don't count as "what else was saved that day", unless all the files are hidden. There, a file with several names goes by its first visible one.
 - The words of a path include those of the folders above the one that was searched. Single letters and numbers of over four digits aren't asked about. In a script with no capitals, such as Chinese, one character counts as a word.
-- A word ends at anything that isn't a letter, and where a capital follows a small letter. Where a word that's asked about is only in a file's ending ("pdf" in scores.pdf), or takes another reading of its capitals ("mcdonald" in McDonald, "minutes" in AGMMinutes), neither answer counts against the file.
+- A word ends at anything that isn't a letter, and where a capital follows a small letter. An accent or another mark goes with the character before it. Where a word that's asked about is only in a file's ending ("pdf" in scores.pdf), or takes another reading of its capitals ("mcdonald" in McDonald, "minutes" in AGMMinutes), neither answer counts against the file.
 - Neither answer counts where a word of four or more letters only lies inside a longer run of letters, whatever its capitals ("sheet" in scoresheet, but not "art" in party). Accents and vowel signs aren't counted as letters.
 - Nor does either count where a number from 1000 to 9999 only lies inside a longer run of digits (2026 in 20260714).
 - Nor where a word is only there if accents are ignored, on either side: whole at any length ("ete" in été), or inside a longer word from four letters ("café" in cafeteria). That covers Latin, Greek and Cyrillic accents, the vowel marks of Arabic and Hebrew, and letters such as ø, ł, æ and ß, which read as o, l, ae and ss. Marks that spell another letter, as in й, が or a Hindi vowel sign, have to match.

@@ -75,14 +75,15 @@ pub fn printable(name: Str) -> Text {
 
 type CharClass = capital | letter | digit | separator
 
-fn class_of(c: Char) -> CharClass {
+fn class_of(c: Char, before: CharClass) -> CharClass {
   if c.is_digit() { return :digit }
   if unicode.is_upper(c) { return :capital }
-  if unicode.is_letter(c) or is_mark(c) { :letter } else { :separator }
+  if unicode.is_letter(c) or (before is :letter and is_mark(c)) { :letter } else { :separator }
 }
 
-// An accent or a vowel sign that's a character of its own. After a capital, it's part of that
-// capital, and not a small letter.
+// An accent or a vowel sign that's a character of its own, or the invisible end of an emoji. It
+// goes with what it follows, so it never begins a word, and after a capital it isn't a small
+// letter.
 fn is_mark(c: Char) -> Bool { unicode.category(c).label.starts_with("M") }
 
 table continues_word(before: CharClass, after: CharClass) -> Bool {
@@ -97,7 +98,7 @@ pub fn words_in(text: Str) -> List<Text> {
   var words = List<Text>(), start = 0, class = CharClass.separator
   for (at, c) in unicode.char_indices(text) {
     if class is :capital and is_mark(c) { continue }
-    next = class_of(c)
+    next = class_of(c, class)
     if not continues_word(class, next) {
       if memorable(text[start..at], class) is some(word) { words.push(word) }
       start = at
@@ -118,7 +119,7 @@ pub fn possible_words_in(text: Str) -> List<Text> {
   var class = CharClass.separator, class_at = 0, earlier = CharClass.separator
   for (at, c) in unicode.char_indices("{text}/") {
     if class is :capital and is_mark(c) { continue }
-    next = class_of(c)
+    next = class_of(c, class)
     match (earlier, class, next) {
       (:capital, :capital, :letter) => edges.extend([class_at, at])
       (_, :letter, :capital) => edges.push(at)
