@@ -12,7 +12,7 @@ None.
 6. I'm told about every folder that wasn't searched.
 7. Searching never changes my files.
 8. Once I take an answer back, the ranking is exactly as if I had said that I don't know.
-9. If I can see the word or the year in my file's path, within the limits below, saying yes never sets my file back.
+9. If I can see the word or the year in my file's path, within README.md's limits, saying yes never sets my file back.
 
 ## Other rules that a user would notice
 - A file's date is when it was last modified, in the local time zone. An unknown TZ is refused.
@@ -23,9 +23,8 @@ None.
 - Hidden files, and those in hidden folders such as the trash, are searched but start 8 points behind, which is about two answers. They don't count as "what else was saved that day", unless all the files are hidden. There, a file with several names goes by its first visible one.
 - The words of a path include those of the folders above the one that was searched. Single letters and numbers of over four digits aren't asked about. In a script with no capitals, such as Chinese, one character counts as a word.
 - A word ends at anything that isn't a letter, and where a capital follows a small letter. An accent or another mark goes with the character before it. Where a word that's asked about is only in a file's ending ("pdf" in scores.pdf), or takes another reading of its capitals ("mcdonald" in McDonald, "minutes" in AGMMinutes), neither answer counts against the file.
-- Neither answer counts where a word of four or more letters only lies inside a longer run of letters, whatever its capitals ("sheet" in scoresheet, but not "art" in party). Accents and vowel signs aren't counted as letters.
-- Nor does either count where a number from 1000 to 9999 only lies inside a longer run of digits (2026 in 20260714).
-- Nor where a word is only there if accents are ignored, on either side: whole at any length ("ete" in été), or inside a longer word from four letters ("café" in cafeteria). That covers Latin, Greek and Cyrillic accents, the vowel marks of Arabic and Hebrew, and letters such as ø, ł, æ and ß, which read as o, l, ae and ss. Marks that spell another letter, as in й, が or a Hindi vowel sign, have to match.
+- A word of four or more letters may lie anywhere in a run of letters, even across a capital or in the ending. Accents and vowel signs don't count toward the four. A shorter word that differs by its accents has to be whole ("ete" in été).
+- The accents that are overlooked are the Latin, Greek and Cyrillic ones, and the vowel marks of Arabic and Hebrew. Letters such as ø, ł, æ and ß also read as o, l, ae and ss, and a year may be in Arabic or Indian digits. Marks that spell another letter, as in й, が or a Hindi vowel sign, have to match.
 - A file whose ending is unknown or missing has no kind, so a "yes" to any kind counts against it.
 - A hard link or a link to a file is another name for it. Where a file's names disagree about a question, neither answer counts against it.
 - A link to a folder isn't followed, and a mount with no storage, such as /proc, isn't entered. Each is reported as not searched, unless its folder was searched anyway, and can be named as a FOLDER.
@@ -38,7 +37,7 @@ None.
 - A "no" to an offer may be her mistake. The file isn't offered again, but it stays in the ranking and can be picked by its number.
 - Picking a number ends the search at once.
 - A "yes" to an offer only ends the search once she repeats it, or her input ends. If she gives another answer instead, only that one counts.
-- `undo` takes back her latest yes or no that still counts, and repeating it goes further back. That answer is a "don't know" from then on, for the choice of questions too. Its question is never asked again, and a file that it turned down loses its "you said no".
+- `undo` passes over any "don't know". The answer that it takes back is one too from then on, even for the choice of topics. A file that it turned down loses its "you said no".
 - `undo` prints `Taken back: QUESTION (you said no)` or `(you said yes)`, with the question as she last saw it, and then a new list. With nothing to take back, it says so and changes nothing.
 - After that list, the open question follows as `Still open: QUESTION`, which isn't a repeat. If it offered a file that has gone, a new question is asked instead, and that file isn't offered again. If the file has only lost the name that she saw, the reminder gives another of its names. If no questions were left, it says so again.
 - While a yes to an offer waits to be repeated, `undo` takes back just that yes, and the offer stays open.

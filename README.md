@@ -27,6 +27,7 @@ After each answer it shows the leading files, and the folders that it couldn't s
 |-|-|
 | `yes` or `y`, `no` or `n` | answer |
 | `?` or `don't know` | skip the question |
+| `undo` or `u` | take back your latest yes or no, and again to go further back |
 | a number | pick that file from the list |
 | `more` | list ten more files |
 | `folders` | list every folder that wasn't searched, and why |
@@ -34,13 +35,23 @@ After each answer it shows the leading files, and the folders that it couldn't s
 
 If you say yes to a file, it waits while you open it. Say yes again (or Ctrl-D) to finish, or no to go on looking.
 
-It exits with 0 if you found your file, with 1 if you didn't, and with 2 for trouble, such as having no files because a folder couldn't be read. A million files took about 6 seconds and 350 MB to survey from a warm cache, and each answer then took under a tenth of a second. Files that have gone are looked for again after each answer, which took 8 seconds when the whole million had.
+An answer that you take back counts as "don't know", and its question isn't asked again. You get a new list, and the question that was open stays open.
+
+If a path has the very word or number that you're asked about, the right answer is yes. Neither answer counts against a file whose path only has it:
+- inside a longer word, whatever the capitals, if it has four or more letters. So "sheet" is in scoresheet, but "art" isn't in party.
+- inside a longer run of digits, if it's from 1000 to 9999. So 2026 is in 20260714, but 714 isn't.
+- with different accents, or none. So "cafe" is in café and in cafétéria, and "café" is in cafe.
+
+You're only asked about words and numbers that stand by themselves in some path.
+
+It exits with 0 if you found your file, with 1 if you didn't, and with 2 for trouble, such as having no files because a folder couldn't be read. A million files took 6 to 9 seconds and 430 to 550 MB to survey from a warm cache on four cores, depending on their names, and each answer then took under a fifth of a second. Files that have gone are looked for again after each answer, which took 8 seconds when the whole million had.
 
 ## What's proved
-- **A wrong answer doesn't lose your file.** The ranking always has every surveyed file once, in order of doubt. An answer adds 3 to 5 points of doubt to each file that it's wrong about, even if you turn that very file down, and none to the others. Each answer counts exactly once. So after one wrong answer, your file regains its ground on another once two right answers tell them apart. That there are such questions isn't guaranteed. No file starts more than 8 points behind. The proof takes each file's right answers from the catalog. Working those out is only tested, apart from how many days "the past week", month, three years and ten years cover.
-- **"Don't know" changes no file's doubt.** Nothing but an answer changes the ranking, and it's only given the answer that was just read, about the question that was just chosen. Reading your words as yes, no or don't know is only tested.
-- **No question is chosen twice in a run,** and that includes an offer. That different questions read differently is only tested, and so is offering two files once after they've been linked.
-- **A file is looked for before it's shown.** The list is made anew before each question, and each listed file was found as its part of the list was made. A file is only offered, or given to you at the end, if the latest look found it. The look itself is only tested, and so is giving you the very file that you chose.
+- **A wrong answer doesn't lose your file.** The ranking always has every surveyed file once, in order of doubt. An answer adds 3 to 5 points of doubt to each file that it's wrong about, even if you turn that very file down, and none to the others. Each answer counts exactly once, until you take it back. So after one wrong answer, your file regains its ground on another once two right answers tell them apart. That there are such questions isn't guaranteed. No file starts more than 8 points behind. The proof takes each file's right answers from the catalog. Working those out is only tested, apart from how many days "the past week", month, three years and ten years cover.
+- **"Don't know" changes no file's doubt.** Nothing but giving an answer or taking one back changes the ranking. It's only given the answer that was just read, about the latest question that was chosen. Reading your words as yes, no, don't know or undo is only tested.
+- **An answer that's taken back leaves every file's doubt as "don't know" would have.** A file's doubt depends on just where it started and the answers that still count. An answer is only taken back when your latest reply was undo, and it's the latest one that counts, unless a yes to an offer is waiting. That each undo takes back exactly one, and what it prints, are only tested.
+- **No question is chosen twice in a run,** even if you take answers back, and that includes an offer. That different questions read differently is only tested, and so is offering two files once after they've been linked.
+- **A file is looked for before it's shown.** The list is made anew before each question or reminder, and each listed file was found as its part of the list was made. A file is only offered, said to be still on offer, or given to you at the end, if the latest look found it. The look itself is only tested, and so is giving you the very file that you chose.
 - **A file is listed once.** No two of the leading files have the same device and inode, and `more` adds none that a listed file has at that moment. The search for files to list is given every surveyed file, whatever you've answered, and only stops short when all the others have gone or are listed. That it keeps the ranking's order, and what's printed, are only tested.
 - **Files that are known to have gone are passed to the choice of question.** That it then ignores them is only tested.
 - **Every FOLDER is handed to the survey.** What the survey does with it is only tested.
@@ -50,7 +61,7 @@ These are about runs that don't crash. Indexes and arithmetic that the compiler 
 
 ## What's only tested
 - **The survey, and naming each folder that wasn't searched.** It's compared with a model on drawn trees that have links, a locked folder, several FOLDERs and a failing disk. Mounts are only tried on a simulated disk, where a bind mount is two folders with one identity. test/run.sh tries odd names, very deep folders and unreadable ones on a real disk. As root it needs `setpriv` for the last, and is reported as skipped without it.
-- **Which files an answer is wrong about.** On drawn trees, each question's right answers are compared with those of a model that reads only the question's words (src/scorekeeper.tests).
-- **What's on the screen.** In drawn conversations, while files are moved, saved again and linked, a model checks each list, each offer and the ending, and that each question is new and divides the files (src/referee.tests).
+- **Which files an answer is wrong about.** On drawn trees, each question's right answers are compared with those of a model that reads only the question's words (src/scorekeeper.tests). Words inside words, numbers inside numbers and accents have drawn paths of their own (src/catalog.tests).
+- **What's on the screen.** In drawn conversations, while answers are taken back and files are moved, saved again and linked, a model checks each list, each offer and the ending, and that each question is new and divides the files (src/referee.tests).
 - **Taking back a yes to an offer.** On one small tree, every file can still be picked after either answer to any question (src/main.tests).
-- **The questions narrow things down.** test/play.py finds files among 50,000 in about 20 answers, with one of them wrong.
+- **The questions narrow things down.** test/play.py finds files among 50,000 in 15 to 30 answers, with one of them wrong. It reads inside words as a person does.
