@@ -1,7 +1,7 @@
 # Notes
 
 ## Open questions about the spec
-None.
+- Should a hint allow for files that are dated in the future? For now it's taken to be about a day that has come. So in January, `this year` also settles the season, every month and "the past month", though a file with a wrong date could be from next July. Such a file loses only those questions, and a question about a future year is still asked unless the hint rules that year out.
 
 ## Rules that must always hold
 1. One wrong answer never loses my file. It stays in the ranking, and right answers bring it back up.
@@ -13,12 +13,15 @@ None.
 7. Searching never changes my files.
 8. Once I take an answer back, the ranking is exactly as if I had said that I don't know.
 9. If I can see the word or the year in my file's path, within README.md's limits, saying yes never sets my file back.
+10. The ranking comes from just the answers that `answers` shows, and each counts once, however often I say it.
+11. A wrong hint costs my file no more than one wrong answer, and never loses it.
+12. I'm never asked what one of my hints settles.
 
 ## Other rules that a user would notice
 - A file's date is when it was last modified, in the local time zone. An unknown TZ is refused.
 - Seasons are the northern ones, and each question names their months.
 - The past week, month, three years and ten years reach back 7, 31, 1,096 and 3,653 days, the longest that each can be. A file that's dated in the future is in none of them.
-- An answer adds doubt to each file that it's wrong about: 5 points for a kind or an offer, 4 for a word, a season, a year or "the past week" and the like, and 3 for the rest.
+- An answer adds doubt to each file that it's wrong about: 5 points for a kind or an offer, 4 for a word, a season, "last summer", a year or "the past week" and the like, and 3 for the rest.
 - Files with equal doubt are listed newest first.
 - Hidden files, and those in hidden folders such as the trash, are searched but start 8 points behind, which is about two answers. They don't count as "what else was saved that day", unless all the files are hidden. There, a file with several names goes by its first visible one.
 - The words of a path include those of the folders above the one that was searched. Single letters and numbers of over four digits aren't asked about. In a script with no capitals, such as Chinese, one character counts as a word.
@@ -36,11 +39,19 @@ None.
 - A file is offered once it's as likely as all the others that haven't been offered, or when no question would tell more.
 - A "no" to an offer may be her mistake. The file isn't offered again, but it stays in the ranking and can be picked by its number.
 - Picking a number ends the search at once.
-- A "yes" to an offer only ends the search once she repeats it, or her input ends. If she gives another answer instead, only that one counts.
-- `undo` passes over any "don't know". The answer that it takes back is one too from then on, even for the choice of topics. A file that it turned down loses its "you said no".
+- A "yes" to an offer only ends the search once she repeats it, or her input ends. If she gives another answer instead, only that one counts. Until then it has no number, and `answers` doesn't show it. A hint that counts, or an `undo N` that succeeds, cancels it.
+- `remember` takes its hints from left to right. Each prints `Answer N: QUESTION (you said yes)`, or no, and replaces any earlier answer to its question. One that goes against every surveyed file, even those that are hidden or gone, prints `No file fits:` in place of `Answer N:`, and changes nothing.
+- If a hint can't be read, or is empty, the forms are printed and nothing on that line is taken. `not` comes before any "a", "an" or "in", and those four only count as words in quotes, which may be curly. A word has nothing but letters and their marks, so `mum's` and `v2` can't be read.
+- A season has ended once its last day is over. So on 31 August, `last summer` is the year before's.
+- If any hint counted, one new list and a new question follow. The question that was open is dropped for good, even an offer, and doesn't sway the choice of topics. If none counted, it stays open.
+- A hint sways the choice of topics as an answer does, once for each question. It also replaces a "don't know".
+- Once a hint has counted, its own question is never asked. While it counts, neither is a question about kind, ending, season, month, year or span whose answer follows from that hint alone, whatever files there are. Words and numbers settle nothing else, and nor do plain answers.
+- Each yes or no that counts, hinted or not, gets the next number from 1, and no number is used again. `answers` prints those that still count, oldest first, or `No answers count at present.`
+- `undo N` takes back just that answer, and otherwise acts as `undo` does. With no such answer, it prints `There's no answer N to take back.` and changes nothing.
+- `undo` takes back one answer or hint, and passes over any "don't know". The answer that it takes back is one too from then on, even for the choice of topics, and one that it had replaced doesn't come back. A file that it turned down loses its "you said no".
 - `undo` prints `Taken back: QUESTION (you said no)` or `(you said yes)`, with the question as she last saw it, and then a new list. With nothing to take back, it says so and changes nothing.
-- After that list, the open question follows as `Still open: QUESTION`, which isn't a repeat. If it offered a file that has gone, a new question is asked instead, and that file isn't offered again. If the file has only lost the name that she saw, the reminder gives another of its names. If no questions were left, it says so again.
-- While a yes to an offer waits to be repeated, `undo` takes back just that yes, and the offer stays open.
+- After that list, the open question follows as `Still open: QUESTION`, which isn't a repeat. If it offered a file that has gone, a new question is asked instead, and that file isn't offered again. If the file has only lost the name that she saw, the reminder gives another of its names. If no questions were left, it says so again, unless taking back a hint has freed one, which is then asked.
+- While a yes to an offer waits to be repeated, a plain `undo` takes back just that yes, and the offer stays open.
 - A file that has been saved again is still there, even where the editor put a new file under the old name.
 - Files that become one during the search, by being linked, are listed and offered as one from then on. If a file's names come to lead to different files, it goes with its first visible name, or else its first. When she picks it or says yes, she gets the name that she was shown, if that's still there.
 - The survey is made once. A file that's moved or renamed after it counts as gone, until it's back under a name that it had. A question about what else was saved that day may still mention it.
