@@ -172,10 +172,20 @@ fn Conversation.take_turn(edit self) -> Outcome {
 
 fn Conversation.show_entries(self, first: Int) {
   for at in first..@listed.size {
-    refusal = Heard { question: :is_it(@listed[at].file), answer: :no }
-    entry = wording.entry(@listed[at], @local, @search.counted.has(refusal))
+    offer = Question.is_it(@listed[at].file)
+    was_turned_down = @search.counted.any(heard => heard.question == offer and heard.answer is :no)
+    entry = wording.entry(@listed[at], @local, was_turned_down)
     say("  {at + 1}. {entry}")
   }
+}
+
+fn Conversation.show_answers(self) {
+  if @search.counted.is_empty() { say("No answers count at present.") }
+  for heard in @search.counted { @show_answer(heard) }
+}
+
+fn Conversation.show_answer(self, heard: Heard) {
+  say("Answer {heard.number}: {wording.said(@as_shown[heard.question], heard.answer)}")
 }
 
 fn Conversation.ask(edit self, order: [Int]) -> Question? {
@@ -274,6 +284,7 @@ fn Conversation.read_reply(edit self, question: Question?, order: [Int]) -> Outc
     }
     some(:pick(place)) if 1 <= place <= @listed.size => return @confirm(@listed[place - 1])
     some(:pick(_)) => say("The list goes from 1 to {@listed.size}.")
+    some(:answers) => @show_answers()
     some(:undo) if @is_offer_accepted or not @search.counted.is_empty() => return :undo
     some(:undo) => say("There's no answer to take back.")
     some(:more) => @list_more(order)
@@ -359,12 +370,13 @@ fn Conversation.take_back(edit self) {
   claim @prompt == old @prompt and not @is_offer_accepted
 
   // A yes that waits to be repeated hasn't been counted yet.
-  heard = if @is_offer_accepted and @prompt is :open(offer) {
-    Heard { question: offer, answer: :yes }
+  (question, answer) = if @is_offer_accepted and @prompt is :open(offer) {
+    (offer, Answer.yes)
   } else {
-    @search.take_back() else panic("there's an answer to take back")
+    heard = @search.take_back() else panic("there's an answer to take back")
+    (heard.question, heard.answer)
   }
 
   @is_offer_accepted = false
-  say("Taken back: {@as_shown[heard.question]} (you said {heard.answer.name})")
+  say("Taken back: {wording.said(@as_shown[question], answer)}")
 }

@@ -274,6 +274,29 @@ test "undo says again that no questions are left" with scenarios {
   })
 }
 
+const no_answers = "No answers count at present.\n> "
+
+test "answers shows each yes and no that counts, and no number is used again" with scenarios {
+  with_files(["a.ods", "b.ods", "c.pdf", "d.pdf"], () => {
+    findit = start_command("")
+    expect screen(findit).contains("answers (a)")
+    expect reply(findit, "answers") == no_answers
+    for line in ["no", "?", "no", "undo", "no"] { _ = reply(findit, line) }
+
+    counted = [
+      "Answer 1: Is it a spreadsheet? (you said no)",
+      "Answer 3: Is it /x/a.ods? (you said no)",
+      "> ",
+    ]
+    expect reply(findit, "a").lines() == counted
+
+    // A yes that waits doesn't count yet, and goes on waiting.
+    expect reply(findit, "yes") == make_sure
+    expect reply(findit, "a").lines() == counted
+    expect reply(findit, "yes") == "Found it: /x/b.ods\n"
+  })
+}
+
 test "a file that she turned down can still be picked" with scenarios {
   with_home(() => {
     findit = start_command("/home/ann/club/league")

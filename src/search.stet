@@ -7,7 +7,8 @@ import ./survey { File }
 // Each holds a number from the catalog.
 pub type Question = about(clue: Int) | is_it(file: Int)
 
-pub data Heard { question: Question, answer: Answer }
+// A yes or a no. She knows it by its `number`.
+pub data Heard { number: Int, question: Question, answer: Answer }
 
 // Turning a file down is an answer like any other, so it may be the mistaken one.
 const offer_penalty: Penalty = 5
@@ -26,6 +27,7 @@ pub type Search {
   pub readonly ranking: Ranking,
   pub readonly asked: Set<Question> = Set(),
   pub readonly counted: List<Heard> = [],  // each yes and no that still counts, oldest first
+  pub readonly last_number: Int = 0,
   recalls: Map<Topic, Recall> = Map(),
 }
   // Every file that was surveyed is in the ranking.
@@ -38,6 +40,13 @@ pub type Search {
       == first_doubt(@catalog.files[file]) + @counted.sum(heard => setback(@catalog, file, heard))
   }
 
+  // No two answers have the same number, even if one has been taken back.
+  claim every at, heard in @counted {
+    heard.number <= @last_number
+      and every earlier in @counted[..at] { earlier.number < heard.number }
+  }
+
+  claim every method { @last_number >= old @last_number }
   claim every method except [hear, take_back] { @counted == old @counted }
 
 pub fn Search.new(take catalog: Catalog) -> Search {
@@ -89,7 +98,9 @@ spec fn setback(catalog: Catalog, file: Int, heard: Heard) -> Int {
 
 pub fn Search.hear(edit self, question: Question, answer: Answer) {
   claim @counted
-    == old @counted + if answer is :dont_know { [] } else { [Heard { question, answer }] }
+    == old @counted
+      + if answer is :dont_know { [] } else { [Heard { number: @last_number, question, answer }] }
+  claim @last_number == old @last_number + if answer is :dont_know { 0 } else { 1 }
   claim if answer is :dont_know { identical(@ranking, old @ranking) }
   claim identical(@asked, old @asked)
 
@@ -107,7 +118,11 @@ pub fn Search.hear(edit self, question: Question, answer: Answer) {
   }
 
   @ranking.hear(answer, truths_of(@catalog, question), penalty_of(@catalog, question))
-  if answer is not :dont_know { @counted.push(Heard { question, answer }) }
+  if answer is not :dont_know {
+    @last_number += 1
+    @counted.push(Heard { number: @last_number, question, answer })
+  }
+
   if question is :about(clue) {
     edit recall = @recalls.get_or_insert(@catalog.clues[clue].topic(), Recall {})
     recall.asked += 1

@@ -136,7 +136,7 @@ test "a search in which she takes answers back is the one in which she didn't kn
       question = search.ask() else continue
       expect said.all(heard => heard.question != question)
       search.hear(question, answer)
-      said.push(Heard { question, answer })
+      said.push(Heard { number: search.last_number, question, answer })
     } else if said.find_last_where(heard => heard.answer is not :dont_know) is some(at) {
       expect search.take_back() == said[at]
       said[at].answer = :dont_know

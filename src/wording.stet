@@ -7,11 +7,12 @@ import ./names { printable }
 import ./ranking { Answer }
 import ./survey { Gap, Obstacle }
 
-pub type Reply = answer(Answer) | pick(place: Int) | undo | more | folders | quit
+pub type Reply = answer(Answer) | pick(place: Int) | answers | undo | more | folders | quit
 
 pub const help = """
   Answer yes (y), no (n) or don't know (?). One mistake won't lose your file.
   If you see it in the list, type its number. You can also type more, folders or quit.
+  To look over your answers, type answers (a).
   To take back your latest yes or no, type undo (u).
   """
 
@@ -24,6 +25,7 @@ pub fn parse_reply(line: [u8]) -> Reply? {
     "y" | "yes" => :answer(:yes)
     "n" | "no" => :answer(:no)
     "?" | "d" | "dont know" | "i dont know" | "not sure" => :answer(:dont_know)
+    "a" | "answers" => :answers
     "u" | "undo" => :undo
     "m" | "more" => :more
     "f" | "folders" => :folders
@@ -31,6 +33,8 @@ pub fn parse_reply(line: [u8]) -> Reply? {
     else => :pick(try words.to_int())
   }
 }
+
+pub fn said(question: Str, answer: Answer) -> Text { "{question} (you said {answer.name})" }
 
 // A file's line in the list, without its number.
 pub fn entry(sighting: Sighting, local: Zone, was_turned_down: Bool) -> Text {

@@ -3,6 +3,7 @@ expect parse_reply("No.") == :answer(:no)
 expect parse_reply("I  don’t know") == :answer(:dont_know)
 expect parse_reply("?") == :answer(:dont_know)
 expect parse_reply("Undo") == :undo and parse_reply("u") == :undo
+expect parse_reply("Answers") == :answers and parse_reply("a") == :answers
 expect parse_reply("12.") == :pick(12)
 expect parse_reply("") is none
 expect parse_reply("no idea") is none
