@@ -38,7 +38,7 @@ type Conversation {
   claim every method { identical(@search.catalog, (old @search).catalog) }
   claim if @prompt is :open(question) { @search.asked.has(question) }
 
-type Outcome = answered(Question, Answer) | undo | found(Sighting) | gave_up
+type Outcome = answered(Question, Answer) | undo(number: Int?) | found(Sighting) | gave_up
 
 // Returns her file, if she finds it.
 pub fn hold(take survey: Survey, take local: Zone) -> Sighting? {
@@ -88,7 +88,7 @@ pub fn hold(take survey: Survey, take local: Zone) -> Sighting? {
 
     match conversation.take_turn() {
       :answered(question, answer) => conversation.hear(question, answer)
-      :undo => conversation.take_back()
+      :undo(number) => conversation.take_back(number)
       :found(sighting) => return sighting
       :gave_up => return none
     }
@@ -116,7 +116,9 @@ fn Conversation.take_turn(edit self) -> Outcome {
       and @prompt == :open(question)
   }
 
-  claim if succeeds and result is :undo { last wording.parse_reply returned some(:undo) }
+  claim if succeeds and result is :undo(number) {
+    last wording.parse_reply returned some(:undo(typed)) and typed == number
+  }
 
   // The open question is a new one, or else it was left open and none has been chosen since.
   claim if succeeds and @prompt is :open(question) {
@@ -285,8 +287,9 @@ fn Conversation.read_reply(edit self, question: Question?, order: [Int]) -> Outc
     some(:pick(place)) if 1 <= place <= @listed.size => return @confirm(@listed[place - 1])
     some(:pick(_)) => say("The list goes from 1 to {@listed.size}.")
     some(:answers) => @show_answers()
-    some(:undo) if @is_offer_accepted or not @search.counted.is_empty() => return :undo
-    some(:undo) => say("There's no answer to take back.")
+    some(:undo(number)) if @can_take_back(number) => return :undo(number)
+    some(:undo(none)) => say("There's no answer to take back.")
+    some(:undo(some(number))) => say("There's no answer {number} to take back.")
     some(:more) => @list_more(order)
     some(:folders) => say(wording.all_gaps(@gaps))
     some(:quit) => return :gave_up
@@ -356,11 +359,19 @@ fn Conversation.hear(edit self, question: Question, answer: Answer) {
   @prompt = :closed
 }
 
-fn Conversation.take_back(edit self) {
-  // It takes back just the latest answer, and leaves the open question open.
+fn Conversation.can_take_back(self, number: Int?) -> Bool {
+  if number is none { return @is_offer_accepted or not @search.counted.is_empty() }
+  @search.counted.any(heard => heard.number == number)
+}
+
+fn Conversation.take_back(edit self, number: Int?) {
+  // It takes back just the answer that she named, or else the latest, and leaves the open question
+  // open.
   spec counted = (old @search).counted
   claim if succeeds {
-    if old @is_offer_accepted and @prompt is :open(_) {
+    if number is some(named) {
+      @search.counted == counted.filter(heard => heard.number != named)
+    } else if old @is_offer_accepted and @prompt is :open(_) {
       @search.counted == counted
     } else {
       not counted.is_empty() and @search.counted == counted[..counted.size - 1]
@@ -370,10 +381,11 @@ fn Conversation.take_back(edit self) {
   claim @prompt == old @prompt and not @is_offer_accepted
 
   // A yes that waits to be repeated hasn't been counted yet.
-  (question, answer) = if @is_offer_accepted and @prompt is :open(offer) {
+  (question, answer) = if number is none and @is_offer_accepted and @prompt is :open(offer) {
     (offer, Answer.yes)
   } else {
-    heard = @search.take_back() else panic("there's an answer to take back")
+    chosen = number else @search.counted[@search.counted.size - 1].number
+    heard = @search.take_back(chosen) else panic("there's an answer to take back")
     (heard.question, heard.answer)
   }
 

@@ -23,7 +23,10 @@ claim before Search.hear(_, question, answer) {
 claim never uses Ranking.hear except [Search.hear]
 
 // An answer is only taken back when she has just asked for that.
-claim before Search.take_back(_) { last wording.parse_reply returned some(:undo) }
+claim before Search.take_back(_, number) {
+  last wording.parse_reply returned some(:undo(typed)) and (typed is none or typed == number)
+}
+
 claim never uses Ranking.take_back except [Search.take_back]
 
 // Finds a half-remembered file by asking questions about it. It searches each FOLDER, or else your

@@ -187,8 +187,8 @@ test "undo brings back a photo that she turned down among 300" with scenarios {
 }
 
 // Says undo, and checks the answer that's taken back, the new list and the line that follows it.
-fn expect_undo(findit: HostProcess, taken_back: Str, list: Str, last_line: Str) {
-  text = reply(findit, "u")
+fn expect_undo(findit: HostProcess, taken_back: Str, list: Str, last_line: Str, typed: Str = "u") {
+  text = reply(findit, typed)
   expect text.starts_with("Taken back: {taken_back}\n")
   expect leaders(text) == list
   expect text.ends_with("\n\n{last_line}\n> ")
@@ -294,6 +294,58 @@ test "answers shows each yes and no that counts, and no number is used again" wi
     expect reply(findit, "yes") == make_sure
     expect reply(findit, "a").lines() == counted
     expect reply(findit, "yes") == "Found it: /x/b.ods\n"
+  })
+}
+
+test "undo with a number takes back just that answer" with scenarios {
+  with_files(["a.ods", "b.ods", "c.pdf", "d.pdf"], () => {
+    findit = start_command("")
+    expect questions(reply(findit, "no")) == ["Is it /x/c.pdf?"]
+    expect questions(reply(findit, "no")) == ["Is it /x/d.pdf?"]
+    expect reply(findit, "answers").lines() == [
+      "Answer 1: Is it a spreadsheet? (you said no)",
+      "Answer 2: Is it /x/c.pdf? (you said no)",
+      "> ",
+    ]
+    expect reply(findit, "undo 1").lines() == [
+      "Taken back: Is it a spreadsheet? (you said no)",
+      "",
+      "Most likely:",
+      "  1. /x/a.ods (saved 14 July 2025)",
+      "  2. /x/b.ods (saved 14 July 2025)",
+      "  3. /x/d.pdf (saved 14 July 2025)",
+      "  4. /x/c.pdf (saved 14 July 2025, you said no)",
+      "",
+      "Still open: Is it /x/d.pdf?",
+      "> ",
+    ]
+    expect reply(findit, "undo 1") == "There's no answer 1 to take back.\n> "
+
+    _ = reply(findit, "no")
+    expect reply(findit, "answers").lines() == [
+      "Answer 2: Is it /x/c.pdf? (you said no)",
+      "Answer 3: Is it /x/d.pdf? (you said no)",
+      "> ",
+    ]
+  })
+}
+
+test "undo with a number cancels a yes that waits, but only if there's such an answer"
+    with scenarios {
+  with_files(["a.ods", "b.ods"], () => {
+    expect run_command("", input: "no\nyes\nu 2\n").stdout.ends_with("Found it: /x/b.ods\n")
+
+    findit = start_command("")
+    _ = reply(findit, "no")
+    expect reply(findit, "yes") == make_sure
+    expect_undo(
+      findit,
+      "Is it /x/a.ods? (you said no)",
+      "a, b",
+      "Still open: Is it /x/b.ods?",
+      "u 1",
+    )
+    expect reply(findit, "yes") == make_sure
   })
 }
 

@@ -130,13 +130,14 @@ pub fn Search.hear(edit self, question: Question, answer: Answer) {
   }
 }
 
-// Turns the latest answer that still counts into a "don't know", and returns what it was.
-pub fn Search.take_back(edit self) -> Heard? {
-  claim old @counted == @counted + if result is some(heard) { [heard] } else { [] }
-  claim (result is none) == (old @counted).is_empty()
+// Turns the answer with this number into a "don't know", and returns what it was.
+pub fn Search.take_back(edit self, number: Int) -> Heard? {
+  claim @counted == (old @counted).filter(heard => heard.number != number)
+  claim if result is some(heard) { (old @counted).has(heard) and heard.number == number }
+  claim (result is none) == every heard in old @counted { heard.number != number }
   claim identical(@asked, old @asked)
 
-  heard = try @counted.pop()
+  heard = @counted.remove(try @counted.find_where(each => each.number == number))
   question = heard.question
   @ranking.take_back(heard.answer, truths_of(@catalog, question), penalty_of(@catalog, question))
   if question is :about(clue) { @recalls[@catalog.clues[clue].topic()].known -= 1 }

@@ -126,22 +126,27 @@ test "whichever answer is the wrong one, no file ends up ahead of hers" {
   expect answers > wrong and search.ranking.order()[0] == wanted
 }
 
-// A step is an answer to a new question, or none to take one back.
+// She answers a new question, or takes back the answer that's so many numbers before the latest.
+type Step = answer(Answer) | take_back(u8)
+
 test "a search in which she takes answers back is the one in which she didn't know them" (
-  steps: List<Answer?>,
+  steps: List<Step>,
 ) {
   var search = Search(samples.home(12)), said = List<Heard>()
   for step in steps {
-    if step is some(answer) {
-      question = search.ask() else continue
-      expect said.all(heard => heard.question != question)
-      search.hear(question, answer)
-      said.push(Heard { number: search.last_number, question, answer })
-    } else if said.find_last_where(heard => heard.answer is not :dont_know) is some(at) {
-      expect search.take_back() == said[at]
-      said[at].answer = :dont_know
-    } else {
-      expect search.take_back() is none
+    match step {
+      :answer(answer) => {
+        question = search.ask() else continue
+        expect said.all(heard => heard.question != question)
+        search.hear(question, answer)
+        said.push(Heard { number: search.last_number, question, answer })
+      }
+      :take_back(distance) => {
+        number = search.last_number - distance % 8
+        at = said.find_where(heard => heard.number == number and heard.answer is not :dont_know)
+        expect search.take_back(number) == at.map(found => said[found])
+        if at is some(found) { said[found].answer = :dont_know }
+      }
     }
 
     var direct = Search(search.catalog)

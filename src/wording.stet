@@ -7,13 +7,20 @@ import ./names { printable }
 import ./ranking { Answer }
 import ./survey { Gap, Obstacle }
 
-pub type Reply = answer(Answer) | pick(place: Int) | answers | undo | more | folders | quit
+pub type Reply =
+  | answer(Answer)
+  | pick(place: Int)
+  | answers
+  | undo(number: Int?)
+  | more
+  | folders
+  | quit
 
 pub const help = """
   Answer yes (y), no (n) or don't know (?). One mistake won't lose your file.
   If you see it in the list, type its number. You can also type more, folders or quit.
   To look over your answers, type answers (a).
-  To take back your latest yes or no, type undo (u).
+  To take back your latest yes or no, type undo (u). For another, add its number: undo 2.
   """
 
 // Returns none for a line that isn't understood. That includes a blank one, which is too easy to
@@ -21,12 +28,14 @@ pub const help = """
 pub fn parse_reply(line: [u8]) -> Reply? {
   typed = line.utf8_lossy().replace("’", "").replace("'", "").lower_ascii()
   words = typed.trim().trim_suffix(".").words().list().join(" ")
+  if words.cut(' ') is ("u" | "undo", some(number)) { return :undo(try number.to_int()) }
+
   match words[..] {
     "y" | "yes" => :answer(:yes)
     "n" | "no" => :answer(:no)
     "?" | "d" | "dont know" | "i dont know" | "not sure" => :answer(:dont_know)
     "a" | "answers" => :answers
-    "u" | "undo" => :undo
+    "u" | "undo" => :undo(none)
     "m" | "more" => :more
     "f" | "folders" => :folders
     "q" | "quit" => :quit

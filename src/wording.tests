@@ -2,7 +2,9 @@ expect parse_reply(" YES ") == :answer(:yes)
 expect parse_reply("No.") == :answer(:no)
 expect parse_reply("I  don’t know") == :answer(:dont_know)
 expect parse_reply("?") == :answer(:dont_know)
-expect parse_reply("Undo") == :undo and parse_reply("u") == :undo
+expect parse_reply("Undo") == :undo(none) and parse_reply("u") == :undo(none)
+expect parse_reply("Undo  12.") == :undo(12) and parse_reply("u 0") == :undo(0)
+expect parse_reply("undo that") is none and parse_reply("undo 1 2") is none
 expect parse_reply("Answers") == :answers and parse_reply("a") == :answers
 expect parse_reply("12.") == :pick(12)
 expect parse_reply("") is none
