@@ -1,5 +1,5 @@
 // The things that she might remember about a file, and how to ask about each.
-import time { Date }
+import time { Date, YearMonth }
 import ./names { Kind }
 import ./ranking { Penalty }
 
@@ -8,6 +8,13 @@ pub table Season | months: Str {
   spring         | "March to May"
   summer         | "June to August"
   autumn         | "September to November"
+}
+
+// Returns the first and the last month of the latest such season that has ended.
+fn Season.latest(self, today: Date) -> (YearMonth, YearMonth) {
+  month = 3 * Int(self) + 2
+  last = YearMonth { year: if month < today.month { today.year } else { today.year - 1 }, month }
+  (last.plus_months(-2) else panic("it's past the year 1"), last)
 }
 
 pub table Span | days: Int | phrase: Str {
@@ -23,6 +30,7 @@ pub type Clue =
   | word(Text)
   | number(Text)
   | season(Season)
+  | last_season(Season)
   | year(time.Year)
   | month(time.Month)
   | within(Span)
@@ -46,11 +54,14 @@ pub fn Clue.topic(self) -> Topic {
     :ending(_) => :ending
     :word(_) => :word
     :number(_) => :number
-    :season(_) | :year(_) | :within(_) => :rough_date
+    :season(_) | :last_season(_) | :year(_) | :within(_) => :rough_date
     :month(_) => :month
     :same_day_kind(_) | :same_day_as(_, _) => :same_day
   }
 }
+
+// She can say "last summer" herself, but is never asked about it.
+pub fn Clue.is_only_a_hint(self) -> Bool { self is :last_season(_) }
 
 pub fn Clue.question(self, today: Date) -> Text {
   match self {
@@ -60,6 +71,13 @@ pub fn Clue.question(self, today: Date) -> Text {
     :number(number) =>
       "Is the number {number} in its name, or in the name of a folder that it's in?"
     :season(season) => "Did you last save it in {season.name} ({season.months})?"
+    :last_season(season) => {
+      (first, last) = season.latest(today)
+      first_year = if first.year == last.year { "" } else { " {first.year}" }
+      from = "{time.month_names[first.month - 1]}{first_year}"
+      to = "{time.month_names[last.month - 1]} {last.year}"
+      "Did you last save it last {season.name} ({from} to {to})?"
+    }
     :year(year) if year == today.year => "Did you last save it this year ({year})?"
     :year(year) if year == today.year - 1 => "Did you last save it last year ({year})?"
     :year(year) => "Did you last save it in {year}?"
@@ -83,11 +101,10 @@ pub fn of_day(day: Date, today: Date) -> List<Clue> {
   claim result.has(:within(:ten_years)) == (0 <= days_ago <= 10 * 365 + 3)
 
   age = time.days_between(day, today)
-  var clues: List<Clue> = [
-    :season(Season.all[day.month % 12 / 3]),
-    :year(day.year),
-    :month(day.month),
-  ]
+  season = Season.all[day.month % 12 / 3]
+  var clues: List<Clue> = [:season(season), :year(day.year), :month(day.month)]
+  (first, last) = season.latest(today)
+  if first <= day.year_month() <= last { clues.push(:last_season(season)) }
   for span in Span.all {
     if 0 <= age <= span.days { clues.push(:within(span)) }
   }

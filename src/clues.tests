@@ -18,6 +18,7 @@ expect questions(of_day(Date { year: 2026, month: 7, day: 14 }, today)) == [
   "Did you last save it in summer (June to August)?",
   "Did you last save it last year (2026)?",
   "Did you last save it in the month of July?",
+  "Did you last save it last summer (June to August 2026)?",
   "Have you saved it within the past three years?",
   "Have you saved it within the past ten years?",
 ]
@@ -27,6 +28,23 @@ test "each season has the months that its question names" {
   month = each(1..=12)
   expect of_day(Date { year: 2026, month, day: 1 }, today)[0] is :season(season)
     and season.name == seasons.words().list()[month - 1]
+}
+
+fn last(season: Season, day: Str) -> Text {
+  question = Clue.last_season(season).question(Date.parse(day) else panic("it's a valid date"))
+  question.trim_prefix("Did you last save it last {season.name} ")
+}
+
+test last {
+  :summer, "2027-01-09" => "(June to August 2026)?"
+  :summer, "2027-08-31" => "(June to August 2026)?"
+  :summer, "2027-09-01" => "(June to August 2027)?"
+  :autumn, "2027-12-01" => "(September to November 2027)?"
+  :spring, "2027-05-31" => "(March to May 2026)?"
+  :winter, "2027-01-09" => "(December 2025 to February 2026)?"
+  :winter, "2028-02-29" => "(December 2026 to February 2027)?"
+  :winter, "2028-03-01" => "(December 2027 to February 2028)?"
+  :winter, "2028-12-31" => "(December 2027 to February 2028)?"
 }
 
 test "the past week has neither the day before it nor the future" {
@@ -45,6 +63,7 @@ test "each question about a date is true of just the days that its words describ
   days = List.filled_by(3700, age => Date.from_day_number(now.day_number() + 10 - age))
   possible = Set.of(days.flat_map(day => of_day(day, now)))
   expect possible.count(clue => clue is :within(_)) == 4
+  expect possible.count(clue => clue is :last_season(_)) == 4
 
   for clue in possible {
     question = clue.question(now)

@@ -178,6 +178,12 @@ pub fn answer_about_day(question: Str, day: Date, today: Date) -> Bool? {
       expect year == "({today.year - 1})"
       day.year == today.year - 1
     }
+    ["last", _, _, "to", last, year] | ["last", _, _, _, "to", last, year] => {
+      end = 12 * (year.trim_suffix(")").to_int() else panic("{year} isn't a year"))
+        + month_number(last)
+      expect end < 12 * today.year + today.month <= end + 12
+      end - 2 <= 12 * day.year + day.month <= end
+    }
     ["in", year] => year == "{day.year}"
     ["in", "the", "month", "of", month] => month == months[day.month - 1]
     ["in", _, first, "to", last] => {

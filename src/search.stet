@@ -172,13 +172,17 @@ fn Search.best_question(self, candidate: Int?, weights: [F64]) -> Question? {
   for clue, share in @catalog.shares(weights) {
     topic = @catalog.clues[clue].topic()
     bits = expected_bits(share, total, topic.penalty) * @chance_of_knowing(topic)
-    if bits > most_bits and not @asked.has(:about(clue)) {
+    if bits > most_bits and @may_ask(clue) {
       best = :about(clue)
       most_bits = bits
     }
   }
 
   best
+}
+
+fn Search.may_ask(self, clue: Int) -> Bool {
+  not @asked.has(:about(clue)) and not @catalog.clues[clue].is_only_a_hint()
 }
 
 // Whether a file is as likely as all the others that haven't been offered, put together.

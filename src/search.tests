@@ -51,6 +51,15 @@ test "missing files don't sway the choice" {
     and search.catalog.clues[clue].topic() == :kind
 }
 
+test "never asks about last summer, even if nothing else divides the files as well" {
+  days = ["2026-06-01", "2026-08-01", "2025-07-01", "2026-01-01"]
+  var search = Search(catalog_of(days.map(day => "{day}T12:00 /a").map(line => line[..])))
+  expect search.catalog.clues.has(:last_season(:summer))
+  while search.ask() is some(question) {
+    if question is :about(clue) { expect search.catalog.clues[clue] is not :last_season(_) }
+  }
+}
+
 test "turns to another topic when she doesn't know" {
   var search = Search(samples.home(200)), topics = Set<Topic>()
   for _ in 0..3 {
