@@ -3,7 +3,7 @@ import time { Date }
 import zone { Zone }
 import ./clues { Clue }
 import ./days { Diary }
-import ./lexicon { Lexicon }
+import ./lexicon { Lexicon, Sought }
 import ./ranking { Truth }
 import ./survey { File }
 
@@ -107,6 +107,29 @@ pub fn Catalog.new(take files: List<File>, local: Zone, today: Date) -> Catalog 
   numbered = (take numbering.numbers).keys()
   allow_possible_words(Lexicon(numbered), files, edit profiles)
   Catalog { files, clues: numbered, profiles }
+}
+
+// Returns a clue's number, and adds it if it's new, as one from a hint may be. No file plainly has
+// a new clue, but a word may still lie inside a longer one.
+pub fn Catalog.number_for(edit self, clue: Clue) -> Int {
+  claim 0 <= result < @clues.size and @clues[result] == clue
+  claim identical(@files, old @files)
+
+  if @clues.find(clue) is some(known) { return known }
+
+  number = @clues.size
+  @clues.push(clue)
+  if clue is :word(word) | :number(word) {
+    sought = Sought(word)
+    files = @files[..]
+    @profiles.parallel_each((file, edit profile) => {
+      if files[file].names.any(path => sought.is_seen_in(path)) {
+        profile.sometimes.push(u32(number))
+      }
+    })
+  }
+
+  number
 }
 
 // The right answer about one clue for one file, as the catalog has it.

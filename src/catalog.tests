@@ -87,6 +87,30 @@ test "a yes about a word that follows an emoji doesn't count against the file" {
   expect catalog.about(:word("mum")) == [:yes, :yes]
 }
 
+test "a clue that no file has can be added, once" {
+  var catalog = catalog_of([
+    "2026-07-14T12:00 /scoresheet.ods",
+    "2026-07-14T12:00 /party.jpg /underscored/20260714.jpg",
+    "2026-07-14T12:00 /Été.pdf",
+  ])
+
+  (clue, truths) = each(
+    (Clue.word("score"), [Truth.either, :either, :no]),
+    (:word("art"), [:no, :no, :no]),
+    (:word("ods"), [:either, :no, :no]),
+    (:word("ete"), [:no, :no, :either]),
+    (:number("2026"), [:no, :either, :no]),
+    (:kind(:video), [:no, :no, :no]),
+    (:last_season(:winter), [:no, :no, :no]),
+  )
+
+  before = copy catalog
+  expect catalog.number_for(clue) == before.clues.size
+  expect catalog.number_for(clue) == before.clues.size
+  expect catalog.about(clue) == truths
+  for known in before.clues { expect catalog.about(known) == before.about(known) }
+}
+
 table Word | lower: Str | title: Str | upper: Str {
   mc       | "mc"       | "Mc"       | "MC"
   agm      | "agm"      | "Agm"      | "AGM"
@@ -184,6 +208,19 @@ test "a word is in a drawn path just where she could see it" (paths: [(Run, Run,
 
       expect (asked.word(), catalog.about(clues.of_word(asked.word()))) == (asked.word(), expected)
     }
+  }
+}
+
+test "a word that she brings up is in a drawn path just where she could see it" (
+  runs: [Run; 12],
+  hinted: [Run; 6],
+) {
+  (before, after) = each(("/", "/a.ods"), ("/a/2", ".ods"))
+  lines = runs.map(run => "2026-07-14T12:00 {before}{run.text()}{after}")
+  var catalog = catalog_of(lines.map(line => line[..]))
+  for asked in hinted {
+    number = catalog.number_for(:word(asked.word()))
+    expect catalog.truths(number) == runs.map(run => run.answer_about(asked))
   }
 }
 

@@ -67,6 +67,21 @@ fn add_prefixes(edit seen: Set<u32>, entries: [Entry], text: [u8]) {
   }
 }
 
+// One word or number to look for. That's much quicker than finding all that a path has.
+pub type Sought { spelling: Text, is_inner: Bool }
+
+pub fn Sought.new(word: Str) -> Sought {
+  Sought { spelling: spelling_of(word), is_inner: length_of(word) >= min_inner_length }
+}
+
+// Whether she might see it in `path`, by the same rules as `Lexicon.seen_in`.
+pub fn Sought.is_seen_in(self, path: Str) -> Bool {
+  path.split('/').any(name => {
+    spelling_of(name).contains(@spelling)
+      and (@is_inner or names.possible_words_in(name).any(word => spelling_of(word) == @spelling))
+  })
+}
+
 // Returns `text` without its capitals and accents, which she may overlook.
 fn spelling_of(text: Str) -> Text {
   if text.is_ascii() { return text.lower_ascii() }

@@ -1,7 +1,11 @@
-// Returns those of `words` that she might see in `text`.
+// Returns those of `words` that she might see in `text`. Looking for each by itself has to agree.
 fn seen(words: Str, text: Str) -> Text {
   known = words.words().list()
   numbers = Lexicon(known.map(word => clues.of_word(word))).seen_in(text)
+  for number, word in known {
+    expect (word, Sought(word).is_seen_in(text)) == (word, numbers.has(u32(number)))
+  }
+
   numbers.keys().sorted().map(number => known[number]).join(" ")
 }
 
@@ -33,4 +37,9 @@ test "the longest names are read quickly, however many words they have inside" {
 test "each possible word of any name is seen in it" (name: Text) {
   words = names.possible_words_in(name)
   expect Lexicon(words.map(word => clues.of_word(word))).seen_in(name).size == words.size
+}
+
+test "a word that's sought by itself is seen just where the lexicon sees it" (a: Text, b: Text) {
+  words = Set.of(names.possible_words_in("{a} {b}")).keys()
+  _ = seen(words.join(" "), each("/{a}", "/{b}/{a}", "/{a}{b}"))
 }
