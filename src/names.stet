@@ -111,6 +111,15 @@ pub fn words_in(text: Str) -> List<Text> {
   words
 }
 
+// Returns `text` as `words_in` would give it, if it's just one word or number, in any capitals.
+pub fn as_word(text: Str) -> Text? {
+  if text.bytes.all(c => c.is_digit()) { return memorable(text, :digit) }
+
+  chars = text.char_list()
+  is_one_run = not is_mark(chars[0]) and chars.all(c => class_of(c, :letter) is :capital | :letter)
+  if is_one_run { memorable(text, :letter) } else { none }
+}
+
 // Returns every word and number that she might see in `text`, since capitals can be read in several
 // ways. "McDonald" may be one word, and "AGMMinutes" two.
 pub fn possible_words_in(text: Str) -> List<Text> {
