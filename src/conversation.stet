@@ -4,6 +4,7 @@ import system
 import time { Date }
 import zone { Zone }
 import ./catalog { Catalog }
+import ./hints
 import ./lookout { Lookout, Sighting }
 import ./names
 import ./ranking { Answer }
@@ -31,14 +32,19 @@ type Conversation {
   offer: Sighting? = none,                // the file that the open question offers
   is_offer_accepted: Bool = false,
 }
-  // Only giving an answer or taking one back changes the ranking, and no question is ever
-  // forgotten.
-  claim every method except [hear, take_back] { identical(@search.ranking, (old @search).ranking) }
+  // Only giving an answer or a hint, or taking one back, changes the ranking, and no question is
+  // ever forgotten. A hint is taken as it's read, so take_turn says when that is.
+  claim every method except [hear, take_back, remember, read_reply, take_turn] {
+    identical(@search.ranking, (old @search).ranking)
+  }
+
   claim every method { @search.asked.has_all((old @search).asked) }
-  claim every method { identical(@search.catalog, (old @search).catalog) }
+  claim every method {
+    identical(@search.catalog.files, (old @search).catalog.files)
+  }
   claim if @prompt is :open(question) { @search.asked.has(question) }
 
-type Outcome = answered(Question, Answer) | undo(number: Int?) | found(Sighting) | gave_up
+type Outcome = answered(Question, Answer) | hinted | undo(number: Int?) | found(Sighting) | gave_up
 
 // Returns her file, if she finds it.
 pub fn hold(take survey: Survey, take local: Zone) -> Sighting? {
@@ -88,6 +94,7 @@ pub fn hold(take survey: Survey, take local: Zone) -> Sighting? {
 
     match conversation.take_turn() {
       :answered(question, answer) => conversation.hear(question, answer)
+      :hinted => {}
       :undo(number) => conversation.take_back(number)
       :found(sighting) => return sighting
       :gave_up => return none
@@ -115,6 +122,8 @@ fn Conversation.take_turn(edit self) -> Outcome {
       and typed == answer
       and @prompt == :open(question)
   }
+
+  claim if succeeds and result is not :hinted { identical(@search.ranking, (old @search).ranking) }
 
   claim if succeeds and result is :undo(number) {
     last wording.parse_reply returned some(:undo(typed)) and typed == number
@@ -286,6 +295,7 @@ fn Conversation.read_reply(edit self, question: Question?, order: [Int]) -> Outc
     }
     some(:pick(place)) if 1 <= place <= @listed.size => return @confirm(@listed[place - 1])
     some(:pick(_)) => say("The list goes from 1 to {@listed.size}.")
+    some(:remember(text)) => if @remember(text) { return :hinted }
     some(:answers) => @show_answers()
     some(:undo(number)) if @can_take_back(number) => return :undo(number)
     some(:undo(none)) => say("There's no answer to take back.")
@@ -357,6 +367,31 @@ fn Conversation.hear(edit self, question: Question, answer: Answer) {
 
   @search.hear(question, answer)
   @prompt = :closed
+}
+
+// Returns whether any hint counted. If so, the open question is dropped.
+fn Conversation.remember(edit self, text: Str) -> Bool {
+  given = hints.read_all(text, @today) else {
+    say(wording.hint_forms)
+    return false
+  }
+
+  var has_counted = false
+  for hint in given {
+    question = hint.clue.question(@today)
+    heard = @search.remember(hint) else {
+      say("No file fits: {wording.said(question, hint.answer)}")
+      continue
+    }
+
+    has_counted = true
+    @prompt = :closed
+    @is_offer_accepted = false
+    @as_shown[heard.question] = question
+    @show_answer(heard)
+  }
+
+  has_counted
 }
 
 fn Conversation.can_take_back(self, number: Int?) -> Bool {

@@ -4,6 +4,7 @@ import settings
 import system
 import zone
 import ./conversation { say }
+import ./hints
 import ./ranking { Ranking }
 import ./search { Search }
 import ./survey { Survey, Surveyor }
@@ -20,14 +21,21 @@ claim before Search.hear(_, question, answer) {
     and asked == question
 }
 
-claim never uses Ranking.hear except [Search.hear]
+// Or else it's told one of the hints that have just been read.
+claim before Search.remember(_, hint) { last hints.read_all returned some(read) and read.has(hint) }
 
-// An answer is only taken back when she has just asked for that.
+claim before hints.read_all(text, _) {
+  last wording.parse_reply returned some(:remember(typed)) and typed == text
+}
+
+claim never uses Ranking.hear except [Search.hear, Search.remember]
+
+// An answer is only taken back when she has just asked for that, or a hint replaces it.
 claim before Search.take_back(_, number) {
   last wording.parse_reply returned some(:undo(typed)) and (typed is none or typed == number)
 }
 
-claim never uses Ranking.take_back except [Search.take_back]
+claim never uses Ranking.take_back except [Search.take_back, Search.remember]
 
 // Finds a half-remembered file by asking questions about it. It searches each FOLDER, or else your
 // home folder.

@@ -595,6 +595,126 @@ test "refuses a time zone that it doesn't know, since every date could be wrong"
   })
 }
 
+// The ticket's seven files, on 9 January 2027.
+fn with_club(scene: fn()) {
+  scenarios.run(main, autostart: false, settings: ["HOME=/x", "TZ=UTC"], () => {
+    for (name, day) in [
+      ("rota.ods", "2026-12-05"),
+      ("beach.jpg", "2026-08-20"),
+      ("scoresheet.ods", "2026-07-14"),
+      ("minutes.odt", "2026-03-02"),
+      ("dues.ods", "2025-12-20"),
+      ("old.ods", "2025-07-10"),
+      ("summer.pdf", "2025-02-03"),
+    ] {
+      saved = time.parse("{day}T12:00:00Z") else panic("it's a valid date")
+      main_host().edit_disk(disk => {
+        disk.time = saved.ms() * 1_000_000
+        disk.write_file("/x/{name}", "")
+      })
+    }
+
+    scenarios.move_clock(
+      time.Date { year: 2027, month: 1, day: 9 }.start_of_day() + 12h - Clock.now()
+    )
+    scene()
+  })
+}
+
+const is_sheet = "Is it a spreadsheet?"
+const is_last_summer = "Did you last save it last summer (June to August 2026)?"
+
+// The lines before the new list.
+fn receipts(text: Str) -> List<Text> {
+  text.cut_text("\nMost likely:").0.lines().map(line => "{line}")
+}
+
+test "a hint takes the first reading possible, and quotes make it a word" with scenarios {
+  (line, list) = each(
+    ("r in summer", "beach, scoresheet, old, rota, minutes"),
+    (`r "summer"`, "summer, rota, beach, scoresheet, minutes"),
+    ("r SCORE", "scoresheet, rota, beach, minutes, dues"),
+  )
+  with_club(() => {
+    findit = start_command("")
+    expect screen(findit).contains("remember (r)")
+    expect leaders(reply(findit, line)) == list
+  })
+}
+
+test "a hint replaces the earlier answer to its question, which doesn't come back" with scenarios {
+  with_club(() => {
+    findit = start_command("")
+    var text = reply(findit, "r last summer, last summer, a sheet")
+    said = [
+      "Answer 1: {is_last_summer} (you said yes)",
+      "Answer 2: {is_last_summer} (you said yes)",
+      "Answer 3: {is_sheet} (you said yes)",
+    ]
+    expect receipts(text) == said and leaders(text) == "scoresheet, rota, dues, old, beach"
+    expect reply(findit, "answers") == "{said[1]}\n{said[2]}\n> "
+
+    text = reply(findit, "r not a spreadsheet")
+    expect receipts(text) == ["Answer 4: {is_sheet} (you said no)"]
+    expect leaders(text) == "beach, minutes, summer, scoresheet, rota"
+
+    open = "Still open: {questions(text)[0]}"
+    expect_undo(findit, "{is_sheet} (you said no)", "beach, scoresheet, rota, minutes, dues", open)
+    expect reply(findit, "answers") == "{said[1]}\n> "
+  })
+}
+
+test "a line that can't be read is left whole, but a hint that fits no file is left alone"
+    with scenarios {
+  with_club(() => {
+    findit = start_command("")
+    expect reply(findit, each("remember a sheet, bowls club", "r")) == "{wording.hint_forms}\n> "
+    expect reply(findit, "answers") == no_answers
+
+    text = reply(findit, "r bowsl, 2025")
+    expect receipts(text) == [
+      `No file fits: Is the word "bowsl" in its name, or in the name of a folder that it's in? (you said yes)`,
+      "Answer 1: Did you last save it in 2025? (you said yes)",
+    ]
+    expect leaders(text) == "dues, old, summer, rota, beach"
+  })
+}
+
+test "if no hint counts, the question stays open and nothing has changed" with scenarios {
+  with_club(() => {
+    rest = "yes\n{"?\n".repeat(40)}answers\n"
+    direct = run_command("", input: rest).stdout
+    (line, printed) = each(
+      ("r a sheet, bowls club", "{wording.hint_forms}"),
+      ("r a video", "No file fits: Is it a video? (you said yes)"),
+      (
+        "r not past ten years",
+        "No file fits: Have you saved it within the past ten years? (you said no)",
+      ),
+    )
+    expect run_command("", input: "{line}\n{rest}").stdout.replace("> {printed}\n", "") == direct
+    expect direct.contains("Answer 1: {is_sheet} (you said yes)")
+  })
+}
+
+test "a hint cancels a yes that waits, but only if it counts" with scenarios {
+  with_files(["a.ods", "b.ods"], () => {
+    result = run_command("", input: "yes\nr a sheet\n")
+    expect result.exit_code == 1 and result.stdout.cut_text(make_sure).1 == """
+      Answer 1: Is it a spreadsheet? (you said yes)
+
+      Most likely:
+        1. /x/a.ods (saved 14 July 2025)
+        2. /x/b.ods (saved 14 July 2025)
+
+      Is it /x/b.ods?
+      > \n
+      """
+
+    expect run_command("", input: "yes\nr a photo\n").stdout.ends_with("Found it: /x/a.ods\n")
+  })
+}
+
 // What she types, or what happens to her files meanwhile. A u8 chooses one of their names.
 type Step =
   | answer(Answer)

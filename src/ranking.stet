@@ -16,7 +16,7 @@ pub type Ranking { pub readonly doubts: List<Int> }
 
 pub fn Ranking.new(take doubts: List<Int>) -> Ranking { Ranking { doubts } }
 
-table contradicts(answer: Answer, truth: Truth) -> Bool {
+pub table contradicts(answer: Answer, truth: Truth) -> Bool {
   :yes | :no  => true
   :no  | :yes => true
   _    | _    => false

@@ -1,6 +1,7 @@
 // Chooses each question, and keeps what the answers have shown.
 import ./catalog { Catalog, Share }
 import ./clues { Topic }
+import ./hints { Hint }
 import ./ranking { Answer, Penalty, Ranking, Truth }
 import ./survey { File }
 
@@ -8,7 +9,7 @@ import ./survey { File }
 pub type Question = about(clue: Int) | is_it(file: Int)
 
 // A yes or a no. She knows it by its `number`.
-pub data Heard { number: Int, question: Question, answer: Answer }
+pub data Heard { number: Int, question: Question, answer: Answer, is_hint: Bool = false }
 
 // Turning a file down is an answer like any other, so it may be the mistaken one.
 const offer_penalty: Penalty = 5
@@ -19,8 +20,8 @@ const hidden_doubt = 8
 // A question that promises fewer bits than this doesn't divide the files at all.
 const negligible_bits = 1e-9
 
-// How often she was asked about a topic, and how often she knew.
-type Recall { asked: Int = 0, known: Int = 0 }
+// The clues on a topic that she has replied to, and how many of them she knew.
+type Recall { replied: Set<Int> = Set(), known: Int = 0 }
 
 pub type Search {
   pub readonly catalog: Catalog,
@@ -47,7 +48,7 @@ pub type Search {
   }
 
   claim every method { @last_number >= old @last_number }
-  claim every method except [hear, take_back] { @counted == old @counted }
+  claim every method except [hear, remember, take_back, record, forget] { @counted == old @counted }
 
 pub fn Search.new(take catalog: Catalog) -> Search {
   // No file starts so far behind that three right answers, of 3 points each, can't make it up.
@@ -117,15 +118,32 @@ pub fn Search.hear(edit self, question: Question, answer: Answer) {
     }
   }
 
+  @record(question, answer, is_hint: false)
+}
+
+// Counts a hint in place of any earlier answer to its question, which is then never asked. Returns
+// none, and counts nothing, if it goes against every file.
+pub fn Search.remember(edit self, hint: Hint) -> Heard? {
+  question = Question.about(@catalog.number_for(hint.clue))
+  truths = truths_of(@catalog, question)
+  if truths.all(truth => ranking.contradicts(hint.answer, truth)) { return none }
+
+  if @counted.find_where(heard => heard.question == question) is some(at) { _ = @forget(at) }
+  _ = @asked.add(question)
+  @record(question, hint.answer, is_hint: true)
+  @counted.last()
+}
+
+fn Search.record(edit self, question: Question, answer: Answer, is_hint: Bool) {
   @ranking.hear(answer, truths_of(@catalog, question), penalty_of(@catalog, question))
   if answer is not :dont_know {
     @last_number += 1
-    @counted.push(Heard { number: @last_number, question, answer })
+    @counted.push(Heard { number: @last_number, question, answer, is_hint })
   }
 
   if question is :about(clue) {
     edit recall = @recalls.get_or_insert(@catalog.clues[clue].topic(), Recall {})
-    recall.asked += 1
+    _ = recall.replied.add(clue)
     if answer is not :dont_know { recall.known += 1 }
   }
 }
@@ -137,7 +155,11 @@ pub fn Search.take_back(edit self, number: Int) -> Heard? {
   claim (result is none) == every heard in old @counted { heard.number != number }
   claim identical(@asked, old @asked)
 
-  heard = @counted.remove(try @counted.find_where(each => each.number == number))
+  @forget(try @counted.find_where(heard => heard.number == number))
+}
+
+fn Search.forget(edit self, at: Int) -> Heard {
+  heard = @counted.remove(at)
   question = heard.question
   @ranking.take_back(heard.answer, truths_of(@catalog, question), penalty_of(@catalog, question))
   if question is :about(clue) { @recalls[@catalog.clues[clue].topic()].known -= 1 }
@@ -198,7 +220,7 @@ fn Search.is_favorite(self, file: Int, weights: [F64]) -> Bool {
 // Each "don't know" steers later questions away from its topic.
 fn Search.chance_of_knowing(self, topic: Topic) -> F64 {
   recall = @recalls.get(topic) else return 1.0
-  F64(recall.known + 1) / F64(recall.asked + 1)
+  F64(recall.known + 1) / F64(recall.replied.size + 1)
 }
 
 // Returns how much an answer is expected to tell about which file is hers, which is their mutual

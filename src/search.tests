@@ -163,3 +163,30 @@ test "a search in which she takes answers back is the one in which she didn't kn
     expect search.ranking.doubts == direct.ranking.doubts and search.recalls == direct.recalls
   }
 }
+
+test "a hint counts as its answer would, and just once, whatever she said before" (
+  earlier: List<Answer>,
+  is_yes: Bool,
+) {
+  catalog = catalog_of(eight_files)
+  clue = each(clues.Clue.kind(:picture), :word("club"))
+  question = Question.about(catalog.clues.find(clue) else panic("a file has this clue"))
+  answer = if is_yes { Answer.yes } else { :no }
+
+  var search = Search(catalog)
+  for at, said in earlier {
+    if at == 0 {
+      search.hear(question, said)
+    } else if said is :dont_know {
+      _ = search.take_back(search.last_number)
+    } else {
+      _ = search.remember(Hint { clue, answer: said })
+    }
+  }
+
+  expect search.remember(Hint { clue, answer }) is some(heard) and search.counted == [heard]
+
+  var direct = Search(catalog)
+  direct.hear(question, answer)
+  expect search.ranking.doubts == direct.ranking.doubts and search.recalls == direct.recalls
+}

@@ -10,6 +10,7 @@ import ./survey { Gap, Obstacle }
 pub type Reply =
   | answer(Answer)
   | pick(place: Int)
+  | remember(hints: Text)
   | answers
   | undo(number: Int?)
   | more
@@ -19,15 +20,30 @@ pub type Reply =
 pub const help = """
   Answer yes (y), no (n) or don't know (?). One mistake won't lose your file.
   If you see it in the list, type its number. You can also type more, folders or quit.
+  To say what you remember, type remember (r) and some hints: remember a sheet, last summer.
   To look over your answers, type answers (a).
   To take back your latest yes or no, type undo (u). For another, add its number: undo 2.
+  """
+
+pub const hint_forms = """
+  Type remember (r) and your hints, with commas between them. A hint can be:
+    a kind of file, such as a sheet, a document, a photo, a PDF or a video
+    a season, a month or a year, such as summer, July, 2025, this year or last year
+    last and a season, such as last summer
+    past week, past month, past three years or past ten years
+    one word or number in its name or its folders, such as scores, or "summer" in double quotes
+  Put not before a hint to say the opposite. Nothing on that line was taken.
   """
 
 // Returns none for a line that isn't understood. That includes a blank one, which is too easy to
 // type by accident to spend a question on.
 pub fn parse_reply(line: [u8]) -> Reply? {
-  typed = line.utf8_lossy().replace("’", "").replace("'", "").lower_ascii()
-  words = typed.trim().trim_suffix(".").words().list().join(" ")
+  typed = line.utf8_lossy().lower_ascii()
+
+  // A hint keeps its apostrophes, or "mum's" would be taken for a word that her file doesn't have.
+  if tidied(typed).cut(' ') is ("r" | "remember", hints) { return :remember(hints else "") }
+
+  words = tidied(typed.replace("’", "").replace("'", ""))
   if words.cut(' ') is ("u" | "undo", some(number)) { return :undo(try number.to_int()) }
 
   match words[..] {
@@ -42,6 +58,8 @@ pub fn parse_reply(line: [u8]) -> Reply? {
     else => :pick(try words.to_int())
   }
 }
+
+fn tidied(text: Str) -> Text { text.trim().trim_suffix(".").words().list().join(" ") }
 
 pub fn said(question: Str, answer: Answer) -> Text { "{question} (you said {answer.name})" }
 
