@@ -14,6 +14,7 @@ type Profile { always: List<u32>, sometimes: List<u32> = [] }
 pub type Catalog {
   pub readonly files: List<File>,
   pub readonly clues: List<Clue>,  // no two are equal
+  pub readonly today: Date,
   profiles: List<Profile>,
 }
   claim @profiles.size == @files.size
@@ -106,7 +107,7 @@ pub fn Catalog.new(take files: List<File>, local: Zone, today: Date) -> Catalog 
 
   numbered = (take numbering.numbers).keys()
   allow_possible_words(Lexicon(numbered), files, edit profiles)
-  Catalog { files, clues: numbered, profiles }
+  Catalog { files, clues: numbered, today, profiles }
 }
 
 // Returns a clue's number, and adds it if it's new, as one from a hint may be. No file plainly has

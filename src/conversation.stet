@@ -413,7 +413,8 @@ fn Conversation.take_back(edit self, number: Int?) {
     }
   }
 
-  claim @prompt == old @prompt and not @is_offer_accepted
+  claim @prompt == old @prompt or (old @prompt == :none_left and @prompt == :closed)
+  claim not @is_offer_accepted
 
   // A yes that waits to be repeated hasn't been counted yet.
   (question, answer) = if number is none and @is_offer_accepted and @prompt is :open(offer) {
@@ -421,6 +422,7 @@ fn Conversation.take_back(edit self, number: Int?) {
   } else {
     chosen = number else @search.counted[@search.counted.size - 1].number
     heard = @search.take_back(chosen) else panic("there's an answer to take back")
+    if heard.is_hint and @prompt is :none_left { @prompt = :closed }  // It may have freed some.
     (heard.question, heard.answer)
   }
 

@@ -1,4 +1,5 @@
-// Reads what she says that she remembers, as answers to questions.
+// Reads what she says that she remembers, as answers to questions, and tells which other questions
+// that settles.
 import time { Date }
 import ./clues { Clue, Season, Span }
 import ./names { Kind }
@@ -59,4 +60,42 @@ fn word_for(phrase: Str) -> Clue? {
   straight = phrase.replace("“", "\"").replace("”", "\"")
   quoted = straight.strip_prefix("\"")?.strip_suffix("\"")
   clues.of_word(try names.as_word(quoted else phrase))
+}
+
+// Whether the answer about a kind, an ending or a date follows from this hint alone.
+pub fn Hint.settles(self, clue: Clue, today: Date) -> Bool {
+  match (@clue, clue) {
+    (:kind(hinted), :kind(asked)) => @answer is :yes or hinted == asked
+    (:kind(hinted), :ending(ending)) => hinted.endings.words().has(ending) == (@answer is :no)
+    _ if is_about_date(@clue) and is_about_date(clue) => {
+      answers = telling_days(@clue, clue, today)
+        .map(day => clues.of_day(day, today))
+        .filter(facts => facts.has(@clue) == (@answer is :yes))
+        .map(facts => facts.has(clue))
+      not (answers.has(true) and answers.has(false))
+    }
+    else => false
+  }
+}
+
+fn is_about_date(clue: Clue) -> Bool { clue.topic() is :rough_date | :month }
+
+// This goes beyond the longest span, by a whole year that neither of two clues names.
+const telling_years = 14
+
+// Returns enough days to show each way in which two clues can go together. An answer only changes
+// where a month or a span begins.
+fn telling_days(hinted: Clue, asked: Clue, today: Date) -> List<Date> {
+  var years = List.filled_by(telling_years, age => today.year - age)
+  for clue in [hinted, asked] {
+    if clue is :year(year) { years.push(year) }
+  }
+
+  var days = Span.all.map(span => Date.from_day_number(today.day_number() - span.days))
+  for year in years {
+    for month in 1..=12 { days.push(Date { year, month, day: 1 }) }
+  }
+
+  // She can't remember a day that's still to come, but a file's date may be in a later year.
+  days.filter(day => day <= today or day.year > today.year)
 }

@@ -1,3 +1,5 @@
+import ./scorekeeper
+
 const today = Date { year: 2027, month: 1, day: 9 }
 
 // Returns what one hint says yes to.
@@ -95,5 +97,70 @@ test "each word that could be asked about can be given in quotes" (name: Text) {
 test "a word that's read is one that could be asked about" (text: Text) {
   for hint in read_all(text, today) else [] {
     if hint.clue is :word(word) | :number(word) { expect names.words_in(word) == [word] }
+  }
+}
+
+// Returns those of `clues` that are still to be asked after a hint.
+fn left_by(text: Str, among: [Clue]) -> List<Clue> {
+  some([hint]) = read_all(text, today) else panic("it's one hint")
+  among.filter(clue => not hint.settles(clue, today))
+}
+
+test "a kind settles the kinds and endings that it rules out" {
+  kinds = Kind.all.map(kind => Clue.kind(kind))
+  expect left_by("a sheet", kinds).is_empty() and left_by("not a sheet", kinds) == kinds[1..]
+
+  endings = [Clue.ending("ods"), :ending("jpg"), :ending("xl")]
+  expect left_by("a sheet", endings) == endings[..1]
+  expect left_by("not a sheet", endings) == endings[1..]
+}
+
+test "nothing settles a word or a day's other files, and a word settles no kind or date" {
+  others = [Clue.word("summer"), :number("2026"), :same_day_kind(:pdf), :same_day_as("a", today)]
+  expect left_by(each("a pdf", "last summer", "2026", "not past week"), others) == others
+
+  facts = [Clue.kind(:pdf), :ending("ods"), :season(:summer), :year(2026)]
+  expect left_by(each(`"pdf"`, "ods", `"summer"`, `"2026"`), facts) == facts
+}
+
+fn date_clues(years: [Int]) -> List<Clue> {
+  Season.all.map(season => Clue.season(season))
+    + List.filled_by(12, at => Clue.month(at + 1))
+    + years.map(year => Clue.year(year))
+    + Span.all.map(span => Clue.within(span))
+}
+
+const dates: List<Clue> = date_clues([1969, 2025, 2026, 2027, 2030])
+
+expect left_by("last summer", dates) == [:month(6), :month(7), :month(8)]
+expect left_by("last winter", dates) == [:month(1), :month(2), :month(12), :year(2025), :year(2026)]
+expect left_by("not last summer", dates) == dates
+expect left_by("this year", dates) == [:within(:week)]
+expect left_by("not past ten years", dates) == dates[..17] + [Clue.year(2030)]
+
+expect left_by("July", dates)
+  == dates[16..19] + [Clue.year(2030), :within(:three_years), :within(:ten_years)]
+
+test "a date is settled just where every day that fits the hint gives it the same answer" {
+  now = each(today, Date { year: 2028, month: 3, day: 1 }, Date { year: 2027, month: 12, day: 31 })
+  years = [1990] + List.filled_by(15, age => now.year - age)
+  possible = date_clues(years) + Season.all.map(season => Clue.last_season(season))
+  days = Date { year: 1990, month: 1, day: 1 }.through(Date { year: 1991, month: 12, day: 31 })
+    + Date { year: now.year - 16, month: 1, day: 1 }.through(now)
+  truths = possible.map(clue => {
+    question = clue.question(now)
+    days.map(day => scorekeeper.answer_about_day(question, day, now) == true)
+  })
+
+  for hinted, clue in possible {
+    for answer in [Answer.yes, :no] {
+      fitting =
+        List.filled_by(days.size, at => at).filter(at => truths[hinted][at] == (answer is :yes))
+      for asked, other in possible {
+        follows = fitting.all(at => truths[asked][at] == truths[asked][fitting[0]])
+        hint = Hint { clue, answer }
+        expect (hint, other, hint.settles(other, now)) == (hint, other, follows)
+      }
+    }
   }
 }

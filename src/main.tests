@@ -629,6 +629,76 @@ fn receipts(text: Str) -> List<Text> {
   text.cut_text("\nMost likely:").0.lines().map(line => "{line}")
 }
 
+// Says that she doesn't know until no questions are left. Returns those that she was asked, from
+// the one on `first_screen`.
+fn skip_all(findit: HostProcess, first_screen: Str) -> Text {
+  var text = "{first_screen}", asked = ""
+  while questions(text) is [question] {
+    asked.add("{question}\n")
+    text = reply(findit, "?")
+  }
+
+  expect text.contains(no_questions_left)
+  asked
+}
+
+test "she's never asked what a sheet from last summer settles" with scenarios {
+  with_club(() => {
+    findit = start_command("")
+    expect questions(screen(findit)) == [is_sheet]
+    text = reply(findit, "remember a sheet, last summer")
+    expect receipts(text)
+      == ["Answer 1: {is_sheet} (you said yes)", "Answer 2: {is_last_summer} (you said yes)"]
+    expect leaders(text) == "scoresheet, rota, dues, old, beach"
+
+    asked = skip_all(findit, text)
+    expect asked.count("Is it /x/") == 7 and asked.count("Is it ") == 7
+    expect asked.lines().filter(line => line.contains("save") or line.contains("end in")).sorted()
+      == [
+        "Did you last save it in the month of August?",
+        "Did you last save it in the month of July?",
+        "Does its name end in .ods?",
+      ]
+  })
+}
+
+test "last winter leaves both its years to be asked, and the open question is dropped"
+    with scenarios {
+  with_club(() => {
+    findit = start_command("")
+    text = reply(findit, "r last winter")
+    expect receipts(text) == [
+      "Answer 1: Did you last save it last winter (December 2025 to February 2026)? (you said yes)",
+    ]
+    expect leaders(text) == "dues, rota, beach, scoresheet, minutes"
+
+    asked = skip_all(findit, text)
+    expect asked.contains("in 2025?") and asked.contains("last year (2026)?")
+    expect not asked.contains(" to ") and not asked.contains(is_sheet)
+  })
+}
+
+test "taking a hint back frees what it settled, even if no questions were left" with scenarios {
+  with_files(["a.ods", "b.ods", "c.pdf", "d.pdf"], () => {
+    findit = start_command("")
+    expect not skip_all(findit, reply(findit, "r a sheet")).contains("Is it a PDF?")
+    expect_undo(
+      findit,
+      "{is_sheet} (you said yes)",
+      "a, b, c, d",
+      "Is it a PDF?",
+      each("undo", "u 1"),
+    )
+  })
+}
+
+test "a plain answer settles nothing" with scenarios {
+  with_files(["a.ods", "b.ods", "c.pdf", "d.pdf"], () => {
+    findit = start_command("")
+    expect skip_all(findit, reply(findit, "yes")).contains("Is it a PDF?")
+  })
+}
+
 test "a hint takes the first reading possible, and quotes make it a word" with scenarios {
   (line, list) = each(
     ("r in summer", "beach, scoresheet, old, rota, minutes"),

@@ -204,7 +204,19 @@ fn Search.best_question(self, candidate: Int?, weights: [F64]) -> Question? {
 }
 
 fn Search.may_ask(self, clue: Int) -> Bool {
-  not @asked.has(:about(clue)) and not @catalog.clues[clue].is_only_a_hint()
+  not @asked.has(:about(clue))
+    and not @catalog.clues[clue].is_only_a_hint()
+    and not @counted.any(heard => @is_settled_by(heard, clue))
+}
+
+// One false memory mustn't count against her file again in other words.
+fn Search.is_settled_by(self, heard: Heard, clue: Int) -> Bool {
+  heard.is_hint
+    and heard.question is :about(hinted)
+    and Hint { clue: @catalog.clues[hinted], answer: heard.answer }.settles(
+      @catalog.clues[clue],
+      @catalog.today,
+    )
 }
 
 // Whether a file is as likely as all the others that haven't been offered, put together.
