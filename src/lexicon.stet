@@ -76,6 +76,9 @@ pub fn Sought.new(word: Str) -> Sought {
 
 // Whether she might see it in `path`, by the same rules as `Lexicon.seen_in`.
 pub fn Sought.is_seen_in(self, path: Str) -> Bool {
+  // Most paths can be ruled out whole, which is quicker if there are no accents to remove.
+  if path.is_ascii() and not spelling_of(path).contains(@spelling) { return false }
+
   path.split('/').any(name => {
     spelling_of(name).contains(@spelling)
       and (@is_inner or names.possible_words_in(name).any(word => spelling_of(word) == @spelling))
