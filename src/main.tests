@@ -6,7 +6,7 @@ import server/scenarios { HostProcess, main_host, run_command, start_command }
 import server/scenarios { becomes_true, remove_file }
 import ./ranking { Answer }
 import ./referee { Referee, make_sure, no_questions_left }
-import ./scorekeeper { Name, Scorekeeper, Sketch }
+import ./scorekeeper { Name, Recollection, Scorekeeper, Sketch }
 
 const home: [(Str, Str); 6] = [
   ("club/league/scores.ods", "2025-07-14"),
@@ -789,7 +789,10 @@ test "a hint cancels a yes that waits, but only if it counts" with scenarios {
 type Step =
   | answer(Answer)
   | answers(Answer, Answer, Answer)
+  | remember(first: (Recollection, Bool), second: (Recollection, Bool)?)
+  | look_over
   | undo
+  | undo_earlier(distance: u8)
   | move_offer_and_undo
   | more
   | aside(is_folders: Bool)
@@ -884,6 +887,21 @@ fn converse(keeper: Scorekeeper, steps: [Step], last_pick: Int) {
         if not give_answer(findit, edit referee, answer) { return }
       }
       :undo => if not referee.check_undo(reply(findit, "undo")) { return }
+      :undo_earlier(distance) => {
+        number = referee.last_number - distance % 6
+        if not referee.check_undo(reply(findit, "undo {number}"), number) { return }
+      }
+      :remember(first, second) => {
+        given: List<(Recollection, Bool)> = if second is some(other) {
+          [first, other]
+        } else {
+          [first]
+        }
+
+        typed = given.map(((hint, is_yes)) => "{if is_yes { "" } else { "not " }}{hint.text}")
+        if not referee.check_hints(reply(findit, "r {typed.join(", ")}"), given) { return }
+      }
+      :look_over => referee.check_answers(reply(findit, "answers"))
       :move_offer_and_undo => {
         if referee.name_on_offer() is some(name) and names.find(name) is some(at) {
           main_host()
@@ -902,6 +920,7 @@ fn converse(keeper: Scorekeeper, steps: [Step], last_pick: Int) {
     }
   }
 
+  referee.check_answers(reply(findit, "answers"))
   (last_words, ending) = if referee.ending_for_yes() is some(found) and last_pick == 0 {
     expect give_answer(findit, edit referee, :yes)
     ("yes", found)
@@ -918,7 +937,7 @@ fn converse(keeper: Scorekeeper, steps: [Step], last_pick: Int) {
 test "every screen of a drawn conversation is as the rules say" (
   sketches: [Sketch; 18],
   file_count: u8,
-  steps: [Step; 24],
+  steps: [Step; 32],
   last_pick: u8,
 ) with scenarios {
   scenarios.run(main, autostart: false, settings: ["TZ=UTC"], () => {

@@ -2,7 +2,7 @@
 // NOTES.md, so it mustn't call the program's own code.
 import time { Date }
 import ./ranking { Answer }
-import ./scorekeeper { Name, Scorekeeper, between, spoken }
+import ./scorekeeper { Name, Recollection, Scorekeeper, between, spoken }
 
 pub const make_sure = "Open it to be sure. Then type yes to finish, or no to go on looking.\n> "
 pub const no_questions_left = "I have no questions left. Type a file's number, more or quit."
@@ -13,21 +13,32 @@ data Contents { inode: Int, day: Date }
 // A file as it is now, with the name that she sees first.
 data Entry { file: Int, contents: Contents, names: List<Name> }
 
-// A yes or a no that still counts, and how things stood before it.
-data Said { question: Text, answer: Answer, doubts: List<Int>, turned_down: Set<Int> }
+// A yes or a no that still counts.
+data Said {
+  number: Int,
+  question: Text,
+  answer: Answer,
+  on_offer: Int? = none,
+  is_hint: Bool = false,
+}
+
+fn Said.text(self) -> Text {
+  "{@question} (you said {if @answer is :yes { "yes" } else { "no" }})"
+}
+
+fn Said.line(self) -> Text { "Answer {@number}: {@text()}\n" }
 
 pub type Referee {
   keeper: Scorekeeper,
-  doubts: List<Int>,
   disk: Map<Name, Contents>,
   stored_away: Map<Name, Contents> = Map(),
   listed: List<Entry> = [],
   asked: Set<Text> = Set(),
   offered: List<Entry> = [],
   accepted: Set<Int> = Set(),
-  turned_down: Set<Int> = Set(),
   question: Text? = none,
   said: List<Said> = [],
+  pub readonly last_number: Int = 0,
 }
 
 // Of two files from one day, the earlier in the keeper's list has to be the newer.
@@ -37,8 +48,7 @@ pub fn Referee.new(take keeper: Scorekeeper, inodes: [Int]) -> Referee {
     for name in file.names { disk[name] = Contents { inode: inodes[at], day: file.day } }
   }
 
-  doubts = keeper.files.map(file => if file.is_hidden() { 8 } else { 0 })
-  Referee { keeper, doubts, disk }
+  Referee { keeper, disk }
 }
 
 pub fn Referee.is_there(self, name: Name) -> Bool { @disk.has(name) }
@@ -63,10 +73,21 @@ fn Referee.entry(self, file: Int, chosen: Name? = none) -> Entry? {
   Entry { file, contents, names: present.filter(name => @disk[name] == contents) }
 }
 
+fn Referee.is_wrong_about(self, said: Said, file: Int) -> Bool {
+  if said.on_offer is some(offered) { return (file == offered) != (said.answer is :yes) }
+  (said.answer, @keeper.answer(said.question, file)) is (:yes, :no) | (:no, :yes)
+}
+
+// The ranking is worked out afresh, from just the answers that still count.
 fn Referee.order(self) -> List<Int> {
+  doubts = List.filled_by(@keeper.files.size, file => {
+    against = @said.filter(said => @is_wrong_about(said, file))
+    against.sum(said => points(said.question)) + if @keeper.files[file].is_hidden() { 8 } else { 0 }
+  })
+
   List
-    .filled_by(@doubts.size, file => file)
-    .sorted_by(file => (@doubts[file], -@keeper.files[file].day.day_number(), file))
+    .filled_by(doubts.size, file => file)
+    .sorted_by(file => (doubts[file], -@keeper.files[file].day.day_number(), file))
 }
 
 // Adds up to `count` files to the list, and returns their lines.
@@ -79,7 +100,10 @@ fn Referee.extend_list(edit self, count: Int) -> List<Text> {
 
     var notes = "saved {spoken(entry.contents.day)}"
     if entry.names.size > 1 { notes.add(", 1 other name") }
-    if @turned_down.has(file) { notes.add(", you said no") }
+    if @said.any(said => said.on_offer == file and said.answer is :no) {
+      notes.add(", you said no")
+    }
+
     lines.push("  {@listed.size + 1}. {entry.names[0].path()} ({notes})")
     @listed.push(entry)
   }
@@ -121,19 +145,60 @@ pub fn Referee.check_turn(edit self, screen: Str, is_after_undo: Bool = false) -
 }
 
 // Checks what's shown after `undo`. Returns false if that ends the search.
-pub fn Referee.check_undo(edit self, screen: Str) -> Bool {
-  if @is_offering() and @accepted.swap_remove(@offered[@offered.size - 1].file) {
+pub fn Referee.check_undo(edit self, screen: Str, number: Int? = none) -> Bool {
+  if number is none and @stop_waiting() {
     expect screen.starts_with("Taken back: {@question else ""} (you said yes)\n")
-  } else if @said.pop() is some(said) {
-    word = if said.answer is :yes { "yes" } else { "no" }
-    expect screen.starts_with("Taken back: {said.question} (you said {word})\n")
-    (@doubts, @turned_down) = (said.doubts, said.turned_down)
-  } else {
-    expect screen == "There's no answer to take back.\n> "
+    return @check_turn(screen, is_after_undo: true)
+  }
+
+  at = @said.find_last_where(said => number is none or said.number == number) else {
+    named = if number is some(typed) { " {typed}" } else { "" }
+    expect screen == "There's no answer{named} to take back.\n> "
     return true
   }
 
-  @check_turn(screen, is_after_undo: true)
+  said = @said.remove(at)
+  _ = @stop_waiting()
+  expect screen.starts_with("Taken back: {said.text()}\n")
+  @check_turn(screen, is_after_undo: @has_question() or not said.is_hint)
+}
+
+// Cancels a yes that waits to be repeated, and returns whether there was one.
+fn Referee.stop_waiting(edit self) -> Bool {
+  @is_offering() and @accepted.swap_remove(@offered[@offered.size - 1].file)
+}
+
+// Checks what's shown after `remember`. Returns false if that ends the search.
+pub fn Referee.check_hints(edit self, screen: Str, hints: [(Recollection, Bool)]) -> Bool {
+  var lines = "", has_counted = false
+  for (hint, is_yes) in hints {
+    answer = if is_yes { Answer.yes } else { :no }
+    said = Said { number: @last_number + 1, question: hint.question(), answer, is_hint: true }
+    if @order().all(file => @is_wrong_about(said, file)) {
+      lines.add("No file fits: {said.text()}\n")
+      continue
+    }
+
+    has_counted = true
+    lines.add(said.line())
+    @last_number += 1
+    _ = @asked.add(said.question)
+    @said.retain(earlier => earlier.question != said.question)
+    @said.push(said)
+  }
+
+  if not has_counted {
+    expect screen == "{lines}> "
+    return true
+  }
+
+  expect screen.starts_with("{lines}\n") and screen.count("Most likely:") <= 1
+  @check_turn(screen)
+}
+
+pub fn Referee.check_answers(self, screen: Str) {
+  lines = @said.map(said => said.line()).join("")
+  expect screen == "{if lines.is_empty() { "No answers count at present.\n" } else { lines }}> "
 }
 
 // Returns the line that follows the list after `undo`, or none if a new question is due.
@@ -165,6 +230,10 @@ fn Referee.check_question(edit self, question: Str, contenders: [Int]) {
   } else {
     answers = contenders.map(file => @keeper.answer(question, file))
     expect answers.any(answer => answer != answers[0])
+    expect not @said.any(said => {
+      said.is_hint
+        and scorekeeper.follows(question, said.question, said.answer is :yes, @keeper.today)
+    })
   }
 }
 
@@ -202,18 +271,9 @@ pub fn Referee.hear(edit self, answer: Answer) {
   question = @question else panic("nothing was asked")
   if answer is :dont_know { return }
 
-  @said.push(Said { question, answer, doubts: @doubts, turned_down: @turned_down })
   on_offer = if @is_offering() { @offered.last()?.file } else { none }
-  if on_offer is some(file) and answer is :no { _ = @turned_down.add(file) }
-  for file in 0..@doubts.size {
-    is_wrong = if on_offer is some(offered) {
-      (file == offered) != (answer is :yes)
-    } else {
-      (answer, @keeper.answer(question, file)) is (:yes, :no) | (:no, :yes)
-    }
-
-    if is_wrong { @doubts[file] += points(question) }
-  }
+  @last_number += 1
+  @said.push(Said { number: @last_number, question, answer, on_offer })
 }
 
 fn points(question: Str) -> Int {

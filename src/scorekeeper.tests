@@ -105,6 +105,59 @@ pub fn Scorekeeper.answer(self, question: Str, file: Int) -> Truth {
   if answers.all(answer => answer == answers[0]) { answers[0] } else { :either }
 }
 
+// What she may remember on 1 March 2027, when the simulated clock starts, and the question that it
+// answers. A word's question is too long for the table.
+pub table Recollection | text: Str          | asks: Str {
+  sheet                | "a sheet"          | "Is it a spreadsheet?"
+  pdf                  | "PDF"              | "Is it a PDF?"
+  book                 | "an e-book"        | "Is it an e-book?"
+  winter               | "in winter"        | "Did you last save it in winter (December to February)?"
+  march                | "March"            | "Did you last save it in the month of March?"
+  this_year            | "2027"             | "Did you last save it this year (2027)?"
+  long_ago             | "2024"             | "Did you last save it in 2024?"
+  week                 | "past week"        | "Have you saved it within the past week?"
+  three_years          | "past three years" | "Have you saved it within the past three years?"
+  last_winter          | "last winter"      | "Did you last save it last winter (December 2026 to February 2027)?"
+  club                 | "club"             | ""
+  play                 | "play"             | ""
+  score                | "score"            | ""
+  ete                  | "ete"              | ""
+  ods                  | "ods"              | ""
+}
+
+pub fn Recollection.question(self) -> Text {
+  if not @asks.is_empty() { return @asks }
+  "Is the word \"{@text}\" in its name, or in the name of a folder that it's in?"
+}
+
+// Whether she could work out the answer to `question` from what she said about `hinted`, without
+// knowing her files.
+pub fn follows(question: Str, hinted: Str, is_yes: Bool, today: Date) -> Bool {
+  is_ending = question.starts_with("Does its name end")
+  if hinted.starts_with("Is it a") and (is_ending or question.starts_with("Is it a")) {
+    answers = Ending.all
+      .map(ending => Name { folder: :home, stem: :letter, ending })
+      .filter(name => answer_about_name(hinted, name) == truth(is_yes))
+      .map(name => answer_about_name(question, name))
+
+    // A kind may have more endings than these names do.
+    return not answers.has(:yes) or (not is_ending and not answers.has(:no))
+  }
+
+  var answers = Set<Bool>()
+  for age in 0..4400 {
+    day = Date.from_day_number(today.day_number() - age)
+    fits = answer_about_day(hinted, day, today) else return false
+    if fits == is_yes {
+      _ = answers.add(answer_about_day(question, day, today) else return false)
+    }
+
+    if answers.size == 2 { return false }
+  }
+
+  true
+}
+
 // She doesn't know of a hidden file, unless all are hidden.
 fn Scorekeeper.known_name(self, file: Int) -> Name? {
   if @files.all(memory => memory.is_hidden()) { return @files[file].names[0] }
