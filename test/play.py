@@ -2,7 +2,9 @@
 """Plays the scorekeeper against the built program, $PROGRAM, in a home folder of 50,000 files.
 
 She answers from the words of each question alone, and reads names as a person does. She gets one
-answer wrong in each game, and plays it once leaving that answer and once taking it back.
+answer wrong in each game, and plays it once leaving that answer and once taking it back. Then
+she plays each twice more, beginning with three hints: first with all of them right, and then with
+the wrong year.
 """
 import calendar
 import datetime
@@ -69,7 +71,12 @@ def is_true(question, path, days):
     raise AssertionError(f"she doesn't understand: {question}")
 
 
-def play(path, days, wrong, will_undo):
+def hints_for(path, year):
+    folder, name = os.path.split(path)
+    return f"a {KINDS[name.rsplit('.', 1)[1]]}, in {year}, {os.path.basename(folder)}"
+
+
+def play(path, days, wrong=None, will_undo=False, hints=None):
     """Returns how many answers it took for her file to come first."""
     with subprocess.Popen([os.environ["PROGRAM"], "home"], stdin=subprocess.PIPE, text=True,
                           stdout=subprocess.PIPE, env={**os.environ, "TZ": "UTC"}) as program:
@@ -84,6 +91,12 @@ def play(path, days, wrong, will_undo):
                 assert program.returncode == 0
                 return len(asked)
 
+            if hints:
+                print("remember", hints, file=program.stdin, flush=True)
+                for number in 1, 2, 3:
+                    assert f"Answer {number}: " in program.stdout.readline()
+                hints = None
+                continue
             if will_undo and len(asked) == wrong + 1:
                 print("undo", file=program.stdin, flush=True)
                 assert program.stdout.readline().startswith(f"> Taken back: {asked[wrong][:-1]} (you")
@@ -110,3 +123,6 @@ days = make_home(rng)
 wanted = rng.sample(list(days), GAMES)
 for will_undo in False, True:
     print("answers:", [play(path, days, game, will_undo) for game, path in enumerate(wanted)])
+for slip in 0, 1:
+    hints = [hints_for(path, days[path].year - slip) for path in wanted]
+    print("after hints:", [play(path, days, hints=given) for path, given in zip(wanted, hints)])
