@@ -113,8 +113,14 @@ pub fn Catalog.new(take files: List<File>, local: Zone, today: Date) -> Catalog 
 // Returns a clue's number, and adds it if it's new, as one from a hint may be. No file plainly has
 // a new clue, but a word may still lie inside a longer one.
 pub fn Catalog.number_for(edit self, clue: Clue) -> Int {
-  claim 0 <= result < @clues.size and @clues[result] == clue
+  claim @clues == if (old @clues).has(clue) { old @clues } else { old @clues + [clue] }
+  claim @clues.find(clue) == result
+
+  // What was known before stays as it was.
   claim identical(@files, old @files)
+  claim every known in 0..(old @clues).size {
+    every file in 0..@files.size { @truth(known, file) == (old self).truth(known, file) }
+  }
 
   if @clues.find(clue) is some(known) { return known }
 

@@ -44,6 +44,11 @@ type Conversation {
   }
   claim if @prompt is :open(question) { @search.asked.has(question) }
 
+  // A question that she has answered, even by a hint, is neither open nor still to be asked.
+  claim every heard in @search.counted {
+    @search.asked.has(heard.question) and @prompt != :open(heard.question)
+  }
+
 type Outcome = answered(Question, Answer) | hinted | undo(number: Int?) | found(Sighting) | gave_up
 
 // Returns her file, if she finds it.
@@ -117,11 +122,11 @@ spec fn Conversation.has_new_list(self) -> Bool {
 }
 
 fn Conversation.take_turn(edit self) -> Outcome {
-  claim if succeeds and result is :answered(question, answer) {
-    last wording.parse_reply returned some(:answer(typed))
-      and typed == answer
-      and @prompt == :open(question)
+  claim if succeeds and result is :answered(_, answer) {
+    last wording.parse_reply returned some(:answer(typed)) and typed == answer
   }
+
+  claim if succeeds and result is :answered(question, _) { @prompt == :open(question) }
 
   claim if succeeds and result is not :hinted { identical(@search.ranking, (old @search).ranking) }
 
@@ -176,7 +181,11 @@ fn Conversation.take_turn(edit self) -> Outcome {
     }
   }
 
+  spec prompt = @prompt
   loop {
+    invariant identical(@search.ranking, (old @search).ranking)
+    invariant @prompt == prompt
+
     if @read_reply(question, order) is some(outcome) { return outcome }
   }
 }
@@ -281,6 +290,23 @@ fn Conversation.candidate(edit self, order: [Int]) -> Sighting? {
 fn Conversation.read_reply(edit self, question: Question?, order: [Int]) -> Outcome? {
   proved require @has_every_file(order)
 
+  claim if succeeds and result is some(:answered(about, answer)) {
+    last wording.parse_reply returned some(:answer(typed)) and typed == answer and question == about
+  }
+
+  claim if succeeds and result is some(:undo(number)) {
+    last wording.parse_reply returned some(:undo(typed)) and typed == number
+  }
+
+  // Only a hint that counts changes the search, and it drops the open question.
+  claim if succeeds {
+    if result is some(:hinted) {
+      @prompt == :closed
+    } else {
+      @prompt == old @prompt and identical(@search.ranking, (old @search).ranking)
+    }
+  }
+
   io.write_stdout("> ")
   line = io.read_stdin_line(system.no_limit) else {
     say("")
@@ -363,6 +389,8 @@ fn Conversation.list_more(edit self, order: [Int]) {
 }
 
 fn Conversation.hear(edit self, question: Question, answer: Answer) {
+  proved require @prompt == :open(question)
+
   claim if answer is :dont_know { identical(@search.ranking, (old @search).ranking) }
 
   @search.hear(question, answer)
@@ -371,6 +399,16 @@ fn Conversation.hear(edit self, question: Question, answer: Answer) {
 
 // Returns whether any hint counted. If so, the open question is dropped.
 fn Conversation.remember(edit self, text: Str) -> Bool {
+  claim if succeeds {
+    if result {
+      @prompt == :closed and not @is_offer_accepted
+    } else {
+      @prompt == old @prompt
+        and @is_offer_accepted == old @is_offer_accepted
+        and identical(@search.ranking, (old @search).ranking)
+    }
+  }
+
   given = hints.read_all(text, @today) else {
     say(wording.hint_forms)
     return false

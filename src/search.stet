@@ -41,6 +41,15 @@ pub type Search {
       == first_doubt(@catalog.files[file]) + @counted.sum(heard => setback(@catalog, file, heard))
   }
 
+  // No question has two answers that count, however often she repeats herself.
+  claim every at, heard in @counted {
+    every earlier in @counted[..at] { earlier.question != heard.question }
+  }
+
+  claim every heard in @counted {
+    if heard.question is :about(clue) { 0 <= clue < @catalog.clues.size }
+  }
+
   // No two answers have the same number, even if one has been taken back.
   claim every at, heard in @counted {
     heard.number <= @last_number
@@ -71,6 +80,12 @@ pub fn Search.next_question(edit self, candidate: Int?, missing: Set<Int>) -> Qu
   claim if result is some(:is_it(file)) { candidate == file }
   claim identical(@ranking, old @ranking)
 
+  // It never asks about "last summer", or what a hint that still counts has settled.
+  claim if result is some(:about(clue)) {
+    @catalog.clues[clue] is not :last_season(_)
+      and every heard in @counted { not @is_settled_by(heard, clue) }
+  }
+
   // It doesn't give up while there's a file to offer.
   claim if candidate is some(file) and not (old @asked).has(:is_it(file)) { result is not none }
 
@@ -98,6 +113,8 @@ spec fn setback(catalog: Catalog, file: Int, heard: Heard) -> Int {
 }
 
 pub fn Search.hear(edit self, question: Question, answer: Answer) {
+  proved require every heard in @counted { heard.question != question }
+
   claim @counted
     == old @counted
       + if answer is :dont_know { [] } else { [Heard { number: @last_number, question, answer }] }
@@ -124,6 +141,35 @@ pub fn Search.hear(edit self, question: Question, answer: Answer) {
 // Counts a hint in place of any earlier answer to its question, which is then never asked. Returns
 // none, and counts nothing, if it goes against every file.
 pub fn Search.remember(edit self, hint: Hint) -> Heard? {
+  claim @catalog.clues.find(hint.clue) is some(clue)
+    and (result is none) == every file in 0..@catalog.files.size {
+      is_wrong_about(@catalog, file, :about(clue), hint.answer)
+    }
+
+  claim if result is some(heard) {
+    @catalog.clues.find(hint.clue) is some(clue)
+      and heard == Heard {
+        number: @last_number,
+        question: :about(clue),
+        answer: hint.answer,
+        is_hint: true,
+      }
+      and @last_number == old @last_number + 1
+      and @asked.has(heard.question)
+      and @counted == (old @counted).filter(earlier => earlier.question != heard.question) + [heard]
+  } else {
+    @counted == old @counted and identical(@ranking, old @ranking) and identical(@asked, old @asked)
+  }
+
+  // A hint costs a file no more than one wrong answer does, and nothing if it's right about it.
+  claim @ranking.doubts.size == (old @ranking).doubts.size
+  claim every file, doubt in @ranking.doubts { doubt <= (old @ranking).doubts[file] + 5 }
+  claim if result is some(heard) {
+    every file, doubt in @ranking.doubts {
+      doubt <= (old @ranking).doubts[file] + setback(@catalog, file, heard)
+    }
+  }
+
   question = Question.about(@catalog.number_for(hint.clue))
   truths = truths_of(@catalog, question)
   if truths.all(truth => ranking.contradicts(hint.answer, truth)) { return none }
@@ -135,6 +181,8 @@ pub fn Search.remember(edit self, hint: Hint) -> Heard? {
 }
 
 fn Search.record(edit self, question: Question, answer: Answer, is_hint: Bool) {
+  proved require every heard in @counted { heard.question != question }
+
   @ranking.hear(answer, truths_of(@catalog, question), penalty_of(@catalog, question))
   if answer is not :dont_know {
     @last_number += 1
@@ -183,6 +231,8 @@ fn penalty_of(catalog: Catalog, question: Question) -> Penalty {
 }
 
 fn Search.best_question(self, candidate: Int?, weights: [F64]) -> Question? {
+  claim if result is some(:about(clue)) { @may_ask(clue) }
+
   total = weights.sum()
   var best: Question? = none, most_bits = negligible_bits
   if candidate is some(file) and not @asked.has(:is_it(file)) {
