@@ -38,6 +38,10 @@ type Conversation {
     identical(@search.ranking, (old @search).ranking)
   }
 
+  claim every method except [remember, read_reply, take_turn] {
+    identical(@search.catalog, (old @search).catalog)
+  }
+
   claim every method { @search.asked.has_all((old @search).asked) }
   claim every method {
     identical(@search.catalog.files, (old @search).catalog.files)
