@@ -27,7 +27,10 @@ After each answer it shows the leading files, and the folders that it couldn't s
 |-|-|
 | `yes` or `y`, `no` or `n` | answer |
 | `?` or `don't know` | skip the question |
-| `undo` or `u` | take back your latest yes or no, and again to go further back |
+| `remember HINT, HINT, …` or `r …` | say what you remember, without waiting to be asked |
+| `answers` or `a` | list the answers that still count, with their numbers |
+| `undo` or `u` | take back your latest yes, no or hint, and again to go further back |
+| `undo N` or `u N` | take back just answer number N |
 | a number | pick that file from the list |
 | `more` | list ten more files |
 | `folders` | list every folder that wasn't searched, and why |
@@ -37,19 +40,39 @@ If you say yes to a file, it waits while you open it. Say yes again (or Ctrl-D) 
 
 An answer that you take back counts as "don't know", and its question isn't asked again. You get a new list, and the question that was open stays open.
 
+You can give hints at any prompt:
+
+    > remember a sheet, last summer
+    Answer 1: Is it a spreadsheet? (you said yes)
+    Answer 2: Did you last save it last summer (June to August 2026)? (you said yes)
+
+Capitals and a leading "a", "an" or "in" are ignored, and a hint takes the first of these readings that it can:
+
+| A hint can be | Such as |
+|-|-|
+| a kind, as the questions name it, or `sheet`, `document` or `photo` | `a PDF`, `a slide show` |
+| a season, a month, or a year from 1970 to this one | `in summer`, `July`, `2025`, `this year`, `last year` |
+| a span | `past week`, `past month`, `past three years`, `past ten years` |
+| the latest such season that has ended | `last summer` |
+| one word or number in the path, which double quotes force | `score`, `7`, `"summer"`, `"2025"` |
+
+A hint is a yes to its question, or a no after `not`, and replaces any earlier answer to it. One that fits no file changes nothing, and if one can't be read, nothing on its line is taken. Once a hint counts, the open question is dropped for a new one. So that one false memory doesn't count twice, you aren't asked about a kind, an ending or a date that follows from a hint, unless you take the hint back.
+
 If a path has the very word or number that you're asked about, the right answer is yes. Neither answer counts against a file whose path only has it:
 - inside a longer word, whatever the capitals, if it has four or more letters. So "sheet" is in scoresheet, but "art" isn't in party.
 - inside a longer run of digits, if it's from 1000 to 9999. So 2026 is in 20260714, but 714 isn't.
 - with different accents, or none. So "cafe" is in café and in cafétéria, and "café" is in cafe.
 
-You're only asked about words and numbers that stand by themselves in some path.
+You're only asked about words and numbers that stand by themselves in some path, but a hint needn't, so `score` fits scoresheet.ods. A single letter or a number of over four digits can't be a hint.
 
-It exits with 0 if you found your file, with 1 if you didn't, and with 2 for trouble, such as having no files because a folder couldn't be read. A million files took 6 to 9 seconds and 430 to 550 MB to survey from a warm cache on four cores, depending on their names, and each answer then took under a fifth of a second. Files that have gone are looked for again after each answer, which took 8 seconds when the whole million had.
+It exits with 0 if you found your file, with 1 if you didn't, and with 2 for trouble, such as having no files because a folder couldn't be read. A million files took 6 to 9 seconds and 430 to 550 MB to survey from a warm cache on four cores, depending on their names, and each answer then took under a fifth of a second. Five hints took 0.2 to 0.8 seconds, or up to 1.8 if all were words that stand alone nowhere and every name was in Cyrillic. Files that have gone are looked for again after each answer, which took 8 seconds when the whole million had.
 
 ## What's proved
-- **A wrong answer doesn't lose your file.** The ranking always has every surveyed file once, in order of doubt. An answer adds 3 to 5 points of doubt to each file that it's wrong about, even if you turn that very file down, and none to the others. Each answer counts exactly once, until you take it back. So after one wrong answer, your file regains its ground on another once two right answers tell them apart. That there are such questions isn't guaranteed. No file starts more than 8 points behind. The proof takes each file's right answers from the catalog. Working those out is only tested, apart from how many days "the past week", month, three years and ten years cover.
-- **"Don't know" changes no file's doubt.** Nothing but giving an answer or taking one back changes the ranking. It's only given the answer that was just read, about the latest question that was chosen. Reading your words as yes, no, don't know or undo is only tested.
-- **An answer that's taken back leaves every file's doubt as "don't know" would have.** A file's doubt depends on just where it started and the answers that still count. An answer is only taken back when your latest reply was undo, and it's the latest one that counts, unless a yes to an offer is waiting. That each undo takes back exactly one, and what it prints, are only tested.
+- **A wrong answer doesn't lose your file.** The ranking always has every surveyed file once, in order of doubt. An answer adds 3 to 5 points of doubt to each file that it's wrong about, even if you turn that very file down, and none to the others. Each answer counts exactly once, until you take it back or a hint replaces it. So after one wrong answer, your file regains its ground on another once two right answers tell them apart. That there are such questions isn't guaranteed. No file starts more than 8 points behind. The proof takes each file's right answers from the catalog. Working those out is only tested, apart from how many days "the past week", month, three years and ten years cover.
+- **"Don't know" changes no file's doubt.** Nothing but giving an answer or a hint, or taking one back, changes the ranking. It's only given the answer that was just read, about the latest question that was chosen, or a hint from the line that was just read. Reading your words as yes, no, don't know, undo or hints is only tested.
+- **A hint counts once, and costs no more than a wrong answer.** It replaces any earlier answer to its question, and no question ever has two answers that count. It adds at most 5 points to a file's doubt, and none if it's right about that file. It's refused just when it's wrong about every surveyed file, and then the ranking and the answers stay as they were. That every hint on a line is taken, in order, and that `answers` prints those that count, are only tested.
+- **No question is chosen that a hint has answered, or is known to settle** while it counts, and nor is "last summer" or another last season. Working out what a hint settles is only tested.
+- **An answer that's taken back leaves every file's doubt as "don't know" would have.** A file's doubt depends on just where it started and the answers that still count. Unless a hint replaces it, an answer is only taken back when your latest reply was undo. It's the one whose number you gave, and no two have the same number. With no number, it's the latest one that counts, unless a yes to an offer is waiting. That each undo is acted on just once, and what it prints, are only tested.
 - **No question is chosen twice in a run,** even if you take answers back, and that includes an offer. That different questions read differently is only tested, and so is offering two files once after they've been linked.
 - **A file is looked for before it's shown.** The list is made anew before each question or reminder, and each listed file was found as its part of the list was made. A file is only offered, said to be still on offer, or given to you at the end, if the latest look found it. The look itself is only tested, and so is giving you the very file that you chose.
 - **A file is listed once.** No two of the leading files have the same device and inode, and `more` adds none that a listed file has at that moment. The search for files to list is given every surveyed file, whatever you've answered, and only stops short when all the others have gone or are listed. That it keeps the ranking's order, and what's printed, are only tested.
@@ -62,6 +85,8 @@ These are about runs that don't crash. Indexes and arithmetic that the compiler 
 ## What's only tested
 - **The survey, and naming each folder that wasn't searched.** It's compared with a model on drawn trees that have links, a locked folder, several FOLDERs and a failing disk. Mounts are only tried on a simulated disk, where a bind mount is two folders with one identity. test/run.sh tries odd names, very deep folders and unreadable ones on a real disk. As root it needs `setpriv` for the last, and is reported as skipped without it.
 - **Which files an answer is wrong about.** On drawn trees, each question's right answers are compared with those of a model that reads only the question's words (src/scorekeeper.tests). Words inside words, numbers inside numbers and accents have drawn paths of their own (src/catalog.tests).
-- **What's on the screen.** In drawn conversations, while answers are taken back and files are moved, saved again and linked, a model checks each list, each offer and the ending, and that each question is new and divides the files (src/referee.tests).
+- **What a hint settles.** Each pair of a hint and a question about dates is compared with a model that tries every day of 18 years, for three choices of today. Kinds and endings have examples (src/hints.tests).
+- **What's on the screen.** In drawn conversations, while hints are given, answers are taken back and files are moved, saved again and linked, a model checks each list, each offer, the numbered answers and the ending, and that each question is new, divides the files and follows from no hint (src/referee.tests).
 - **Taking back a yes to an offer.** On one small tree, every file can still be picked after either answer to any question (src/main.tests).
-- **The questions narrow things down.** test/play.py finds files among 50,000 in 15 to 30 answers, with one of them wrong. It reads inside words as a person does.
+- **The questions narrow things down.** test/play.py finds files among 50,000 in 15 to 30 answers, with one of them wrong. It reads inside words as a person does. After three hints it takes up to about 12 more answers, or 26 if one hint is wrong.
+- **Hints are quick.** test/million.py times five at once among a million files.
