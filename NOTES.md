@@ -1,7 +1,7 @@
 # Notes
 
 ## Open questions about the spec
-- Should a hint allow for files that are dated in the future? For now it's taken to be about a day that has come. So in January, `this year` also settles the season, every month and "the past month", though a file with a wrong date could be from next July. Such a file loses only those questions, and a question about a future year is still asked unless the hint rules that year out.
+- Should `none` replace a yes that counts for a listed file? There's only such a yes if the file had gone when she said it, and has come back. That yes set back every other file, so replacing it would change the doubt of files that she wasn't shown, against rule 14. For now it stays, and `Answer N still counts: Is it PATH? (you said yes)` is printed in place of that file's no. She can take it back by `undo N`.
 
 ## Rules that must always hold
 1. One wrong answer never loses my file. It stays in the ranking, and right answers bring it back up.
@@ -16,6 +16,8 @@
 10. The ranking comes from just the answers that `answers` shows, and each counts once, however often I say it.
 11. A wrong hint costs my file no more than one wrong answer, and never loses it.
 12. I'm never asked what one of my hints settles.
+13. If I overlook my file and type `none`, I can still reach it in the list and pick it.
+14. `none` changes no doubt but that of the files that I was shown.
 
 ## Other rules that a user would notice
 - A file's date is when it was last modified, in the local time zone. An unknown TZ is refused.
@@ -39,14 +41,18 @@
 - A file is offered once it's as likely as all the others that haven't been offered, or when no question would tell more.
 - A "no" to an offer may be her mistake. The file isn't offered again, but it stays in the ranking and can be picked by its number.
 - Picking a number ends the search at once.
-- A "yes" to an offer only ends the search once she repeats it, or her input ends. If she gives another answer instead, only that one counts. Until then it has no number, and `answers` doesn't show it. A hint that counts, or an `undo N` that succeeds, cancels it.
+- A "yes" to an offer only ends the search once she repeats it, or her input ends. If she gives another answer instead, only that one counts. Until then it has no number, and `answers` doesn't show it. A hint that counts, `none`, or an `undo N` that succeeds, cancels it.
+- `none` is a no to each listed file, in the list's order, even one that has gone since. Each prints `Answer N: Is it PATH? (you said no)`, with the name that the list showed. Those files aren't offered afterwards, even if the no is taken back.
+- If a listed file already has a no, `none` replaces it with one that has the next number, so the file is set back no further.
+- One new list follows `none`. If the open question offered one of those files, even one that has been linked to it, a new question is asked. Otherwise what follows the list is as after `undo`.
 - `remember` takes its hints from left to right. Each prints `Answer N: QUESTION (you said yes)`, or no, and replaces any earlier answer to its question. One that goes against every surveyed file, even those that are hidden or gone, prints `No file fits:` in place of `Answer N:`, and changes nothing.
 - If a hint can't be read, or is empty, the forms are printed and nothing on that line is taken. `not` comes before any "a", "an" or "in", and those four only count as words in quotes, which may be curly. A word has nothing but letters and their marks, so `mum's` and `v2` can't be read.
+- A hint is about a day that has come. So in January, `this year` also settles the season, every month and "the past month", though a file with a wrong date could be from next July. A question about a future year is still asked, unless the hint rules that year out.
 - A season has ended once its last day is over. So on 31 August, `last summer` is the year before's.
 - If any hint counted, one new list and a new question follow. The question that was open is dropped for good, even an offer, and doesn't sway the choice of topics. If none counted, it stays open.
 - A hint sways the choice of topics as an answer does, once for each question. It also replaces a "don't know".
 - Once a hint has counted, its own question is never asked. While it counts, neither is a question about kind, ending, season, month, year or span whose answer follows from that hint alone, whatever files there are. Words and numbers settle nothing else, and nor do plain answers.
-- Each yes or no that counts, hinted or not, gets the next number from 1, and no number is used again. `answers` prints those that still count, oldest first, or `No answers count at present.`
+- Each yes or no that counts, however it was given, gets the next number from 1, and no number is used again. `answers` prints those that still count, oldest first, or `No answers count at present.`
 - `undo N` takes back just that answer, and otherwise acts as `undo` does. With no such answer, it prints `There's no answer N to take back.` and changes nothing.
 - `undo` takes back one answer or hint, and passes over any "don't know". The answer that it takes back is one too from then on, even for the choice of topics, and one that it had replaced doesn't come back. A file that it turned down loses its "you said no".
 - `undo` prints `Taken back: QUESTION (you said no)` or `(you said yes)`, with the question as she last saw it, and then a new list. With nothing to take back, it says so and changes nothing.
