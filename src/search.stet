@@ -57,7 +57,9 @@ pub type Search {
   }
 
   claim every method { @last_number >= old @last_number }
-  claim every method except [hear, remember, take_back, record, forget] { @counted == old @counted }
+  claim every method except [hear, remember, turn_down, take_back, record, forget] {
+    @counted == old @counted
+  }
 
 pub fn Search.new(take catalog: Catalog) -> Search {
   // No file starts so far behind that three right answers, of 3 points each, can't make it up.
@@ -178,6 +180,20 @@ pub fn Search.remember(edit self, hint: Hint) -> Heard? {
   _ = @asked.add(question)
   @record(question, hint.answer, is_hint: true)
   @counted.last()
+}
+
+// Counts a no to a file in place of any earlier no, and the file is then never offered. A yes that
+// counts is kept instead, since the other files' doubts depend on it. Returns the one that counts.
+pub fn Search.turn_down(edit self, file: Int) -> Heard {
+  offer = Question.is_it(file)
+  _ = @asked.add(offer)
+  if @counted.find_where(heard => heard.question == offer) is some(at) {
+    if @counted[at].answer is :yes { return @counted[at] }
+    _ = @forget(at)
+  }
+
+  @record(offer, :no, is_hint: false)
+  @counted[@counted.size - 1]
 }
 
 fn Search.record(edit self, question: Question, answer: Answer, is_hint: Bool) {

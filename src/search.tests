@@ -190,3 +190,40 @@ test "a hint counts as its answer would, and just once, whatever she said before
   direct.hear(question, answer)
   expect search.ranking.doubts == direct.ranking.doubts and search.recalls == direct.recalls
 }
+
+test "turning a file down counts as a no to its offer, and just once" {
+  catalog = catalog_of(eight_files)
+  (file, times) = (each(0..8), each(1..4))
+  var search = Search(catalog)
+  for number in 1..=times {
+    expect search.turn_down(file) == Heard { number, question: :is_it(file), answer: :no }
+  }
+
+  var direct = Search(catalog)
+  direct.hear(:is_it(file), :no)
+  expect search.ranking.doubts == direct.ranking.doubts and search.counted.size == 1
+}
+
+test "a file that she turned down isn't offered, even if she takes that back" {
+  var search = Search(catalog_of(eight_files)), offered = List<Int>()
+  heard = search.turn_down(2)
+  if each(true, false) { expect search.take_back(heard.number) == heard }
+  while search.ask() is some(question) {
+    if question is :is_it(file) { offered.push(file) }
+  }
+
+  expect offered == [0, 1, 3, 4, 5, 6, 7]
+}
+
+test "turning a file down changes no other file's doubt, whatever she said of it before" {
+  var search = Search(catalog_of(eight_files))
+  (earlier, doubts) = each(
+    (Answer.yes, [5, 0, 5, 5, 5, 5, 5, 5]),
+    (Answer.no, [0, 5, 0, 0, 0, 0, 0, 0]),
+    (Answer.dont_know, [0, 5, 0, 0, 0, 0, 0, 0]),
+  )
+  search.hear(:is_it(1), earlier)
+  heard = search.turn_down(1)
+  expect search.ranking.doubts == doubts and search.counted == [heard]
+  expect heard.answer == if earlier is :yes { Answer.yes } else { :no }
+}
