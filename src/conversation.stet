@@ -6,7 +6,6 @@ import zone { Zone }
 import ./catalog { Catalog }
 import ./hints
 import ./lookout { Lookout, Sighting }
-import ./names
 import ./ranking { Answer }
 import ./search { Heard, Question, Search }
 import ./survey { Gap, Survey }
@@ -34,7 +33,7 @@ type Conversation {
 }
   // Only giving an answer or a hint, or taking one back, changes the ranking, and no question is
   // ever forgotten. A hint is taken as it's read, so take_turn says when that is.
-  claim every method except [hear, take_back, remember, read_reply, take_turn] {
+  claim every method except [hear, turn_down_list, take_back, remember, read_reply, take_turn] {
     identical(@search.ranking, (old @search).ranking)
   }
 
@@ -53,7 +52,13 @@ type Conversation {
     @search.asked.has(heard.question) and @prompt != :open(heard.question)
   }
 
-type Outcome = answered(Question, Answer) | hinted | undo(number: Int?) | found(Sighting) | gave_up
+type Outcome =
+  | answered(Question, Answer)
+  | none_of_these
+  | hinted
+  | undo(number: Int?)
+  | found(Sighting)
+  | gave_up
 
 // Returns her file, if she finds it.
 pub fn hold(take survey: Survey, take local: Zone) -> Sighting? {
@@ -103,6 +108,7 @@ pub fn hold(take survey: Survey, take local: Zone) -> Sighting? {
 
     match conversation.take_turn() {
       :answered(question, answer) => conversation.hear(question, answer)
+      :none_of_these => conversation.turn_down_list()
       :hinted => {}
       :undo(number) => conversation.take_back(number)
       :found(sighting) => return sighting
@@ -261,10 +267,7 @@ fn Conversation.remind(edit self, question: Question) -> Bool {
 fn Conversation.show_question(edit self, label: Str, question: Question) {
   text = match question {
     :about(clue) => @search.catalog.clues[clue].question(@today)
-    :is_it(_) => {
-      offered = @offer else panic("only the candidate is offered")
-      "Is it {names.printable(offered.names[0])}?"
-    }
+    :is_it(_) => wording.offer(@offer else panic("only the candidate is offered"))
   }
 
   say("\n{label}{text}")
@@ -325,6 +328,7 @@ fn Conversation.read_reply(edit self, question: Question?, order: [Int]) -> Outc
     }
     some(:pick(place)) if 1 <= place <= @listed.size => return @confirm(@listed[place - 1])
     some(:pick(_)) => say("The list goes from 1 to {@listed.size}.")
+    some(:none_of_these) => return :none_of_these
     some(:remember(text)) => if @remember(text) { return :hinted }
     some(:answers) => @show_answers()
     some(:undo(number)) if @can_take_back(number) => return :undo(number)
@@ -399,6 +403,24 @@ fn Conversation.hear(edit self, question: Question, answer: Answer) {
 
   @search.hear(question, answer)
   @prompt = :closed
+}
+
+// Says no to each listed file, as if it had been offered.
+fn Conversation.turn_down_list(edit self) {
+  @is_offer_accepted = false
+  if @prompt is :open(:is_it(file)) and @listed.any(shown => shown.file == file) {
+    @prompt = :closed
+  }
+
+  for shown in @listed {
+    heard = @search.turn_down(shown.file)
+    if heard.answer is :yes {
+      say("Answer {heard.number} still counts: {wording.said(@as_shown[heard.question], :yes)}")
+    } else {
+      @as_shown[heard.question] = wording.offer(shown)
+      @show_answer(heard)
+    }
+  }
 }
 
 // Returns whether any hint counted. If so, the open question is dropped.

@@ -28,14 +28,17 @@ claim before hints.read_all(text, _) {
   last wording.parse_reply returned some(:remember(typed)) and typed == text
 }
 
-claim never uses Ranking.hear except [Search.hear, Search.remember]
+// Or else she has just turned down the whole list.
+claim before Search.turn_down(_, _) { last wording.parse_reply returned some(:none_of_these) }
 
-// An answer is only taken back when she has just asked for that, or a hint replaces it.
+claim never uses Ranking.hear except [Search.hear, Search.remember, Search.turn_down]
+
+// An answer is only taken back when she has just asked for that, or a hint or a no replaces it.
 claim before Search.take_back(_, number) {
   last wording.parse_reply returned some(:undo(typed)) and (typed is none or typed == number)
 }
 
-claim never uses Ranking.take_back except [Search.take_back, Search.remember]
+claim never uses Ranking.take_back except [Search.take_back, Search.remember, Search.turn_down]
 
 // Finds a half-remembered file by asking questions about it. It searches each FOLDER, or else your
 // home folder.

@@ -785,6 +785,163 @@ test "a hint cancels a yes that waits, but only if it counts" with scenarios {
   })
 }
 
+// The same as `leaders`, with a star after each file that's marked "you said no".
+fn starred(text: Str) -> Text {
+  listing(text)
+    .map(line => "{leaders(line)}{if line.ends_with(", you said no)") { "*" } else { "" }}")
+    .join(", ")
+}
+
+// The lines for a no to each of these files, numbered from `first`.
+fn noes(first: Int, names: Str) -> List<Text> {
+  files = names.words().list()
+  List.filled_by(files.size, at => "Answer {first + at}: Is it /x/{files[at]}? (you said no)")
+}
+
+test "none is a no to each listed file, and leaves the question open" with scenarios {
+  with_club(() => {
+    findit = start_command("")
+    expect screen(findit).contains("type none")
+    text = reply(findit, "none")
+    expect receipts(text) == noes(1, "rota.ods beach.jpg scoresheet.ods minutes.odt dues.ods")
+    expect starred(text) == "old, summer, rota*, beach*, scoresheet*"
+    expect text.ends_with("\n\nStill open: {is_sheet}\n> ")
+    expect reply(findit, "1") == "Found it: /x/old.ods\n" and findit.exit_code() == 0
+  })
+}
+
+test "the answers that none gave are taken back one at a time" with scenarios {
+  with_club(() => {
+    findit = start_command("")
+    said = receipts(reply(findit, "none"))
+    var text = reply(findit, "undo")
+    expect receipts(text) == ["Taken back: Is it /x/dues.ods? (you said no)"]
+    expect starred(text) == "dues, old, summer, rota*, beach*"
+
+    text = reply(findit, "undo 3")
+    expect starred(text) == "scoresheet, dues, old, summer, rota*"
+    expect reply(findit, "answers") == "{said[0]}\n{said[1]}\n{said[3]}\n> "
+  })
+}
+
+test "none answers an offer of a listed file, and none of them is offered later" with scenarios {
+  with_club(() => {
+    findit = start_command("")
+    var text = reply(findit, "r a sheet, last summer")
+    expect starred(text) == "scoresheet, rota, dues, old, beach"
+    expect questions(text) == ["Is it /x/scoresheet.ods?"]
+
+    text = reply(findit, "None of these.")
+    expect receipts(text) == noes(3, "scoresheet.ods rota.ods dues.ods old.ods beach.jpg")
+    expect starred(text) == "scoresheet*, rota*, minutes, dues*, old*"
+    expect questions(text).size == 1 and not text.contains("Still open:")
+    expect skip_all(findit, text).lines().filter(line => line.starts_with("Is it /"))
+      == ["Is it /x/minutes.odt?", "Is it /x/summer.pdf?"]
+  })
+}
+
+test "none covers the files that more added, and she can still pick one" with scenarios {
+  with_club(() => {
+    findit = start_command("")
+    expect reply(findit, "none 2") == "{wording.help}\n> "
+    expect reply(findit, "answers") == no_answers
+
+    _ = reply(findit, "more")
+    text = reply(findit, "none")
+    expect receipts(text)
+      == noes(1, "rota.ods beach.jpg scoresheet.ods minutes.odt dues.ods old.ods summer.pdf")
+    expect starred(text) == "rota*, beach*, scoresheet*, minutes*, dues*"
+    expect reply(findit, "3") == "Found it: /x/scoresheet.ods\n" and findit.exit_code() == 0
+  })
+}
+
+test "none cancels a yes that waits" with scenarios {
+  with_files(["a.ods", "b.ods"], () => {
+    result = run_command("", input: "yes\nnone\n")
+    expect result.exit_code == 1 and result.stdout.cut_text(make_sure).1 == """
+      Answer 1: Is it /x/a.ods? (you said no)
+      Answer 2: Is it /x/b.ods? (you said no)
+
+      Most likely:
+        1. /x/a.ods (saved 14 July 2025, you said no)
+        2. /x/b.ods (saved 14 July 2025, you said no)
+
+      {no_questions_left}
+      > \n
+      """
+  })
+}
+
+test "an offer of a file that isn't listed stays open after none, but not a yes to it"
+    with scenarios {
+  with_files(["a.ods", "b.ods", "c.ods", "d.ods", "e.ods", "f.ods"], () => {
+    findit = start_command("")
+    for _ in 0..4 { _ = reply(findit, "?") }
+    expect questions(reply(findit, "?")) == ["Is it /x/f.ods?"]
+    if each(false, true) { expect reply(findit, "yes") == make_sure }
+
+    text = reply(findit, "none")
+    expect receipts(text) == noes(1, "a.ods b.ods c.ods d.ods e.ods")
+    expect starred(text) == "f, a*, b*, c*, d*"
+    expect text.ends_with("\n\nStill open: Is it /x/f.ods?\n> ")
+    expect reply(findit, "yes") == make_sure
+  })
+}
+
+test "a second none replaces the first, and says again that no questions are left" with scenarios {
+  with_files(["a.ods", "b.ods"], () => {
+    findit = start_command("")
+    _ = reply(findit, "none")
+    text = reply(findit, "none")
+    expect receipts(text) == noes(3, "a.ods b.ods") and text.ends_with("\n{no_questions_left}\n> ")
+    expect reply(findit, "answers") == "{receipts(text).join("\n")}\n> "
+    expect starred(reply(findit, "undo")) == "b, a*"
+  })
+}
+
+test "none goes by the names that the list showed, even if they've gone" with scenarios {
+  with_files(["a.ods", "b.ods", "d.ods"], () => {
+    main_host().run_function(() => file_details.make_hard_link("/x/b.ods", "/x/c.ods"))
+    findit = start_command("")
+    expect leaders(screen(findit)) == "a, b, d"
+    remove_file("/x/a.ods")
+    remove_file("/x/b.ods")
+    text = reply(findit, "none")
+    expect receipts(text) == noes(1, "a.ods b.ods d.ods") and starred(text) == "c*, d*"
+  })
+}
+
+test "none keeps a yes that counted while its file was away" with scenarios {
+  with_files(["a.ods", "b.ods"], () => {
+    findit = start_command("")
+    remove_file(skip_to_offer(findit))
+    _ = reply(findit, "yes")
+    scenarios.write_file("/x/a.ods", "")
+    expect leaders(reply(findit, "?")) == "a, b"
+
+    text = reply(findit, "none")
+    expect receipts(text) == [
+      "Answer 1 still counts: Is it /x/a.ods? (you said yes)",
+      "Answer 2: Is it /x/b.ods? (you said no)",
+    ]
+    expect starred(text) == "a, b*"
+
+    _ = reply(findit, "undo 1")
+    expect receipts(reply(findit, "none")) == noes(3, "a.ods b.ods")
+  })
+}
+
+test "however often she overlooks her file and types none, she can still pick it" with scenarios {
+  run_as_written()  // The shorter tests here try damaged input.
+  with_files(List.filled_by(12, number => "IMG_{number.zero_pad(6)}.jpg"), () => {
+    path = "/x/IMG_{each(0..12).zero_pad(6)}.jpg"
+    typed = "{each("none\n", "more\nnone\n").repeat(each(1..5))}more\n"
+    shown = run_command("", input: typed).stdout
+    expect listing(shown).last_items(12).find_where(line => line.contains(path)) is some(at)
+      and run_command("", input: "{typed}{at + 1}\n").stdout.ends_with("Found it: {path}\n")
+  })
+}
+
 // What she types, or what happens to her files meanwhile. A u8 chooses one of their names.
 type Step =
   | answer(Answer)

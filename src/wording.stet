@@ -10,6 +10,7 @@ import ./survey { Gap, Obstacle }
 pub type Reply =
   | answer(Answer)
   | pick(place: Int)
+  | none_of_these
   | remember(hints: Text)
   | answers
   | undo(number: Int?)
@@ -20,6 +21,7 @@ pub type Reply =
 pub const help = """
   Answer yes (y), no (n) or don't know (?). One mistake won't lose your file.
   If you see it in the list, type its number. You can also type more, folders or quit.
+  To say no to every file in the list, type none.
   To say what you remember, type remember (r) and some hints: remember a sheet, last summer.
   To look over your answers, type answers (a).
   To take back your latest yes or no, type undo (u). For another, add its number: undo 2.
@@ -50,6 +52,7 @@ pub fn parse_reply(line: [u8]) -> Reply? {
     "y" | "yes" => :answer(:yes)
     "n" | "no" => :answer(:no)
     "?" | "d" | "dont know" | "i dont know" | "not sure" => :answer(:dont_know)
+    "none" | "none of these" => :none_of_these
     "a" | "answers" => :answers
     "u" | "undo" => :undo(none)
     "m" | "more" => :more
@@ -60,6 +63,8 @@ pub fn parse_reply(line: [u8]) -> Reply? {
 }
 
 fn tidied(text: Str) -> Text { text.trim().trim_suffix(".").words().list().join(" ") }
+
+pub fn offer(sighting: Sighting) -> Text { "Is it {printable(sighting.names[0])}?" }
 
 pub fn said(question: Str, answer: Answer) -> Text { "{question} (you said {answer.name})" }
 

@@ -8,6 +8,8 @@ expect parse_reply("undo that") is none and parse_reply("undo 1 2") is none
 expect parse_reply("Answers") == :answers and parse_reply("a") == :answers
 expect parse_reply(" Remember\ta sheet,  mum's.") == :remember("a sheet, mum's")
 expect parse_reply("R") == :remember("") and parse_reply("rota") is none
+expect parse_reply("NONE") == :none_of_these and parse_reply("None of  these.") == :none_of_these
+expect parse_reply("none 2") is none and parse_reply("none of") is none
 expect parse_reply("12.") == :pick(12)
 expect parse_reply("") is none
 expect parse_reply("no idea") is none
