@@ -408,9 +408,7 @@ fn Conversation.hear(edit self, question: Question, answer: Answer) {
 // Says no to each listed file, as if it had been offered.
 fn Conversation.turn_down_list(edit self) {
   @is_offer_accepted = false
-  if @prompt is :open(:is_it(file)) and @listed.any(shown => shown.file == file) {
-    @prompt = :closed
-  }
+  if @prompt is :open(:is_it(file)) and @is_listed(file) { @prompt = :closed }
 
   for shown in @listed {
     heard = @search.turn_down(shown.file)
@@ -421,6 +419,14 @@ fn Conversation.turn_down_list(edit self) {
       @show_answer(heard)
     }
   }
+}
+
+// Whether a file is in the list, or has become one with a file that is.
+fn Conversation.is_listed(edit self, file: Int) -> Bool {
+  shown = @listed.map(sighting => sighting.file)
+  if shown.has(file) { return true }
+  identities = @lookout.identities(@search.catalog.files, [file])
+  identities.has_any(@lookout.identities(@search.catalog.files, shown))
 }
 
 // Returns whether any hint counted. If so, the open question is dropped.

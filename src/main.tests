@@ -888,6 +888,18 @@ test "an offer of a file that isn't listed stays open after none, but not a yes 
   })
 }
 
+test "none drops an offer of a file that has become one with a listed file" with scenarios {
+  with_files(["a.ods", "b.ods", "c.ods", "d.ods", "e.ods", "f.ods", "g.ods"], () => {
+    findit = start_command("")
+    for _ in 0..4 { _ = reply(findit, "?") }
+    expect questions(reply(findit, "?")) == ["Is it /x/f.ods?"]
+
+    remove_file("/x/f.ods")
+    main_host().run_function(() => file_details.make_hard_link("/x/b.ods", "/x/f.ods"))
+    expect reply(findit, "none").ends_with("\n\nIs it /x/g.ods?\n> ")
+  })
+}
+
 test "a second none replaces the first, and says again that no questions are left" with scenarios {
   with_files(["a.ods", "b.ods"], () => {
     findit = start_command("")
