@@ -959,6 +959,7 @@ type Step =
   | answer(Answer)
   | answers(Answer, Answer, Answer)
   | remember(first: (Recollection, Bool), second: (Recollection, Bool)?)
+  | none_of_these
   | look_over
   | undo
   | undo_earlier(distance: u8)
@@ -1070,6 +1071,7 @@ fn converse(keeper: Scorekeeper, steps: [Step], last_pick: Int) {
         typed = given.map(((hint, is_yes)) => "{if is_yes { "" } else { "not " }}{hint.text}")
         if not referee.check_hints(reply(findit, "r {typed.join(", ")}"), given) { return }
       }
+      :none_of_these => if not referee.check_none(reply(findit, "none")) { return }
       :look_over => referee.check_answers(reply(findit, "answers"))
       :move_offer_and_undo => {
         if referee.name_on_offer() is some(name) and names.find(name) is some(at) {

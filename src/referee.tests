@@ -35,6 +35,7 @@ pub type Referee {
   listed: List<Entry> = [],
   asked: Set<Text> = Set(),
   offered: List<Entry> = [],
+  turned_down: List<Int> = [],
   accepted: Set<Int> = Set(),
   question: Text? = none,
   said: List<Said> = [],
@@ -112,7 +113,7 @@ fn Referee.extend_list(edit self, count: Int) -> List<Text> {
 }
 
 // Checks what's shown after an answer. Returns false if that ends the search.
-pub fn Referee.check_turn(edit self, screen: Str, is_after_undo: Bool = false) -> Bool {
+pub fn Referee.check_turn(edit self, screen: Str, is_still_open: Bool = false) -> Bool {
   @listed = []
   list = @extend_list(5)
   if list.is_empty() {
@@ -135,7 +136,7 @@ pub fn Referee.check_turn(edit self, screen: Str, is_after_undo: Bool = false) -
   left_out = lines.filter_map(line => (try line.strip_prefix("Left out: ")).cut(' ').0.to_int())
   expect known_gone.size <= left_out.sum() <= order.count(file => @entry(file) is none)
 
-  if is_after_undo and @reminder() is some(reminder) {
+  if is_still_open and @reminder() is some(reminder) {
     expect lines[lines.size - 2] == reminder
   } else {
     @check_question(lines[lines.size - 2], order.filter(file => not known_gone.has(file)))
@@ -148,7 +149,7 @@ pub fn Referee.check_turn(edit self, screen: Str, is_after_undo: Bool = false) -
 pub fn Referee.check_undo(edit self, screen: Str, number: Int? = none) -> Bool {
   if number is none and @stop_waiting() {
     expect screen.starts_with("Taken back: {@question else ""} (you said yes)\n")
-    return @check_turn(screen, is_after_undo: true)
+    return @check_turn(screen, is_still_open: true)
   }
 
   at = @said.find_last_where(said => number is none or said.number == number) else {
@@ -160,7 +161,7 @@ pub fn Referee.check_undo(edit self, screen: Str, number: Int? = none) -> Bool {
   said = @said.remove(at)
   _ = @stop_waiting()
   expect screen.starts_with("Taken back: {said.text()}\n")
-  @check_turn(screen, is_after_undo: @has_question() or not said.is_hint)
+  @check_turn(screen, is_still_open: @has_question() or not said.is_hint)
 }
 
 // Cancels a yes that waits to be repeated, and returns whether there was one.
@@ -196,12 +197,39 @@ pub fn Referee.check_hints(edit self, screen: Str, hints: [(Recollection, Bool)]
   @check_turn(screen)
 }
 
+// Checks what's shown after `none`. Returns false if that ends the search.
+pub fn Referee.check_none(edit self, screen: Str) -> Bool {
+  _ = @stop_waiting()
+  is_offer_answered = @is_offering() and @offered.last() is some(offer) and @listed.any(entry => {
+    entry.file == offer.file or @entry(entry.file)?.contents == @entry(offer.file)?.contents
+  })
+
+  var lines = ""
+  for entry in @listed {
+    @turned_down.push(entry.file)
+    if @said.first_where(said => said.on_offer == entry.file and said.answer is :yes) is some(yes) {
+      lines.add("Answer {yes.number} still counts: {yes.text()}\n")
+      continue
+    }
+
+    @last_number += 1
+    question = "Is it {entry.names[0].path()}?"
+    said = Said { number: @last_number, question, answer: :no, on_offer: entry.file }
+    lines.add(said.line())
+    @said.retain(earlier => earlier.on_offer != entry.file)
+    @said.push(said)
+  }
+
+  expect screen.starts_with("{lines}\n") and screen.count("Most likely:") <= 1
+  @check_turn(screen, is_still_open: not is_offer_answered)
+}
+
 pub fn Referee.check_answers(self, screen: Str) {
   lines = @said.map(said => said.line()).join("")
   expect screen == "{if lines.is_empty() { "No answers count at present.\n" } else { lines }}> "
 }
 
-// Returns the line that follows the list after `undo`, or none if a new question is due.
+// Returns the line that follows the list after `undo` or `none`, or none if a new question is due.
 fn Referee.reminder(edit self) -> Text? {
   if @is_offering() {
     last = @offered.size - 1
@@ -213,7 +241,8 @@ fn Referee.reminder(edit self) -> Text? {
 }
 
 fn Referee.check_question(edit self, question: Str, contenders: [Int]) {
-  offered_now = @offered.filter_map(offer => @entry(offer.file)?.contents)
+  spent = @offered.map(offer => offer.file) + @turned_down
+  offered_now = spent.filter_map(file => @entry(file)?.contents)
   unoffered =
     @order().filter_map(file => @entry(file)).filter(entry => not offered_now.has(entry.contents))
   if question.starts_with("I have no questions left") {
