@@ -1,7 +1,7 @@
 #!/usr/bin/env python3
-"""Times five hints against the built program, $PROGRAM, among a million files.
+"""Times five hints, and then `none`, against the built program, $PROGRAM, among a million files.
 
-They should take about a second where the survey takes six. Machines differ, so they're measured
+Each should take about a second where the survey takes six. Machines differ, so they're measured
 against the survey.
 """
 import os
@@ -46,6 +46,13 @@ def read_screen(program):
     return screen.decode()
 
 
+def timed_reply(program, line):
+    start = time.monotonic()
+    program.stdin.write(f"{line}\n".encode())
+    program.stdin.flush()
+    return read_screen(program), time.monotonic() - start
+
+
 make_files("home")
 start = time.monotonic()
 with subprocess.Popen([os.environ["PROGRAM"], "home"], stdin=subprocess.PIPE,
@@ -54,12 +61,16 @@ with subprocess.Popen([os.environ["PROGRAM"], "home"], stdin=subprocess.PIPE,
     survey_seconds = time.monotonic() - start
     print(f"{survey_seconds:.2f} s: the survey")
     for line in LINES:
-        start = time.monotonic()
-        program.stdin.write(f"remember {line}\n".encode())
-        program.stdin.flush()
-        screen = read_screen(program)
-        seconds = time.monotonic() - start
+        screen, seconds = timed_reply(program, f"remember {line}")
         print(f"{seconds:.2f} s: {line}")
         assert screen.count("(you said ") == 5 and "Most likely:" in screen
+        assert seconds < survey_seconds * MOST_SHARE_OF_SURVEY
+    for mores in 0, 5:
+        for _ in range(mores):
+            timed_reply(program, "more")
+        screen, seconds = timed_reply(program, "none")
+        listed = 5 + 10 * mores
+        print(f"{seconds:.2f} s: none, to {listed} files")
+        assert screen.count("? (you said no)") == listed and "Most likely:" in screen
         assert seconds < survey_seconds * MOST_SHARE_OF_SURVEY
     program.communicate(b"quit\n")
