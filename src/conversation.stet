@@ -144,6 +144,10 @@ fn Conversation.take_turn(edit self) -> Outcome {
     last wording.parse_reply returned some(:undo(typed)) and typed == number
   }
 
+  claim if succeeds and result is :none_of_these {
+    last wording.parse_reply returned some(:none_of_these)
+  }
+
   // The open question is a new one, or else it was left open and none has been chosen since.
   claim if succeeds and @prompt is :open(question) {
     (Search.next_question never called and @prompt == old @prompt)
@@ -305,6 +309,10 @@ fn Conversation.read_reply(edit self, question: Question?, order: [Int]) -> Outc
     last wording.parse_reply returned some(:undo(typed)) and typed == number
   }
 
+  claim if succeeds and result is some(:none_of_these) {
+    last wording.parse_reply returned some(:none_of_these)
+  }
+
   // Only a hint that counts changes the search, and it drops the open question.
   claim if succeeds {
     if result is some(:hinted) {
@@ -400,6 +408,7 @@ fn Conversation.hear(edit self, question: Question, answer: Answer) {
   proved require @prompt == :open(question)
 
   claim if answer is :dont_know { identical(@search.ranking, (old @search).ranking) }
+  claim every Search.hear(_, heard, _) returned _ { heard == question and @search.asked.has(heard) }
 
   @search.hear(question, answer)
   @prompt = :closed
@@ -407,10 +416,56 @@ fn Conversation.hear(edit self, question: Question, answer: Answer) {
 
 // Says no to each listed file, as if it had been offered.
 fn Conversation.turn_down_list(edit self) {
+  // No file's doubt changes unless she was shown it, and then it costs one wrong answer at most.
+  claim @search.ranking.doubts.size == (old @search).ranking.doubts.size
+  claim every file, doubt in @search.ranking.doubts {
+    added = doubt - (old @search).ranking.doubts[file]
+    if any shown in old @listed { shown.file == file } { 0 <= added <= 5 } else { added == 0 }
+  }
+
+  // A listed file is set back unless an answer about it counted already.
+  claim if succeeds {
+    every file, doubt in @search.ranking.doubts {
+      if any shown in old @listed { shown.file == file } {
+        doubt
+          == (old @search).ranking.doubts[file]
+            + if (old @search).has_answer_about(file) { 0 } else { 5 }
+      }
+    }
+  }
+
+  // Each listed file has its answer, and is neither on offer nor still to be offered.
+  claim if succeeds {
+    every shown in old @listed {
+      @search.has_answer_about(shown.file)
+        and @search.asked.has(:is_it(shown.file))
+        and @prompt != :open(:is_it(shown.file))
+    }
+  }
+
+  // No question but an offer is dropped.
+  claim @prompt == old @prompt or (old @prompt is :open(:is_it(_)) and @prompt == :closed)
+  claim not @is_offer_accepted
+
   @is_offer_accepted = false
   if @prompt is :open(:is_it(file)) and @is_listed(file) { @prompt = :closed }
 
-  for shown in @listed {
+  for at, shown in @listed {
+    invariant every file: Int {
+      @search.has_answer_about(file)
+        == ((old @search).has_answer_about(file) or any done in @listed[..at] { done.file == file })
+    }
+
+    invariant every file, doubt in @search.ranking.doubts {
+      added = doubt - (old @search).ranking.doubts[file]
+      added
+        == if @search.has_answer_about(file) and not (old @search).has_answer_about(file) {
+          5
+        } else {
+          0
+        }
+    }
+
     heard = @search.turn_down(shown.file)
     if heard.answer is :yes {
       say("Answer {heard.number} still counts: {wording.said(@as_shown[heard.question], :yes)}")

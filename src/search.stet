@@ -46,6 +46,7 @@ pub type Search {
     every earlier in @counted[..at] { earlier.question != heard.question }
   }
 
+  claim every heard in @counted { heard.answer is not :dont_know }
   claim every heard in @counted {
     if heard.question is :about(clue) { 0 <= clue < @catalog.clues.size }
   }
@@ -182,9 +183,32 @@ pub fn Search.remember(edit self, hint: Hint) -> Heard? {
   @counted.last()
 }
 
+pub spec fn Search.has_answer_about(self, file: Int) -> Bool {
+  any heard in @counted { heard.question == :is_it(file) }
+}
+
 // Counts a no to a file in place of any earlier no, and the file is then never offered. A yes that
 // counts is kept instead, since the other files' doubts depend on it. Returns the one that counts.
 pub fn Search.turn_down(edit self, file: Int) -> Heard {
+  claim result.question == :is_it(file) and @asked.has(:is_it(file)) and @counted.has(result)
+  claim @asked.has_all(old @asked)
+  claim if any earlier in old @counted {
+    earlier.question == :is_it(file) and earlier.answer is :yes
+  } {
+    result.answer is :yes and @counted == old @counted
+  } else {
+    result == Heard { number: old @last_number + 1, question: :is_it(file), answer: :no }
+      and @counted == (old @counted).filter(earlier => earlier.question != :is_it(file)) + [result]
+  }
+
+  // It sets back just that file, and only if no answer about it counted already.
+  claim @ranking.doubts.size == (old @ranking).doubts.size
+  claim every other, doubt in @ranking.doubts {
+    doubt
+      == (old @ranking).doubts[other]
+        + if other == file and not (old self).has_answer_about(file) { 5 } else { 0 }
+  }
+
   offer = Question.is_it(file)
   _ = @asked.add(offer)
   if @counted.find_where(heard => heard.question == offer) is some(at) {
