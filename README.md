@@ -27,6 +27,7 @@ After each answer it shows the leading files, and the folders that it couldn't s
 |-|-|
 | `yes` or `y`, `no` or `n` | answer |
 | `?` or `don't know` | skip the question |
+| `none` or `none of these` | say no to every file in the list |
 | `remember HINT, HINT, …` or `r …` | say what you remember, without waiting to be asked |
 | `answers` or `a` | list the answers that still count, with their numbers |
 | `undo` or `u` | take back your latest yes, no or hint, and again to go further back |
@@ -37,6 +38,8 @@ After each answer it shows the leading files, and the folders that it couldn't s
 | `quit` or Ctrl-D | give up |
 
 If you say yes to a file, it waits while you open it. Say yes again (or Ctrl-D) to finish, or no to go on looking.
+
+`none` is a no to each listed file, including those that `more` added, as if you had been offered it. Each no has its own number, and `undo` takes them back one at a time. Those files aren't offered afterwards, but they stay in the ranking, so if you overlooked yours, `more` still reaches it. The open question stays open, unless it offered one of them.
 
 An answer that you take back counts as "don't know", and its question isn't asked again. You get a new list, and the question that was open stays open.
 
@@ -65,14 +68,15 @@ If a path has the very word or number that you're asked about, the right answer 
 
 You're only asked about words and numbers that stand by themselves in some path, but a hint needn't, so `score` fits scoresheet.ods. A single letter or a number of over four digits can't be a hint.
 
-It exits with 0 if you found your file, with 1 if you didn't, and with 2 for trouble, such as having no files because a folder couldn't be read. A million files took 6 to 9 seconds and 430 to 550 MB to survey from a warm cache on four cores, depending on their names, and each answer then took under a fifth of a second. Five hints took 0.2 to 0.8 seconds, or up to 1.8 if all were words that stand alone nowhere and every name was in Cyrillic. Files that have gone are looked for again after each answer, which took 8 seconds when the whole million had.
+It exits with 0 if you found your file, with 1 if you didn't, and with 2 for trouble, such as having no files because a folder couldn't be read. A million files took 6 to 9 seconds and 430 to 550 MB to survey from a warm cache on four cores, depending on their names, and each answer then took under a fifth of a second. Five hints took 0.2 to 0.8 seconds, or up to 1.8 if all were words that stand alone nowhere and every name was in Cyrillic. `none` took under a tenth of a second, or 0.6 seconds for a list of 2,000. Files that have gone are looked for again after each answer, which took 8 seconds when the whole million had.
 
 ## What's proved
-- **A wrong answer doesn't lose your file.** The ranking always has every surveyed file once, in order of doubt. An answer adds 3 to 5 points of doubt to each file that it's wrong about, even if you turn that very file down, and none to the others. Each answer counts exactly once, until you take it back or a hint replaces it. So after one wrong answer, your file regains its ground on another once two right answers tell them apart. That there are such questions isn't guaranteed. No file starts more than 8 points behind. The proof takes each file's right answers from the catalog. Working those out is only tested, apart from how many days "the past week", month, three years and ten years cover.
-- **"Don't know" changes no file's doubt.** Nothing but giving an answer or a hint, or taking one back, changes the ranking. It's only given the answer that was just read, about the latest question that was chosen, or a hint from the line that was just read. Reading your words as yes, no, don't know, undo or hints is only tested.
+- **A wrong answer doesn't lose your file.** The ranking always has every surveyed file once, in order of doubt. An answer adds 3 to 5 points of doubt to each file that it's wrong about, even if you turn that very file down, and none to the others. Each answer counts exactly once, until you take it back or a hint or `none` replaces it. So after one wrong answer, your file regains its ground on another once two right answers tell them apart. That there are such questions isn't guaranteed. No file starts more than 8 points behind. The proof takes each file's right answers from the catalog. Working those out is only tested, apart from how many days "the past week", month, three years and ten years cover.
+- **"Don't know" changes no file's doubt.** Nothing but giving an answer, a hint or `none`, or taking an answer back, changes the ranking. It's only given the answer that was just read, about the latest question that was chosen, or a hint from the line that was just read, or a no to a file when your latest reply was `none`. Reading your words as yes, no, don't know, none, undo or hints is only tested.
 - **A hint counts once, and costs no more than a wrong answer.** It replaces any earlier answer to its question, and no question ever has two answers that count. It adds at most 5 points to a file's doubt, and none if it's right about that file. It's refused just when it's wrong about every surveyed file, and then the ranking and the answers stay as they were. That every hint on a line is taken, in order, and that `answers` prints those that count, are only tested.
+- **`none` changes no doubt but that of the listed files.** It adds exactly 5 points to each, or nothing if your answer about that very file counts already. So a file that you overlooked is still in the ranking that every list is made from. None of those files stays on offer, no question but an offer is dropped, and a yes that waits is cancelled. That the list is the one on your screen, that you can pick your file from a later one, the order of the answers, what's printed, and when an offer stays open are only tested.
 - **No question is chosen that a hint has answered, or is known to settle** while it counts, and nor is "last summer" or another last season. Working out what a hint settles is only tested.
-- **An answer that's taken back leaves every file's doubt as "don't know" would have.** A file's doubt depends on just where it started and the answers that still count. Unless a hint replaces it, an answer is only taken back when your latest reply was undo. It's the one whose number you gave, and no two have the same number. With no number, it's the latest one that counts, unless a yes to an offer is waiting. That each undo is acted on just once, and what it prints, are only tested.
+- **An answer that's taken back leaves every file's doubt as "don't know" would have.** A file's doubt depends on just where it started and the answers that still count. Unless a hint or `none` replaces it, an answer is only taken back when your latest reply was undo. It's the one whose number you gave, and no two have the same number. With no number, it's the latest one that counts, unless a yes to an offer is waiting. That each undo is acted on just once, and what it prints, are only tested.
 - **No question is chosen twice in a run,** even if you take answers back, and that includes an offer. That different questions read differently is only tested, and so is offering two files once after they've been linked.
 - **A file is looked for before it's shown.** The list is made anew before each question or reminder, and each listed file was found as its part of the list was made. A file is only offered, said to be still on offer, or given to you at the end, if the latest look found it. The look itself is only tested, and so is giving you the very file that you chose.
 - **A file is listed once.** No two of the leading files have the same device and inode, and `more` adds none that a listed file has at that moment. The search for files to list is given every surveyed file, whatever you've answered, and only stops short when all the others have gone or are listed. That it keeps the ranking's order, and what's printed, are only tested.
@@ -86,7 +90,7 @@ These are about runs that don't crash. Indexes and arithmetic that the compiler 
 - **The survey, and naming each folder that wasn't searched.** It's compared with a model on drawn trees that have links, a locked folder, several FOLDERs and a failing disk. Mounts are only tried on a simulated disk, where a bind mount is two folders with one identity. test/run.sh tries odd names, very deep folders and unreadable ones on a real disk. As root it needs `setpriv` for the last, and is reported as skipped without it.
 - **Which files an answer is wrong about.** On drawn trees, each question's right answers are compared with those of a model that reads only the question's words (src/scorekeeper.tests). Words inside words, numbers inside numbers and accents have drawn paths of their own (src/catalog.tests).
 - **What a hint settles.** Each pair of a hint and a question about dates is compared with a model that tries every day of 18 years, for three choices of today. Kinds and endings have examples (src/hints.tests).
-- **What's on the screen.** In drawn conversations, while hints are given, answers are taken back and files are moved, saved again and linked, a model checks each list, each offer, the numbered answers and the ending, and that each question is new, divides the files and follows from no hint (src/referee.tests).
+- **What's on the screen.** In drawn conversations, while hints are given, lists are turned down, answers are taken back and files are moved, saved again and linked, a model checks each list, each offer, the numbered answers and the ending, and that each question is new, divides the files and follows from no hint (src/referee.tests).
 - **Taking back a yes to an offer.** On one small tree, every file can still be picked after either answer to any question (src/main.tests).
 - **The questions narrow things down.** test/play.py finds files among 50,000 in 15 to 30 answers, with one of them wrong. It reads inside words as a person does. After three hints it takes up to about 12 more answers, or 26 if one hint is wrong.
-- **Hints are quick.** test/million.py times five at once among a million files.
+- **Hints and `none` are quick.** test/million.py times five hints at once, and `none` to 5 and 55 files, among a million.
