@@ -71,20 +71,27 @@ You're only asked about words and numbers that stand by themselves in some path,
 It exits with 0 if you found your file, with 1 if you didn't, and with 2 for trouble, such as having no files because a folder couldn't be read. A million files took 6 to 9 seconds and 430 to 550 MB to survey from a warm cache on four cores, depending on their names, and each answer then took under a fifth of a second. Five hints took 0.2 to 0.8 seconds, or up to 1.8 if all were words that stand alone nowhere and every name was in Cyrillic. `none` took under a tenth of a second, or 0.6 seconds for a list of 2,000. Files that have gone are looked for again after each answer, which took 8 seconds when the whole million had.
 
 ## What's proved
-- **A wrong answer doesn't lose your file.** The ranking always has every surveyed file once, in order of doubt. An answer adds 3 to 5 points of doubt to each file that it's wrong about, even if you turn that very file down, and none to the others. Each answer counts exactly once, until you take it back or a hint or `none` replaces it. So after one wrong answer, your file regains its ground on another once two right answers tell them apart. That there are such questions isn't guaranteed. No file starts more than 8 points behind. The proof takes each file's right answers from the catalog. Working those out is only tested, apart from how many days "the past week", month, three years and ten years cover.
-- **"Don't know" changes no file's doubt.** Nothing but giving an answer, a hint or `none`, or taking an answer back, changes the ranking. It's only given the answer that was just read, about the latest question that was chosen, or a hint from the line that was just read, or a no to a file when your latest reply was `none`. Reading your words as yes, no, don't know, none, undo or hints is only tested.
-- **A hint counts once, and costs no more than a wrong answer.** It replaces any earlier answer to its question, and no question ever has two answers that count. It adds at most 5 points to a file's doubt, and none if it's right about that file. It's refused just when it's wrong about every surveyed file, and then the ranking and the answers stay as they were. That every hint on a line is taken, in order, and that `answers` prints those that count, are only tested.
-- **`none` changes no doubt but that of the listed files.** It adds exactly 5 points to each, or nothing if your answer about that very file counts already. So a file that you overlooked is still in the ranking that every list is made from. None of those files stays on offer, no question but an offer is dropped, and a yes that waits is cancelled. That the list is the one on your screen, that you can pick your file from a later one, the order of the answers, what's printed, and when an offer stays open are only tested.
-- **No question is chosen that a hint has answered, or is known to settle** while it counts, and nor is "last summer" or another last season. Working out what a hint settles is only tested.
-- **An answer that's taken back leaves every file's doubt as "don't know" would have.** A file's doubt depends on just where it started and the answers that still count. Unless a hint or `none` replaces it, an answer is only taken back when your latest reply was undo. It's the one whose number you gave, and no two have the same number. With no number, it's the latest one that counts, unless a yes to an offer is waiting. That each undo is acted on just once, and what it prints, are only tested.
-- **No question is chosen twice in a run,** even if you take answers back, and that includes an offer. That different questions read differently is only tested, and so is offering two files once after they've been linked.
-- **A file is looked for before it's shown.** The list is made anew before each question or reminder, and each listed file was found as its part of the list was made. A file is only offered, said to be still on offer, or given to you at the end, if the latest look found it. The look itself is only tested, and so is giving you the very file that you chose.
-- **A file is listed once.** No two of the leading files have the same device and inode, and `more` adds none that a listed file has at that moment. The search for files to list is given every surveyed file, whatever you've answered, and only stops short when all the others have gone or are listed. That it keeps the ranking's order, and what's printed, are only tested.
-- **Files that are known to have gone are passed to the choice of question.** That it then ignores them is only tested.
-- **Every FOLDER is handed to the survey.** What the survey does with it is only tested.
-- **The program can only read from the disk,** and never changes a file. The compiler checks this.
+Each file has points of *doubt*. The *ranking* puts the files with the least doubt first, and every list is made from it.
 
-These are about runs that don't crash. Indexes and arithmetic that the compiler can't prove safe are checked at run time.
+- **A wrong answer doesn't lose your file.** The ranking always has every surveyed file once, and none starts more than 8 points behind. An answer adds 3 to 5 points to each file that it's wrong about, even if you turn that very file down, and nothing to the others. So two right answers that favor your file over another make up for one wrong answer. There may be no such questions, though, and among many similar files yours can then be far down the list.
+- **Only your answers change the ranking.** A file's doubt depends on just where it started and the answers that still count, each of them once. Those are your yeses and noes, your hints and `none`. A yes or a no is only applied to the latest question.
+- **"Don't know" changes no file's doubt.**
+- **An answer that's taken back leaves every file's doubt as "don't know" would have.** An answer only stops counting when you undo it, or when a hint or `none` replaces it. `undo N` takes back just answer N. Plain `undo` takes back the latest that counts, unless a yes to an offer is waiting.
+- **A hint counts once, and costs no more than a wrong answer.** It replaces any earlier answer to its question. It adds at most 5 points to a file, and nothing if it's right about that file. It's refused just when it's wrong about every surveyed file, and then the ranking and the answers stay as they were.
+- **You aren't asked what a hint has answered,** or what it's known to settle while it counts. Working out what it settles is only tested. It never settles a question about what else you saved that day, even one that names a date.
+- **`none` sets back just the listed files.** It adds 5 points to each, or nothing if your answer about that very file counts already, and they all stay in the ranking. None of them stays on offer, no question but an offer is dropped, and a yes that waits is cancelled. That you can pick an overlooked file from a later list is only tested.
+- **No question or offer is chosen twice in a run,** even if you take answers back. That different questions read differently is only tested.
+- **A file is looked for before it's shown.** The list is made anew before each question or reminder, from files that were just found on the disk. A file is only offered, or given to you at the end, if the latest look found it. That the one you're given is the one you chose is only tested.
+- **A file is listed once.** A new list never has two names for one file (the same device and inode), and `more` adds no other name for a listed file. Whatever you've answered, a list only stops short when every other file has gone or is listed.
+- **The program never changes a file.** The compiler checks that it can only read from the disk.
+
+These rules share some gaps:
+- **Reading your reply, and acting on it, are only tested.** It's proved that nothing is counted or taken back unless your latest reply was read that way. It isn't proved that every answer, hint, `none` or `undo` is acted on, or that `undo` acts just once.
+- **Which files an answer is wrong about is only tested,** apart from how many days "the past week", month, three years and ten years cover.
+- **What's printed is only tested.** That includes the order of a list, and that the listed files and the answers that count are the ones on your screen.
+- **Looking at the disk is only tested,** both in the survey and later. It's proved only that every FOLDER is handed to the survey, and that the choice of question is told which files have gone.
+- **Two files that are linked during the search stay two in the ranking.** They're listed once, and it's tested that they're offered once. But a no to one doesn't set back the other (see REVIEWS.md).
+- **The rules are about runs that don't crash.** Indexes and arithmetic that the compiler can't prove safe are checked at run time.
 
 ## What's only tested
 - **The survey, and naming each folder that wasn't searched.** It's compared with a model on drawn trees that have links, a locked folder, several FOLDERs and a failing disk. Mounts are only tried on a simulated disk, where a bind mount is two folders with one identity. test/run.sh tries odd names, very deep folders and unreadable ones on a real disk. As root it needs `setpriv` for the last, and is reported as skipped without it.
