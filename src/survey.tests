@@ -322,3 +322,59 @@ test "whichever two folders of a drawn tree look the same, each file is found or
     expect survey == survey_of(tree.roots.map(root => on_disk(root.path)))
   }
 }
+
+// What another program does to the disk. Each path is below /here.
+type Change = move(from: Text, to: Text)
+
+fn here(path: Str) -> Path { on_disk("/here/{path}") }
+
+// This runs inside a look at the disk, so it can't use the calls in io, which wait.
+fn Change.make(self) {
+  match self {
+    :move(from, to) => expect Fs.rename(:path(here(from)), :path(here(to))) == :done
+  }
+}
+
+// Makes each change at its moment. One moment passes just before each look at the disk, and another
+// just after it.
+type Meddler { changes: List<(Int, Change)>, moment: Int = 0 }
+
+fn Meddler.tick(edit self) {
+  while @changes.first() is some((due, _)) and due <= @moment { @changes.remove(0).1.make() }
+  @moment += 1
+}
+
+Meddler is FileInfo {
+  fn stat(edit self, at: system.At, follow: Bool) -> FileInfo.stat {
+    @tick()
+    answer = FileInfo.stat(at, follow)
+    @tick()
+    answer
+  }
+
+  fn read_folder(edit self, folder: system.OpenFile) -> FileInfo.read_folder {
+    @tick()
+    answer = FileInfo.read_folder(folder)
+    @tick()
+    answer
+  }
+
+  forward stat_of, id_of, open_parent, read_names, read_link_in, disk_space, get_attribute
+  forward read_attributes, check_access, has_writer_in, real_path_of, take_cause, forget_causes
+  forward are_new_files_private
+}
+
+// Surveys home while it changes. The changes have to be in order.
+fn survey_during(take changes: List<(Int, Change)>) -> Survey {
+  var meddler = Meddler { changes }
+  survey = with FileInfo = edit meddler { survey_of(["home"]) }
+  for (_, late) in meddler.changes { late.make() }
+  survey
+}
+
+test "a folder that's renamed during the survey is searched or reported" {
+  create(["home/admin/budget.txt", "home/sport/scores.csv"])
+  survey = survey_during([(each(0..60), :move("home/sport", "home/sports"))])
+  expect survey.files.any(file => file.names[0].ends_with("/scores.csv"))
+    or survey.gaps.any(gap => gap.folder == "/here/home/sport")
+}
