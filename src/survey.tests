@@ -324,7 +324,7 @@ test "whichever two folders of a drawn tree look the same, each file is found or
 }
 
 // What another program does to the disk. Each path is below /here.
-type Change = move(from: Text, to: Text)
+type Change = move(from: Text, to: Text) | create(Text) | symlink(at: Text, to: Text)
 
 fn here(path: Str) -> Path { on_disk("/here/{path}") }
 
@@ -332,12 +332,14 @@ fn here(path: Str) -> Path { on_disk("/here/{path}") }
 fn Change.make(self) {
   match self {
     :move(from, to) => expect Fs.rename(:path(here(from)), :path(here(to))) == :done
+    :create(path) => expect Disk.open(:path(here(path)), :create_new, :default) is :ok(_)
+    :symlink(at, to) => file_details.make_symlink(here(to), here(at)) catch e { panic("{e}") }
   }
 }
 
 // Makes each change at its moment. One moment passes just before each look at the disk, and another
-// just after it.
-type Meddler { changes: List<(Int, Change)>, moment: Int = 0 }
+// just after it. `seen` has the names that were listed before the last change.
+type Meddler { changes: List<(Int, Change)>, moment: Int = 0, seen: Set<Text> = Set() }
 
 fn Meddler.tick(edit self) {
   while @changes.first() is some((due, _)) and due <= @moment { @changes.remove(0).1.make() }
@@ -355,6 +357,10 @@ Meddler is FileInfo {
   fn read_folder(edit self, folder: system.OpenFile) -> FileInfo.read_folder {
     @tick()
     answer = FileInfo.read_folder(folder)
+    if answer is :ok(entries) and not @changes.is_empty() {
+      @seen.extend(entries.map(entry => entry.text()))
+    }
+
     @tick()
     answer
   }
@@ -364,17 +370,54 @@ Meddler is FileInfo {
   forward are_new_files_private
 }
 
+// No survey in these tests has more moments than this.
+const moment_count = 100
+
 // Surveys home while it changes. The changes have to be in order.
+fn Meddler.survey(edit self) -> Survey {
+  survey = with FileInfo = edit self { survey_of(["home"]) }
+  expect @moment < moment_count
+  for (_, late) in @changes { late.make() }
+  survey
+}
+
 fn survey_during(take changes: List<(Int, Change)>) -> Survey {
   var meddler = Meddler { changes }
-  survey = with FileInfo = edit meddler { survey_of(["home"]) }
-  for (_, late) in meddler.changes { late.make() }
-  survey
+  meddler.survey()
 }
 
 test "a folder that's renamed during the survey is searched or reported" {
   create(["home/admin/budget.txt", "home/sport/scores.csv"])
-  survey = survey_during([(each(0..60), :move("home/sport", "home/sports"))])
+  survey = survey_during([(each(0..moment_count), :move("home/sport", "home/sports"))])
   expect survey.files.any(file => file.names[0].ends_with("/scores.csv"))
     or survey.gaps.any(gap => gap.folder == "/here/home/sport")
+}
+
+test "whenever a folder goes, it's searched or reported if it was seen, and no other is blamed" {
+  folders = ["home/b", "home/b/c", "home/b/d", "home/e"]
+  create(["home/b/in b", "home/b/c/in c", "home/b/d/in d", "home/e/in e", "outside/other"])
+  (moment, gone) = (each(0..moment_count), folders[each(0..4)])
+
+  var meddler = Meddler { changes: [(moment, :move(gone, each("home/a", "home/z", "outside/a")))] }
+  if each(none, some(Change.create(gone)), some(Change.symlink(gone, "outside"))) is some(usurper) {
+    meddler.changes.push((moment, usurper))
+  }
+
+  survey = meddler.survey()
+  expect not survey.names().any(names => names.ends_with("/other"))
+  for folder in folders {
+    name = folder.cut_last('/').1 else panic("it's in home")
+    is_searched = survey.names().any(names => names.contains("/in {name}"))
+    is_reported = survey.gaps.any(gap => "/here/{folder}/".starts_with("{gap.folder}/"))
+    if meddler.seen.has(name) { expect is_searched or is_reported }
+  }
+
+  expect survey.gaps.all(gap => "{gap.folder}/".starts_with("/here/{gone}/"))
+}
+
+test "a file or a link that goes during the survey reports no folder" {
+  create(["home/a", "home/b/c"])
+  file_details.make_symlink("a", "home/link")
+  change = Change.move(each("home/b/c", "home/link"), "outside")
+  expect survey_during([(each(0..moment_count), change)]).gaps == []
 }
