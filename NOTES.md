@@ -9,7 +9,7 @@
 3. I'm never asked the same question twice, even if I take answers back.
 4. I'm never offered a file that has gone, even if I take answers back.
 5. A file is listed once, however many names it has.
-6. I'm told about every folder that wasn't searched.
+6. I'm told about every folder that wasn't searched, within README.md's limits.
 7. Searching never changes my files.
 8. Once I take an answer back, the ranking is exactly as if I had said that I don't know.
 9. If I can see the word or the year in my file's path, within README.md's limits, saying yes never sets my file back.
@@ -35,6 +35,7 @@
 - A link to a folder isn't followed, and a mount with no storage, such as /proc, isn't entered. Each is reported as not searched, unless its folder was searched anyway, and can be named as a FOLDER.
 - Files go by their real paths, even if the FOLDER is a link. So a link to a folder adds no words, and if it leads into a hidden folder, the files there count as hidden.
 - The folders that weren't searched are all named after the survey, and the first three again after every list.
+- A folder that the survey has seen, and that has gone when its turn comes, is reported under the name that was seen, as `it was moved or removed during the survey`. That holds even if something else has taken its name. If it went with a folder above it, that one is reported in its place. A file that goes reports no folder.
 - A bind mount is searched as well as its source, and gives its files another name. A folder that seems to be inside itself is reported as not searched.
 - A link that can't be followed is reported as a folder that wasn't searched, since it may lead to one. That includes a loop of links, and a link whose own path has over 4,095 bytes.
 - Each "don't know" makes further questions on that topic less likely.

@@ -1,8 +1,7 @@
 // Walks her folders, and notes each file once and each folder that couldn't be searched.
 import file_details
-import file_trees { WalkAction, WalkEntry }
 import io
-import system { Disk, FsError }
+import system { Disk, FileKind, FsError }
 import unix { FileInfo, Metadata }
 import ./names
 
@@ -32,10 +31,19 @@ pub type Obstacle =
   | link_to(Text)  // It's a link to this folder, which is outside all the roots.
   | no_storage     // It's a mount such as /proc, where nothing can be saved.
   | loop_to(Text)  // It seems to be this folder, which it's inside.
+  | moved          // It had gone when its turn came.
 
 pub data Gap { folder: Text, obstacle: Obstacle }
 
 pub data Survey { files: List<File>, gaps: List<Gap> }
+
+// A name that waits for its turn, and what it was when its folder was listed.
+data Entry { path: Text, kind: FileKind, identity: Identity, saved: Moment, is_mount: Bool }
+
+fn Entry.new(take path: Text, metadata: Metadata, is_mount: Bool = false) -> Entry {
+  saved = metadata.modified.moment()
+  Entry { path, kind: metadata.kind, identity: identity_of(metadata), saved, is_mount }
+}
 
 pub type Surveyor {
   files: Map<Identity, File> = Map(),
@@ -58,14 +66,11 @@ pub fn Surveyor.search(edit self, root: Path) {
     :failed(reason) => return @note_gap(root.display(), :failed(reason))
   }
 
-  {
-    folder = io.Folder.open_to_read(root)
-    identity = identity_of(file_details.metadata_of(folder))
-    if not @try_to_enter(top, identity) { return }
-    file_trees.walk_in(folder, entry => @visit(top, identity.device, entry))
-  } catch e {
-    @note_gap(top, :failed(e.reason))
+  metadata = file_details.metadata_of(io.Folder.open_to_read(root)) catch e {
+    return @note_gap(top, :failed(e.reason))
   }
+
+  @walk([Entry(top, metadata)])
 }
 
 // Returns the files newest first, since a recent file is the likelier one to be wanted.
@@ -81,34 +86,72 @@ pub fn Surveyor.finish(take self) -> Survey {
   Survey { files, gaps: @gaps.map((folder, obstacle) => Gap { folder, obstacle }) }
 }
 
-fn Surveyor.visit(edit self, top: Str, top_device: Int, entry: WalkEntry) -> WalkAction {
-  path = joined(top, system.decode_file_name(entry.relative_path))
-  match entry.event {
-    :found(_) => return @examine(path, top_device, entry)
-    :failed(reason) => @note_gap(path, :failed(reason))
-    :leaving(_) => {}
+// Visits the entries from last to first, each with all that's below it. std's walks won't do, since
+// they pass over a folder that has gone without a word.
+fn Surveyor.walk(edit self, take waiting: List<Entry>) {
+  while waiting.pop() is some(entry) {
+    match entry.kind {
+      :folder if entry.is_mount and has_no_storage(entry.path) =>
+        @skipped_mounts[entry.path] = entry.identity
+      :folder => if @try_to_enter(entry.path, entry.identity) { waiting.append(@list(entry)) }
+      :file => @add_name(entry)
+      :link => @links.push(entry.path)
+      :pipe | :socket | :char_device | :block_device | :unknown => {}
+    }
   }
-
-  :skip
 }
 
-fn Surveyor.examine(edit self, path: Str, top_device: Int, entry: WalkEntry) -> WalkAction {
-  found = file_trees.metadata_of(entry) catch e {
-    @note_gap(parent(path), :failed(e.reason))
-    return :skip
+// Returns what's in a folder, last name first. Whatever can't be read becomes a gap.
+fn Surveyor.list(edit self, folder: Entry) -> List<Entry> {
+  @try_to_list(folder) catch e {
+    if e.reason is :missing | :not_folder {
+      @note_moved(folder.path)
+    } else {
+      @note_gap(folder.path, :failed(e.reason))
+    }
+
+    []
+  }
+}
+
+fn Surveyor.try_to_list(edit self, folder: Entry) -> List<Entry> {
+  opened = open_folder(folder.path)
+  current = file_details.metadata_of(opened)
+  if identity_of(current) != folder.identity {
+    // A link or another folder has taken its name, or else opening it has mounted a disk there.
+    if metadata_at(folder.path, follow: false)?.kind != :folder { fail opened.error("", :missing) }
+    if current.device == folder.identity.device { @note_moved(folder.path) }
   }
 
-  metadata = found else return :skip  // It was removed just now.
-  match metadata.kind {
-    :folder if metadata.device != top_device and has_no_storage(path) =>
-      @skipped_mounts[path] = identity_of(metadata)
-    :folder => if @try_to_enter(path, identity_of(metadata)) { return :enter }
-    :file => @add_name(path, metadata)
-    :link => @links.push(path)
-    :pipe | :socket | :char_device | :block_device | :unknown => {}
+  var listed = match FileInfo.read_folder(opened.handle) {
+    :ok(listed) => listed
+    :failed(reason) => fail opened.error("", reason)
   }
 
-  :skip
+  listed.sort_with((a, b) => a.name > b.name)
+
+  var entries = List<Entry>()
+  for each in take listed {
+    name = system.decode_file_name(each.name)
+    path = joined(folder.path, name)
+    found = file_details.metadata_in(opened, name) catch e {
+      @note_gap(if each.kind is :folder { path } else { folder.path }, :failed(e.reason))
+      continue
+    }
+
+    if each.kind is :folder and found?.kind != :folder { @note_moved(path) }
+    metadata = found else continue
+    entries.push(Entry(path, metadata, is_mount: metadata.device != current.device))
+  }
+
+  entries
+}
+
+// If it went with a folder above it, that one is reported, and not each of those inside it.
+fn Surveyor.note_moved(edit self, folder: Str) {
+  var highest = folder
+  while highest != "/" and is_missing(parent(highest)) { highest = parent(highest) }
+  @note_gap(highest, :moved)
 }
 
 fn Surveyor.was_entered(self, folder: Str, identity: Identity) -> Bool {
@@ -137,7 +180,7 @@ fn Surveyor.follow(edit self, link: Str) {
   }
 
   target = found else return  // It leads nowhere.
-  if target.kind is :file { @add_name(link, target) }
+  if target.kind is :file { @add_name(Entry(link, target)) }
   if target.kind is not :folder { return }
   match Disk.real_path(on_disk(link)) {
     :ok(folder) if @was_entered(folder, identity_of(target)) => {}
@@ -146,31 +189,44 @@ fn Surveyor.follow(edit self, link: Str) {
   }
 }
 
-fn Surveyor.add_name(edit self, path: Str, metadata: Metadata) {
-  saved = metadata.modified.moment()
-  @files.get_or_insert(identity_of(metadata), File { names: [], saved }).names.push(path)
+fn Surveyor.add_name(edit self, entry: Entry) {
+  file = File { names: [], saved: entry.saved }
+  @files.get_or_insert(entry.identity, file).names.push(entry.path)
 }
 
 fn Surveyor.note_gap(edit self, folder: Str, obstacle: Obstacle) { @gaps[folder] = obstacle }
 
 // Returns what a name that the survey found leads to now, or none if there's nothing there.
-pub fn metadata_at(name: Str) -> Metadata? {
-  file_details.metadata(on_disk(name), follow: true) catch e {
+pub fn metadata_at(name: Str, follow: Bool = true) -> Metadata? {
+  file_details.metadata(on_disk(name), follow) catch e {
     if e.reason is :invalid and name.size > safe_path_bytes {
-      deep_metadata_at(name)
+      // This can't follow a link.
+      file_details.metadata_in(open_folder(parent(name)), name.cut_last('/').1 else name)
     } else {
       fail e
     }
   }
 }
 
-// Reaches a name that's too long for Linux, a folder at a time. This can't follow a link.
-fn deep_metadata_at(name: Str) -> Metadata? {
-  top = parent(name.first_bytes(safe_path_bytes))
-  steps = name[top.size..].trim_prefix("/").split('/').list()
-  var folder = io.Folder.open_to_read(on_disk(top))
-  for step in steps[..steps.size - 1] { folder = folder.subfolder(step) }
-  file_details.metadata_in(folder, steps[steps.size - 1])
+fn is_missing(name: Str) -> Bool {
+  (metadata_at(name) is none) catch _ { false }
+}
+
+// Reaches a folder whose path is too long for Linux a piece at a time.
+fn open_folder(path: Str) -> io.Folder {
+  var done = first_piece(path).size
+  var folder = io.Folder.open_to_read(on_disk(path[..done]))
+  while done < path.size {
+    piece = first_piece(path[done + 1..])
+    folder = folder.subfolder(piece)
+    done += 1 + piece.size
+  }
+
+  folder
+}
+
+fn first_piece(path: Str) -> Str {
+  if path.size <= safe_path_bytes { path } else { parent(path.first_bytes(safe_path_bytes)) }
 }
 
 // Turns a name that the survey found back into a path. Her links may lead anywhere.
@@ -180,9 +236,7 @@ fn has_no_storage(folder: Str) -> Bool {
   FileInfo.disk_space(on_disk(folder)) is :ok(space) and space.total == 0
 }
 
-fn joined(folder: Str, below: Str) -> Text {
-  if below.is_empty() { folder } else { "{folder.trim_suffix("/")}/{below}" }
-}
+fn joined(folder: Str, name: Str) -> Text { "{folder.trim_suffix("/")}/{name}" }
 
 fn parent(path: Str) -> Str {
   (folder, _) = path.cut_last('/')

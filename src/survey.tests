@@ -324,7 +324,11 @@ test "whichever two folders of a drawn tree look the same, each file is found or
 }
 
 // What another program does to the disk. Each path is below /here.
-type Change = move(from: Text, to: Text) | create(Text) | symlink(at: Text, to: Text)
+type Change =
+  | move(from: Text, to: Text)
+  | create(Text)
+  | make_folder(Text)
+  | symlink(at: Text, to: Text)
 
 fn here(path: Str) -> Path { on_disk("/here/{path}") }
 
@@ -333,6 +337,7 @@ fn Change.make(self) {
   match self {
     :move(from, to) => expect Fs.rename(:path(here(from)), :path(here(to))) == :done
     :create(path) => expect Disk.open(:path(here(path)), :create_new, :default) is :ok(_)
+    :make_folder(path) => expect Fs.mkdir(:path(here(path)), :default) == :done
     :symlink(at, to) => file_details.make_symlink(here(to), here(at)) catch e { panic("{e}") }
   }
 }
@@ -390,7 +395,7 @@ test "a folder that's renamed during the survey is searched or reported" {
   create(["home/admin/budget.txt", "home/sport/scores.csv"])
   survey = survey_during([(each(0..moment_count), :move("home/sport", "home/sports"))])
   expect survey.files.any(file => file.names[0].ends_with("/scores.csv"))
-    or survey.gaps.any(gap => gap.folder == "/here/home/sport")
+    or survey.gaps == [Gap { folder: "/here/home/sport", obstacle: :moved }]
 }
 
 test "whenever a folder goes, it's searched or reported if it was seen, and no other is blamed" {
@@ -399,9 +404,8 @@ test "whenever a folder goes, it's searched or reported if it was seen, and no o
   (moment, gone) = (each(0..moment_count), folders[each(0..4)])
 
   var meddler = Meddler { changes: [(moment, :move(gone, each("home/a", "home/z", "outside/a")))] }
-  if each(none, some(Change.create(gone)), some(Change.symlink(gone, "outside"))) is some(usurper) {
-    meddler.changes.push((moment, usurper))
-  }
+  usurper = each(none, some(Change.create(gone)), some(Change.symlink(gone, "outside")))
+  if usurper is some(change) { meddler.changes.push((moment, change)) }
 
   survey = meddler.survey()
   expect not survey.names().any(names => names.ends_with("/other"))
@@ -413,6 +417,20 @@ test "whenever a folder goes, it's searched or reported if it was seen, and no o
   }
 
   expect survey.gaps.all(gap => "{gap.folder}/".starts_with("/here/{gone}/"))
+  if usurper is none { expect survey.gaps.all(gap => gap.obstacle is :moved) }
+}
+
+// The first look lists home, and the second finds out what club is.
+test "a folder is reported though a new one has taken its name, and that one is searched" {
+  create(["home/club/a"])
+  changes: List<Change> = [
+    :move("home/club", "away"),
+    :make_folder("home/club"),
+    :create("home/club/b"),
+  ]
+  survey = survey_during(changes.map(change => (3, change)))
+  expect survey.names() == ["/here/home/club/b"]
+  expect survey.gaps == [Gap { folder: "/here/home/club", obstacle: :moved }]
 }
 
 test "a file or a link that goes during the survey reports no folder" {

@@ -34,6 +34,7 @@ expect all_gaps(four_gaps()).lines() == [
 ]
 
 expect reason(:loop_to("/a")) == "it seems to lead back to /a"
+expect reason(:moved) == "it was moved or removed during the survey"
 
 expect gap_reminder([]) is none
 expect gap_reminder(four_gaps()[1..]) == "Not searched: /b, /c, /proc"
