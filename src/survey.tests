@@ -428,7 +428,7 @@ test "a folder is reported though a new one has taken its name, and that one is 
     :make_folder("home/club"),
     :create("home/club/b"),
   ]
-  survey = survey_during(changes.map(change => (3, change)))
+  survey = survey_during(at_moment(3, changes))
   expect survey.names() == ["/here/home/club/b"]
   expect survey.gaps == [Gap { folder: "/here/home/club", obstacle: :moved }]
 }
@@ -438,4 +438,25 @@ test "a file or a link that goes during the survey reports no folder" {
   file_details.make_symlink("a", "home/link")
   change = Change.move(each("home/b/c", "home/link"), "outside")
   expect survey_during([(each(0..moment_count), change)]).gaps == []
+}
+
+// As `sed -i` saves: it puts a new file under the old name.
+fn save(path: Str) -> List<Change> { [:create("{path}.new"), :move("{path}.new", path)] }
+
+fn at_moment(moment: Int, changes: [Change]) -> List<(Int, Change)> {
+  changes.map(change => (moment, change))
+}
+
+test "two files that are saved during the survey are both found" {
+  create(["home/admin/budget.txt", "home/sport/scores.csv"])
+  saves = save("home/admin/budget.txt") + save("home/sport/scores.csv")
+  expect survey_during(at_moment(each(0..moment_count), saves)).names()
+    == ["/here/home/admin/budget.txt", "/here/home/sport/scores.csv"]
+}
+
+test "a file with a link is one file, though it's saved during the survey" {
+  create(["home/admin/budget.txt", "home/sport/scores.csv"])
+  file_details.make_symlink("budget.txt", "home/admin/latest.txt")
+  expect survey_during(at_moment(each(0..moment_count), save("home/admin/budget.txt"))).names()
+    == ["/here/home/admin/budget.txt=/here/home/admin/latest.txt", "/here/home/sport/scores.csv"]
 }
