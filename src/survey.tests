@@ -327,16 +327,23 @@ test "whichever two folders of a drawn tree look the same, each file is found or
 type Change =
   | move(from: Text, to: Text)
   | create(Text)
+  | remove(Text)
   | make_folder(Text)
   | symlink(at: Text, to: Text)
 
 fn here(path: Str) -> Path { on_disk("/here/{path}") }
+
+fn remove(path: Str) {
+  (folder, name) = path.cut_last('/')
+  expect FileControl.remove_in(io.Folder.open_to_edit(here(folder)).handle, name else "") == :done
+}
 
 // This runs inside a look at the disk, so it can't use the calls in io, which wait.
 fn Change.make(self) {
   match self {
     :move(from, to) => expect Fs.rename(:path(here(from)), :path(here(to))) == :done
     :create(path) => expect Disk.open(:path(here(path)), :create_new, :default) is :ok(_)
+    :remove(path) => remove(path) catch e { panic("{e}") }
     :make_folder(path) => expect Fs.mkdir(:path(here(path)), :default) == :done
     :symlink(at, to) => file_details.make_symlink(here(to), here(at)) catch e { panic("{e}") }
   }
@@ -344,9 +351,19 @@ fn Change.make(self) {
 
 // Makes each change at its moment. One moment passes just before each look at the disk, and another
 // just after it. `seen` has the names that were listed before the last change.
-type Meddler { changes: List<(Int, Change)>, moment: Int = 0, seen: Set<Text> = Set() }
+type Meddler {
+  changes: List<(Int, Change)>,
+  moment: Int = 0,
+  time: Moment? = none,
+  seen: Set<Text> = Set(),
+}
+
+// A save may last for many looks, but not for longer than a pause.
+const moments_in_pause = 20
 
 fn Meddler.tick(edit self) {
+  if @time is some(time) and time < Clock.now() { @moment += moments_in_pause }
+  @time = Clock.now()
   while @changes.first() is some((due, _)) and due <= @moment { @changes.remove(0).1.make() }
   @moment += 1
 }
@@ -376,7 +393,7 @@ Meddler is FileInfo {
 }
 
 // No survey in these tests has more moments than this.
-const moment_count = 100
+const moment_count = 256
 
 // Surveys home while it changes. The changes have to be in order.
 fn Meddler.survey(edit self) -> Survey {
@@ -459,4 +476,88 @@ test "a file with a link is one file, though it's saved during the survey" {
   file_details.make_symlink("budget.txt", "home/admin/latest.txt")
   expect survey_during(at_moment(each(0..moment_count), save("home/admin/budget.txt"))).names()
     == ["/here/home/admin/budget.txt=/here/home/admin/latest.txt", "/here/home/sport/scores.csv"]
+}
+
+// A tree to save files in. A link's target is relative to /here. The last two are hard links.
+table Sheet | path: Str       | links: Str {
+  budget    | "home/a/budget" | "home/a/latest home/z/budget"
+  notes     | "home/a/notes"  | ""
+  scores    | "home/b/scores" | "home/a/scores"
+  rota      | "home/rota"     | ""
+  away      | "other/away"    | "home/a/away home/b/away"
+  dues      | "home/a/dues"   | ""
+  old_dues  | "home/z/dues"   | ""
+}
+
+fn Sheet.names(self) -> List<Text> {
+  paths = "{@path} {@links}".words().map(path => "/here/{path}")
+  paths.filter(path => path.starts_with("/here/home/")).sorted()
+}
+
+fn plant_sheets() {
+  io.make_folders("home/z")
+  for sheet in Sheet.all {
+    if sheet is not :old_dues { create([sheet.path]) }
+  }
+
+  file_details.make_hard_link(here(Sheet.dues.path), here(Sheet.old_dues.path))
+  for sheet in Sheet.all {
+    for link in sheet.links.words() { file_details.make_symlink(here(sheet.path), here(link)) }
+  }
+}
+
+// The ways in which editors put a new file under the old name.
+type Editor = replaces | backs_up | removes_first
+
+fn Editor.steps(self, path: Str) -> List<Change> {
+  match self {
+    :replaces => save(path)
+    :backs_up => [:move(path, "{path}~"), :create(path), :remove("{path}~")]
+    :removes_first => [:remove(path), :create(path)]
+  }
+}
+
+data Save { editor: Editor, start: u8, pace: u8 }
+
+// Returns the steps of all the saves, in order. Each sheet is saved once at most.
+fn schedule(saves: [Save?]) -> List<(Int, Change)> {
+  var changes = List<(Int, Change)>()
+  for at, drawn in saves {
+    some(Save { editor, start, pace }) = drawn else continue
+    for step, change in editor.steps(Sheet.all[at].path) {
+      changes.push((start + step * (pace % (moments_in_pause / 2)), change))
+    }
+  }
+
+  changes.sorted_by(((moment, _)) => moment)
+}
+
+test "however and whenever files are saved during the survey, each is found once" (
+  saves: [Save?; 7],
+  is_tree_old: Bool,
+) {
+  now = Fs.time
+  if is_tree_old { Fs.time = now / 2 }
+  plant_sheets()
+  Fs.time = now
+  files = survey_during(schedule(saves)).files
+
+  for sheet in Sheet.all {
+    found = files.filter(file => file.names.any(name => sheet.names().has(name)))
+    expect found.size == 1
+
+    names = found[0].names.sorted()
+    if sheet is :dues | :old_dues {
+      // Saving either parts them, but that may come after the survey's last look.
+      is_parted = names == sheet.names() and (saves[5] is not none or saves[6] is not none)
+      expect is_parted or names == Sheet.dues.names() + Sheet.old_dues.names()
+    } else {
+      expect names == sheet.names()
+    }
+  }
+
+  // An editor's spare copy isn't one of her files.
+  for file in files {
+    expect Sheet.all.any(sheet => sheet.names().has(file.names[0]))
+  }
 }
