@@ -18,6 +18,7 @@
 12. I'm never asked what one of my hints settles.
 13. If I overlook my file and type `none`, I can still reach it in the list and pick it.
 14. `none` changes no doubt but that of the files that I was shown.
+15. Saving my files during the survey never loses one, or makes two of one, within README.md's limits.
 
 ## Other rules that a user would notice
 - A file's date is when it was last modified, in the local time zone. An unknown TZ is refused.
@@ -61,6 +62,8 @@
 - While a yes to an offer waits to be repeated, a plain `undo` takes back just that yes, and the offer stays open.
 - A file that has been saved again is still there, even where the editor put a new file under the old name.
 - Files that become one during the search, by being linked, are listed and offered as one from then on. If a file's names come to lead to different files, it goes with its first visible name, or else its first. When she picks it or says yes, she gets the name that she was shown, if that's still there.
+- A file that's saved during the survey may have its date from before or after the save.
+- Before it ends, the survey lists each folder that has changed again, and searches any new folder in it. A file that has gone from such a folder isn't counted, even in `Left out:`, but is listed if it comes back.
 - The survey is made once. A file that's moved or renamed after it counts as gone, until it's back under a name that it had. A question about what else was saved that day may still mention it.
 - A reply that isn't understood, or is blank, brings the help and leaves the question open.
 - In a name, control characters and bytes that aren't UTF-8 are shown as `\xNN`, and a backslash is doubled.

@@ -95,7 +95,11 @@ pub fn Catalog.new(take files: List<File>, local: Zone, today: Date) -> Catalog 
 
   // She doesn't know what programs saved in hidden places, unless that's all she's searching.
   any_visible = files.any(file => file.visible_name() is not none)
-  known_names = files.map(file => if any_visible { file.visible_name() } else { file.names[0][..] })
+  known_names = files.map(file => {
+    if file.has_gone { return none }  // It may be an editor's spare copy.
+    if any_visible { file.visible_name() } else { file.names[0][..] }
+  })
+
   var diary = Diary()
   for file, name in known_names { diary.add(dates[file], name) }
 

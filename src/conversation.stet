@@ -183,7 +183,8 @@ fn Conversation.take_turn(edit self) -> Outcome {
 
   say("\nMost likely:")
   @show_entries(0)
-  if wording.missing_note(@lookout.missing.size) is some(note) { say(note) }
+  left_out = @lookout.missing.count(file => not @search.catalog.files[file].has_gone)
+  if wording.missing_note(left_out) is some(note) { say(note) }
   if wording.gap_reminder(@gaps) is some(reminder) { say(reminder) }
 
   question = match @prompt {

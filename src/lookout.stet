@@ -109,11 +109,7 @@ pub fn Lookout.leaders(
 }
 
 fn look_for(number: Int, file: File, chosen_name: Str? = none) -> Sighting? {
-  // A name that can't be checked, for whatever reason, isn't known to be there.
-  var present = file.names.filter_map(name => {
-    metadata = try (survey.metadata_at(name) catch _ { none })
-    if metadata.kind is :file { (name, metadata) } else { none }
-  })
+  var present = file.names.filter_map(name => (name, try survey.file_at(name)))
 
   // Many editors save by putting a new file under the old name, and to her that's the same file.
   // So if its names have parted, it goes with the one that she sees.

@@ -73,7 +73,8 @@ fn run(options: Options) -> u8 {
   local = zone.local(system.time_zone())
   say("Looking through your folders...")
   surveyed = survey_folders(options.folders)
-  say("I found {surveyed.files.size.with_noun("file", "files")}.")
+  count = surveyed.files.count(file => not file.has_gone)
+  say("I found {count.with_noun("file", "files")}.")
   if not surveyed.gaps.is_empty() { say(wording.all_gaps(surveyed.gaps)) }
   if surveyed.files.is_empty() {
     return if surveyed.gaps.is_empty() { not_found_code } else { trouble_code }

@@ -1,6 +1,7 @@
 // These tests run the real main on a simulated machine.
 import file_details
 import io
+import tasks
 import time
 import server/scenarios { HostProcess, main_host, run_command, start_command }
 import server/scenarios { becomes_true, remove_file }
@@ -446,6 +447,27 @@ test "a file that's back is no longer said to be left out, however low it ranks"
 
     scenarios.write_file("/home/ann/family/letter.odt", "")
     expect not reply(findit, "?").contains("Left out")
+  })
+}
+
+test "a file that goes during the survey isn't counted or missed, but is listed if it's back"
+    with scenarios {
+  with_files([], () => {
+    main_host().run_function(() => {
+      io.make_folders("/x")
+      for name in ["a.ods", "b.ods"] { io.save("/x/{name}", "") }
+    })
+
+    findit = start_command("")
+    _ = tasks.sleep(75ms)  // It pauses, since the folder has just changed.
+    remove_file("/x/b.ods")
+    text = screen(findit)
+    expect text.contains("I found 1 file.")
+      and leaders(text) == "a"
+      and not text.contains("Left out")
+
+    scenarios.write_file("/x/b.ods", "")
+    expect leaders(reply(findit, "more")) == "b"
   })
 }
 

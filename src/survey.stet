@@ -1,12 +1,18 @@
 // Walks her folders, and notes each file once and each folder that couldn't be searched.
 import file_details
 import io
-import system { Disk, FileKind, FsError }
+import system { Disk, FileKind, FileTime, FsError }
+import tasks
 import unix { FileInfo, Metadata }
+import ./census { Census }
 import ./names
 
 // Linux refuses a path of 4,096 bytes.
 const safe_path_bytes = 4000
+
+// While an editor saves, the file may be away or have a spare copy. A pause this long lets it
+// finish.
+const save_time = 50ms
 
 // What all the names of one file have in common.
 pub data Identity { device: Int, inode: Int }
@@ -20,8 +26,10 @@ pub proof fn identity_tells_files_apart(a: Metadata, b: Metadata) {
   claim (identity_of(a) == identity_of(b)) == a.is_same_file(b)
 }
 
-// Each name is an absolute path, as `system.decode_file_name` spells it.
-pub data File { names: List<Text>, saved: Moment }
+// Each name is an absolute path, as `system.decode_file_name` spells it. A file that `has_gone`
+// went during the survey, as an editor's spare copy does. It isn't counted, but it's kept in case
+// it's only away while it's being saved.
+pub data File { names: List<Text>, saved: Moment, has_gone: Bool = false }
 
 pub fn File.visible_name(self) -> Str? { @names.first_where(name => not names.is_hidden(name)) }
 
@@ -46,18 +54,21 @@ fn Entry.new(take path: Text, metadata: Metadata, is_mount: Bool = false) -> Ent
 }
 
 pub type Surveyor {
-  files: Map<Identity, File> = Map(),
+  start: Moment,
+  census: Census = Census(),
   gaps: Map<Text, Obstacle> = Map(),
   // The paths by which each folder was entered. Overlapping roots are walked once, but a bind mount
   // is walked as well as its source, since different disks may be mounted below the two.
   entered: Map<Identity, List<Text>> = Map(),
+  // Each folder that was listed, and when it had last changed.
+  listed: List<(Text, FileTime)> = [],
   // Symbolic links, and mounts with no storage, wait for the end, when it's known which folders
   // were searched anyway.
-  links: List<Text> = [],
+  links: Set<Text> = Set(),
   skipped_mounts: Map<Text, Identity> = Map(),
 }
 
-pub fn Surveyor.new() -> Surveyor { Surveyor {} }
+pub fn Surveyor.new() -> Surveyor { Surveyor { start: Clock.now() } }
 
 // Adds all that's below `root`. Whatever can't be read becomes a gap.
 pub fn Surveyor.search(edit self, root: Path) {
@@ -75,15 +86,39 @@ pub fn Surveyor.search(edit self, root: Path) {
 
 // Returns the files newest first, since a recent file is the likelier one to be wanted.
 pub fn Surveyor.finish(take self) -> Survey {
+  changed = @list_changed_folders()
   for folder, identity in replace(edit @skipped_mounts, Map()) {
     if not @was_entered(folder, identity) { @note_gap(folder, :no_storage) }
   }
 
-  for link in replace(edit @links, []) { @follow(link) }
+  var links = replace(edit @links, Set()).keys()
+  links.retain(link => not @try_to_follow(link))
+  if not changed.is_empty() or not links.is_empty() { _ = tasks.sleep(save_time) }
+  for link in links { _ = @try_to_follow(link) }
 
-  var files = @files.values()
+  var files = (take @census).files(name => changed.has(parent(name)))
   files.sort_by_int(file => -file.saved.ms())
   Survey { files, gaps: @gaps.map((folder, obstacle) => Gap { folder, obstacle }) }
+}
+
+// Lists each folder again if it has changed, since a file that was being saved may have been away.
+// Returns those folders, and any new ones that were in them.
+fn Surveyor.list_changed_folders(edit self) -> Set<Text> {
+  changed = replace(edit @listed, []).filter_map(((folder, then)) => {
+    now = try (metadata_at(folder, follow: false) catch _ { none })
+    has_changed = now.changed != then or is_recent(then, @start)
+    if now.kind is :folder and has_changed { Entry(folder, now) } else { none }
+  })
+
+  if not changed.is_empty() { _ = tasks.sleep(save_time) }
+  for folder in changed { @walk(@list(folder)) }
+  Set.of(changed.map(folder => folder.path) + @listed.map(((folder, _)) => folder))
+}
+
+// Whether a change at this time may be part of a save that's under way at `start`, or may have the
+// same time as a later one. A disk that keeps no fractions may count in steps of two seconds.
+fn is_recent(change: FileTime, start: Moment) -> Bool {
+  change.moment() >= start - if change.subsecond_nanos == 0 { 2s } else { save_time }
 }
 
 // Visits the entries from last to first, each with all that's below it. std's walks won't do, since
@@ -91,11 +126,12 @@ pub fn Surveyor.finish(take self) -> Survey {
 fn Surveyor.walk(edit self, take waiting: List<Entry>) {
   while waiting.pop() is some(entry) {
     match entry.kind {
+      :folder if entry.is_mount and @skipped_mounts.has(entry.path) => {}
       :folder if entry.is_mount and has_no_storage(entry.path) =>
         @skipped_mounts[entry.path] = entry.identity
       :folder => if @try_to_enter(entry.path, entry.identity) { waiting.append(@list(entry)) }
-      :file => @add_name(entry)
-      :link => @links.push(entry.path)
+      :file => @census.add_file(entry.path, entry.identity, entry.saved)
+      :link => _ = @links.add(entry.path)
       :pipe | :socket | :char_device | :block_device | :unknown => {}
     }
   }
@@ -123,6 +159,7 @@ fn Surveyor.try_to_list(edit self, folder: Entry) -> List<Entry> {
     if current.device == folder.identity.device { @note_moved(folder.path) }
   }
 
+  @listed.push((folder.path, current.changed))
   var listed = match FileInfo.read_folder(opened.handle) {
     :ok(listed) => listed
     :failed(reason) => fail opened.error("", reason)
@@ -173,31 +210,32 @@ fn Surveyor.try_to_enter(edit self, folder: Str, identity: Identity) -> Bool {
 }
 
 // A link to a file is another name for it. A link to a folder is never entered, since one stray
-// link to / would bring in the whole machine.
-fn Surveyor.follow(edit self, link: Str) {
+// link to / would bring in the whole machine. Returns false if it leads nowhere.
+fn Surveyor.try_to_follow(edit self, link: Str) -> Bool {
   found = file_details.metadata(on_disk(link), follow: true) catch e {
-    return @note_gap(link, :failed(e.reason))  // It may hide a folder.
+    @note_gap(link, :failed(e.reason))  // It may hide a folder.
+    return true
   }
 
-  target = found else return  // It leads nowhere.
-  if target.kind is :file { @add_name(Entry(link, target)) }
-  if target.kind is not :folder { return }
-  match Disk.real_path(on_disk(link)) {
-    :ok(folder) if @was_entered(folder, identity_of(target)) => {}
-    :ok(folder) => @note_gap(link, :link_to(folder))
-    :failed(reason) => @note_gap(link, :failed(reason))
+  target = found else return false
+  (identity, saved) = (identity_of(target), target.modified.moment())
+  match (target.kind, Disk.real_path(on_disk(link))) {
+    (:file, :ok(file)) => @census.add_link(link, file, identity, saved)
+    (:file, :failed(:missing)) => return false
+    (:file, :failed(_)) => @census.add_link(link, link, identity, saved)
+    (:folder, :ok(folder)) if @was_entered(folder, identity) => {}
+    (:folder, :ok(folder)) => @note_gap(link, :link_to(folder))
+    (:folder, :failed(reason)) => @note_gap(link, :failed(reason))
+    else => {}
   }
-}
 
-fn Surveyor.add_name(edit self, entry: Entry) {
-  file = File { names: [], saved: entry.saved }
-  @files.get_or_insert(entry.identity, file).names.push(entry.path)
+  true
 }
 
 fn Surveyor.note_gap(edit self, folder: Str, obstacle: Obstacle) { @gaps[folder] = obstacle }
 
 // Returns what a name that the survey found leads to now, or none if there's nothing there.
-pub fn metadata_at(name: Str, follow: Bool = true) -> Metadata? {
+fn metadata_at(name: Str, follow: Bool = true) -> Metadata? {
   file_details.metadata(on_disk(name), follow) catch e {
     if e.reason is :invalid and name.size > safe_path_bytes {
       // This can't follow a link.
@@ -206,6 +244,12 @@ pub fn metadata_at(name: Str, follow: Bool = true) -> Metadata? {
       fail e
     }
   }
+}
+
+// A name that can't be checked, for whatever reason, isn't known to be there.
+pub fn file_at(name: Str) -> Metadata? {
+  metadata = try (metadata_at(name) catch _ { none })
+  if metadata.kind is :file { metadata } else { none }
 }
 
 fn is_missing(name: Str) -> Bool {

@@ -556,8 +556,35 @@ test "however and whenever files are saved during the survey, each is found once
     }
   }
 
-  // An editor's spare copy isn't one of her files.
+  // An editor's spare copy isn't counted as one of her files.
   for file in files {
-    expect Sheet.all.any(sheet => sheet.names().has(file.names[0]))
+    expect file.has_gone or Sheet.all.any(sheet => sheet.names().has(file.names[0]))
   }
+}
+
+fn Survey.counted_names(self) -> List<Text> {
+  Survey { ..self, files: @files.filter(file => not file.has_gone) }.names()
+}
+
+test "saving a hard-linked file during the survey keeps both, even if the disk's clock is slow" {
+  Fs.time /= 4
+  create(["home/backup/scores", "home/club/a", "home/z/b"])
+  file_details.make_hard_link("home/backup/scores", "home/club/scores")
+  Fs.time *= each(2, 4)
+  expect survey_during(at_moment(each(0..20), save("home/club/scores"))).names()
+    == ["backup/scores", "club/a", "club/scores", "z/b"].map(name => "/here/home/{name}")
+}
+
+// In the tests below, a/old has been found by moment 12, and z is still to be searched.
+test "a folder that's renamed after its turn is searched again, and its files count once" {
+  create(["home/a/old", "home/z/b"])
+  survey = survey_during([(12, :move("home/a", "home/c"))])
+  expect survey.counted_names() == ["/here/home/c/old", "/here/home/z/b"] and survey.gaps == []
+}
+
+test "a file that's still away when the survey ends is kept, but isn't counted" {
+  create(["home/a/old", "home/z/b"])
+  survey = survey_during([(12, :remove("home/a/old")), (moment_count, :create("home/a/old"))])
+  expect survey.names() == ["/here/home/a/old", "/here/home/z/b"]
+  expect survey.counted_names() == ["/here/home/z/b"]
 }

@@ -1,0 +1,88 @@
+// Works out which of the names that the survey found are one file.
+//
+// An identity only holds for a moment. Many editors save by putting a new file under the old name,
+// and the inode that this frees is soon given to another file. So wherever the disk may have
+// changed during the survey, names are only put together if they lead to one file now.
+import ./survey { File, Identity }
+
+// What a name led to when it was found. If it `is_unsure`, that may be out of date.
+data Look { identity: Identity, saved: Moment, is_unsure: Bool = false }
+
+pub type Census {
+  looks: Map<Text, Look> = Map(),
+  // Each link that's another name for one in `looks`, with that one's position.
+  aliases: List<(Text, Int)> = [],
+  // A file that's outside the folders has its first link in `looks`. This gives the position.
+  outsiders: Map<Text, Int> = Map(),
+}
+
+pub fn Census.new() -> Census { Census {} }
+
+pub fn Census.add_file(edit self, take path: Text, identity: Identity, saved: Moment) {
+  @looks.put(path, Look { identity, saved })
+}
+
+// A link goes with its target's real path, which stays the same however often the file is saved.
+// The files have to be added first.
+pub fn Census.add_link(edit self, link: Str, target: Str, identity: Identity, saved: Moment) {
+  if @looks.has(link) { return }  // It was a file at one look, and a link at another.
+  if (@looks.position(target) else @outsiders.get(target)) is some(position) {
+    @aliases.push((link, position))
+  } else {
+    @outsiders[target] = @looks.size
+    @looks[link] = Look { identity, saved, is_unsure: true }
+  }
+}
+
+// Returns the files in the order in which they were found. `has_changed` says whether a name's
+// folder may have changed during the survey.
+pub fn Census.files(take self, has_changed: fn(Str) -> Bool) -> List<File> {
+  var tally = Tally {}, numbers = List<Int>()
+  for (name, look) in take (take @looks).into_list() {
+    is_unsure = look.is_unsure or has_changed(name)
+    numbers.push(tally.add(name, Look { ..look, is_unsure }))
+  }
+
+  for (link, position) in take @aliases { tally.files[numbers[position]].names.push(link) }
+  take tally.files
+}
+
+type Tally {
+  files: List<File> = [],
+  owners: Map<Identity, Int> = Map(),
+  // What the names that were looked at again led to. An earlier look may have seen another file
+  // with one of these.
+  recent: Set<Identity> = Set(),
+}
+
+// Returns the number of the name's file.
+fn Tally.add(edit self, take name: Text, first: Look) -> Int {
+  var look = first
+  if look.is_unsure or @recent.has(look.identity) {
+    look = look_at(name) else {
+      @files.push(File { names: [name], saved: first.saved, has_gone: true })
+      return @files.size - 1
+    }
+
+    _ = @recent.add(look.identity)
+    @check_owner(look.identity)
+  }
+
+  number = @owners.get_or_insert(look.identity, @files.size)
+  if number == @files.size { @files.push(File { names: [], saved: look.saved }) }
+  @files[number].names.push(name)
+  number
+}
+
+// Forgets which file had this identity, unless it still does.
+fn Tally.check_owner(edit self, identity: Identity) {
+  edit owner = @files[@owners.get(identity) else return]
+  if owner.names.any(name => look_at(name)?.identity == identity) { return }
+  owner.has_gone = owner.names.all(name => look_at(name) is none)
+  @owners.swap_remove(identity)
+}
+
+fn look_at(name: Str) -> Look? {
+  metadata = try survey.file_at(name)
+  Look { identity: survey.identity_of(metadata), saved: metadata.modified.moment() }
+}
