@@ -160,15 +160,9 @@ fn Surveyor.try_to_list(edit self, folder: Entry) -> List<Entry> {
   }
 
   @listed.push((folder.path, current.changed))
-  var listed = match FileInfo.read_folder(opened.handle) {
-    :ok(listed) => listed
-    :failed(reason) => fail opened.error("", reason)
-  }
-
-  listed.sort_with((a, b) => a.name > b.name)
 
   var entries = List<Entry>()
-  for each in take listed {
+  for each in reverse sorted_names_in(opened) {
     name = system.decode_file_name(each.name)
     path = joined(folder.path, name)
     found = file_details.metadata_in(opened, name) catch e {
@@ -182,6 +176,18 @@ fn Surveyor.try_to_list(edit self, folder: Entry) -> List<Entry> {
   }
 
   entries
+}
+
+// `read_folder` would open the folder a second time.
+fn sorted_names_in(folder: io.Folder) -> List<unix.Entry> {
+  var all = List<unix.Entry>()
+  loop {
+    match FileInfo.read_names(folder.handle, start: false) {
+      :ok([]) => return all.sorted_by(each => each.name[..])
+      :ok(batch) => all.extend(batch)
+      :failed(reason) => fail folder.error("", reason)
+    }
+  }
 }
 
 // If it went with a folder above it, that one is reported, and not each of those inside it.

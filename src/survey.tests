@@ -376,9 +376,9 @@ Meddler is FileInfo {
     answer
   }
 
-  fn read_folder(edit self, folder: system.OpenFile) -> FileInfo.read_folder {
+  fn read_names(edit self, folder: system.OpenFile, start: Bool) -> FileInfo.read_names {
     @tick()
-    answer = FileInfo.read_folder(folder)
+    answer = FileInfo.read_names(folder, start)
     if answer is :ok(entries) and not @changes.is_empty() {
       @seen.extend(entries.map(entry => entry.text()))
     }
@@ -387,7 +387,7 @@ Meddler is FileInfo {
     answer
   }
 
-  forward stat_of, id_of, open_parent, read_names, read_link_in, disk_space, get_attribute
+  forward stat_of, id_of, open_parent, read_folder, read_link_in, disk_space, get_attribute
   forward read_attributes, check_access, has_writer_in, real_path_of, take_cause, forget_causes
   forward are_new_files_private
 }
@@ -437,7 +437,7 @@ test "whenever a folder goes, it's searched or reported if it was seen, and no o
   if usurper is none { expect survey.gaps.all(gap => gap.obstacle is :moved) }
 }
 
-// The first look lists home, and the second finds out what club is.
+// The first two looks list home, and the third finds out what club is.
 test "a folder is reported though a new one has taken its name, and that one is searched" {
   create(["home/club/a"])
   changes: List<Change> = [
@@ -445,7 +445,7 @@ test "a folder is reported though a new one has taken its name, and that one is 
     :make_folder("home/club"),
     :create("home/club/b"),
   ]
-  survey = survey_during(at_moment(3, changes))
+  survey = survey_during(at_moment(5, changes))
   expect survey.names() == ["/here/home/club/b"]
   expect survey.gaps == [Gap { folder: "/here/home/club", obstacle: :moved }]
 }
@@ -575,16 +575,16 @@ test "saving a hard-linked file during the survey keeps both, even if the disk's
     == ["backup/scores", "club/a", "club/scores", "z/b"].map(name => "/here/home/{name}")
 }
 
-// In the tests below, a/old has been found by moment 12, and z is still to be searched.
+// In the tests below, a/old has been found by moment 14, and z is still to be searched.
 test "a folder that's renamed after its turn is searched again, and its files count once" {
   create(["home/a/old", "home/z/b"])
-  survey = survey_during([(12, :move("home/a", "home/c"))])
+  survey = survey_during([(14, :move("home/a", "home/c"))])
   expect survey.counted_names() == ["/here/home/c/old", "/here/home/z/b"] and survey.gaps == []
 }
 
 test "a file that's still away when the survey ends is kept, but isn't counted" {
   create(["home/a/old", "home/z/b"])
-  survey = survey_during([(12, :remove("home/a/old")), (moment_count, :create("home/a/old"))])
+  survey = survey_during([(14, :remove("home/a/old")), (moment_count, :create("home/a/old"))])
   expect survey.names() == ["/here/home/a/old", "/here/home/z/b"]
   expect survey.counted_names() == ["/here/home/z/b"]
 }
