@@ -569,6 +569,25 @@ test "names a folder that it couldn't search, at first and after each answer" wi
   })
 }
 
+test "reports a link to an unplugged disk, but not the locks that programs leave" with scenarios {
+  sheets: List<Text> = if each(true, false) { ["a.ods", "b.ods"] } else { [] }
+  with_files(sheets, () => {
+    main_host().run_function(() => {
+      io.make_folders("/x/.browser")
+      file_details.make_symlink("../stick/club", "/x/club")
+      file_details.make_symlink("ann.123", "/x/.#a.ods")
+      file_details.make_symlink("456", "/x/.browser/lock")
+    })
+
+    result = run_command("", input: "?\n")
+    report =
+      "I couldn't search 1 folder:\n  /x/club: it's a link to ../stick/club, which isn't there"
+    expect result.stdout.contains("I found {sheets.size} files.\n{report}\n")
+    expect result.stdout.count("\nNot searched: /x/club\n") == if sheets.is_empty() { 0 } else { 2 }
+    expect result.exit_code == if sheets.is_empty() { 2 } else { 1 }
+  })
+}
+
 test "searches or reports each FOLDER, and nothing else" with scenarios {
   with_home(() => {
     folders = ["/home/ann/club/league", "/nowhere", "/home/ann/family"]
