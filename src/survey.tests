@@ -181,11 +181,22 @@ table Folder | path: Str {
   club       | "/here/home/club"
   league     | "/here/home/club/league"
   clubs      | "/here/home/clubs"
+  hidden     | "/here/home/.club"
   other      | "/here/other"
 }
 
 // Every folder starts with one file, which a link names by that folder.
-type Link = hard(to: Folder) | to_file(Folder) | to_folder(Folder) | dangling
+type Link =
+  | hard(to: Folder)
+  | to_file(Folder)
+  | to_folder(Folder)
+  | dangling(to: Nowhere, is_hidden: Bool)
+
+table Nowhere | target: Str {
+  missing     | "nowhere"
+  unplugged   | "/media/stick/club"
+  below_file  | "./file/club"
+}
 
 table Lock    | mode: Int {
   shut        | 0o000
@@ -200,7 +211,10 @@ fn Folder.holds(self, inner: Folder) -> Bool { "{inner.path}/".starts_with("{@pa
 
 fn Folder.file(self) -> Text { "{@path}/file" }
 
-fn Tree.link_name(self, at: Int) -> Text { "{@links[at].0.path}/link{at}" }
+fn Tree.link_name(self, at: Int) -> Text {
+  (place, link) = @links[at]
+  "{place.path}/{if link is :dangling(_, true) { "." } else { "" }}link{at}"
+}
 
 fn Tree.plant(self) {
   for folder in Folder.all { create([folder.file()]) }
@@ -210,7 +224,7 @@ fn Tree.plant(self) {
       :hard(to) => file_details.make_hard_link(on_disk(to.file()), name)
       :to_file(to) => file_details.make_symlink(on_disk(to.file()), name)
       :to_folder(to) => file_details.make_symlink(on_disk(to.path), name)
-      :dangling => file_details.make_symlink("nowhere", name)
+      :dangling(to, _) => file_details.make_symlink(on_disk(to.target), name)
     }
   }
 
@@ -274,7 +288,8 @@ test "each folder of a drawn tree is searched or reported, and only a lock or a 
       :to_folder(to) if tree.is_searchable(to) => expect not is_reported
       :to_folder(to) => expect is_reported or gaps.any(gap => gap.folder == to.path)
       :to_file(to) => expect is_reported == not tree.is_open(to)
-      :hard(_) | :dangling => expect not is_reported
+      :dangling(_, is_hidden) => expect is_reported == not (is_hidden or place is :hidden)
+      :hard(_) => expect not is_reported
     }
   }
 }
