@@ -39,6 +39,7 @@
 - A folder that the survey has seen, and that has gone when its turn comes, is reported under the name that was seen, as `it was moved or removed during the survey`. That holds even if something else has taken its name. If it went with a folder above it, that one is reported in its place. A file that goes reports no folder.
 - A bind mount is searched as well as its source, and gives its files another name. A folder that seems to be inside itself is reported as not searched.
 - A link that can't be followed is reported as a folder that wasn't searched, since it may lead to one. That includes a loop of links, and a link whose own path has over 4,095 bytes.
+- A link that leads nowhere is reported as `it's a link to TARGET, which isn't there`, with TARGET as the link spells it. A FOLDER that's such a link is reported even if it's hidden.
 - Each "don't know" makes further questions on that topic less likely.
 - A file is offered once it's as likely as all the others that haven't been offered, or when no question would tell more.
 - A "no" to an offer may be her mistake. The file isn't offered again, but it stays in the ranking and can be picked by its number.

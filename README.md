@@ -72,6 +72,8 @@ You can go on saving files during the survey, which takes a second look at each 
 
 A folder that's moved or removed during the survey, before its turn, is reported as not searched. But one that's moved unseen into a part that has already been searched may be missed.
 
+A link that leads nowhere, as to a memory stick that's out, is reported as a folder that wasn't searched. But browsers and editors leave such links as locks, so one that's hidden, or in a hidden folder, isn't reported.
+
 It exits with 0 if you found your file, with 1 if you didn't, and with 2 for trouble, such as having no files because a folder couldn't be read. A million files took 6 to 9 seconds and 430 to 550 MB to survey from a warm cache on four cores, depending on their names, and each answer then took under a fifth of a second. Five hints took 0.2 to 0.8 seconds, or up to 1.8 if all were words that stand alone nowhere and every name was in Cyrillic. `none` took under a tenth of a second, or 0.6 seconds for a list of 2,000. Files that have gone are looked for again after each answer, which took 8 seconds when the whole million had.
 
 ## What's proved

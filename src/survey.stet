@@ -36,10 +36,11 @@ pub fn File.visible_name(self) -> Str? { @names.first_where(name => not names.is
 // Why a folder, or part of one, wasn't searched.
 pub type Obstacle =
   | failed(FsError)
-  | link_to(Text)  // It's a link to this folder, which is outside all the roots.
-  | no_storage     // It's a mount such as /proc, where nothing can be saved.
-  | loop_to(Text)  // It seems to be this folder, which it's inside.
-  | moved          // It had gone when its turn came.
+  | link_to(Text)   // It's a link to this folder, which is outside all the roots.
+  | dangling(Text)  // It's a link with this target, which isn't there.
+  | no_storage      // It's a mount such as /proc, where nothing can be saved.
+  | loop_to(Text)   // It seems to be this folder, which it's inside.
+  | moved           // It had gone when its turn came.
 
 pub data Gap { folder: Text, obstacle: Obstacle }
 
@@ -74,7 +75,15 @@ pub fn Surveyor.new() -> Surveyor { Surveyor { start: Clock.now() } }
 pub fn Surveyor.search(edit self, root: Path) {
   top = match Disk.real_path(root) {
     :ok(path) => path
-    :failed(reason) => return @note_gap(root.display(), :failed(reason))
+    :failed(reason) => {
+      obstacle = if reason is :missing | :not_folder {
+        dangling(root) catch _ { none }
+      } else {
+        none
+      }
+
+      return @note_gap(root.display(), obstacle else :failed(reason))
+    }
   }
 
   metadata = file_details.metadata_of(io.Folder.open_to_read(root)) catch e {
@@ -94,7 +103,9 @@ pub fn Surveyor.finish(take self) -> Survey {
   var links = replace(edit @links, Set()).keys()
   links.retain(link => not @try_to_follow(link))
   if not changed.is_empty() or not links.is_empty() { _ = tasks.sleep(save_time) }
-  for link in links { _ = @try_to_follow(link) }
+  for link in links {
+    if not @try_to_follow(link) { @note_dangling(link) }
+  }
 
   var files = (take @census).files(name => changed.has(parent(name)))
   files.sort_by_int(file => -file.saved.ms())
@@ -236,6 +247,20 @@ fn Surveyor.try_to_follow(edit self, link: Str) -> Bool {
   }
 
   true
+}
+
+// It may have led to a folder. But browsers and editors leave such links as locks, in hidden
+// places.
+fn Surveyor.note_dangling(edit self, link: Str) {
+  if names.is_hidden(link) { return }
+  obstacle = dangling(on_disk(link)) catch e { Obstacle.failed(e.reason) }
+  if obstacle is some(known) { @note_gap(link, known) }
+}
+
+// Returns none if there's no link there.
+fn dangling(link: Path) -> Obstacle? {
+  if file_details.metadata(link, follow: false)?.kind != :link { return none }
+  :dangling(system.decode_file_name(file_details.link_target(link)))
 }
 
 fn Surveyor.note_gap(edit self, folder: Str, obstacle: Obstacle) { @gaps[folder] = obstacle }

@@ -64,6 +64,11 @@ test "a root that can't be searched is a gap" {
   ]
 }
 
+test "a root that's a link to nowhere is a gap, even if it's hidden" {
+  file_details.make_symlink("/media/stick", ".club")
+  expect survey_of([".club"]).gaps == [Gap { folder: ".club", obstacle: :dangling("/media/stick") }]
+}
+
 test "whichever call fails, each file is either found or below a gap" {
   paths = ["/here/home/a", "/here/home/club/b", "/here/home/club/old/c", "/here/home/z/d"]
   create(paths)
@@ -83,7 +88,7 @@ test "a link to a file is another name for it, after its real ones" {
 
   survey = survey_of(["home"])
   expect survey.names() == ["/here/home/b", "/here/home/z=/here/home/a"]
-  expect survey.gaps.is_empty()
+  expect survey.gaps == [Gap { folder: "/here/home/c", obstacle: :dangling("nowhere") }]
 }
 
 test "a link to a folder is a gap unless that folder was searched" {
@@ -555,7 +560,8 @@ test "however and whenever files are saved during the survey, each is found once
   if is_tree_old { Fs.time = now / 2 }
   plant_sheets()
   Fs.time = now
-  files = survey_during(schedule(saves)).files
+  Survey { files, gaps } = survey_during(schedule(saves))
+  expect gaps == []
 
   for sheet in Sheet.all {
     found = files.filter(file => file.names.any(name => sheet.names().has(name)))

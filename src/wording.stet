@@ -113,6 +113,7 @@ fn reason(obstacle: Obstacle) -> Text {
   match obstacle {
     :failed(why) => io.Error { path: "", reason: why }.unquoted().trim_prefix(": ")
     :link_to(folder) => "it's a link to {printable(folder)}, which you can name as a FOLDER"
+    :dangling(target) => "it's a link to {printable(target)}, which isn't there"
     :loop_to(folder) => "it seems to lead back to {printable(folder)}"
     :moved => "it was moved or removed during the survey"
     :no_storage => "it isn't on a disk, but you can name it as a FOLDER"

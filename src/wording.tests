@@ -34,6 +34,7 @@ expect all_gaps(four_gaps()).lines() == [
 ]
 
 expect reason(:loop_to("/a")) == "it seems to lead back to /a"
+expect reason(:dangling("../a\n")) == `it's a link to ../a\x0a, which isn't there`
 expect reason(:moved) == "it was moved or removed during the survey"
 
 expect gap_reminder([]) is none

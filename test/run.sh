@@ -28,13 +28,15 @@ touch -d '2026-07-14 12:00' links/club/scores.ods
 ln links/club/scores.ods links/hard.ods
 ln -s "$here/links/club/scores.ods" links/soft.ods
 ln -s .. links/club/up
-ln -s nowhere links/dangling
+ln -s "$(printf '../no\377\033where')" links/dangling
+ln -s ann.123 'links/.#lock'
 ln -s ../elsewhere links/away
 mkfifo links/pipe
 run 0 'yes\n' links links/club
 expect_text 'I found 1 file.'
 expect_text "1. $here/links/club/scores.ods (saved 14 July 2026, 2 other names)"
-expect_text "I couldn't search 1 folder:"
+expect_text "I couldn't search 2 folders:"
+expect_text "$here/links/dangling: it's a link to ../no\\xff\\x1bwhere, which isn't there"
 expect_text "$here/links/away: it's a link to $here/elsewhere"
 expect_text "Also named: $here/links/soft.ods"
 
