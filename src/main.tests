@@ -984,6 +984,55 @@ test "none keeps a yes that counted while its file was away" with scenarios {
   })
 }
 
+// One sheet for each letter.
+fn with_sheets(letters: Str, scene: fn()) {
+  with_files(letters.char_list().map(letter => "{letter}.ods"), scene)
+}
+
+// As `ln -f` does.
+fn link_sheets(kept: Str, replaced: Str) {
+  remove_file("/x/{replaced}.ods")
+  main_host().run_function(() => file_details.make_hard_link("/x/{kept}.ods", "/x/{replaced}.ods"))
+}
+
+test "none sets back a listed file under a name that it has just been given" with scenarios {
+  with_sheets("abcdefg", () => {
+    findit = start_command("")
+    expect starred(screen(findit)) == "a, b, c, d, e"
+    link_sheets("a", "f")
+    first = reply(findit, "none")
+    expect receipts(first) == noes(1, "a.ods b.ods c.ods d.ods e.ods")
+    expect starred(first) == "g, a*, b*, c*, d*"
+
+    second = receipts(reply(findit, "none"))
+    expect second == noes(6, "g.ods a.ods b.ods c.ods d.ods")
+    expect reply(findit, "answers") == "{(noes(5, "e.ods") + second).join("\n")}\n> "
+  })
+}
+
+test "a no sets back a file that was linked while on offer, until it's taken back" with scenarios {
+  with_sheets("abc", () => {
+    findit = start_command("")
+    expect questions(screen(findit)) == ["Is it /x/a.ods?"]
+    link_sheets("a", "b")
+    text = reply(findit, "no")
+    expect starred(text) == "c, a*" and questions(text) == ["Is it /x/c.ods?"]
+
+    undone = reply(findit, "undo")
+    expect starred(undone) == "a, c" and undone.ends_with("\nStill open: Is it /x/c.ods?\n> ")
+  })
+}
+
+test "a no sets back a file that's linked afterwards" with scenarios {
+  with_sheets("abc", () => {
+    findit = start_command("")
+    text = reply(findit, "no")
+    expect starred(text) == "b, c, a*" and questions(text) == ["Is it /x/b.ods?"]
+    if each(true, false) { link_sheets("a", "c") } else { link_sheets("c", "a") }
+    expect starred(reply(findit, "?")) == "b, a*"
+  })
+}
+
 test "however often she overlooks her file and types none, she can still pick it" with scenarios {
   run_as_written()  // The shorter tests here try damaged input.
   with_files(List.filled_by(12, number => "IMG_{number.zero_pad(6)}.jpg"), () => {
