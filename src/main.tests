@@ -1060,6 +1060,7 @@ type Step =
   | move_away_or_back(u8)
   | save_again(u8)
   | link(u8, to: u8)
+  | link_to_listed(u8, place: u8, is_old_name_moved: Bool)
 
 fn path_of(name: Name) -> Path { system.any_path(name.path()) }
 
@@ -1094,8 +1095,13 @@ fn change_files(edit referee: Referee, names: [Name], step: Step) {
       }
     }
     :save_again(choice) if referee.is_there(names[choice % names.size]) => {
-      io.save(path_of(names[choice % names.size]), "new")
-      referee.save_again(names[choice % names.size], inode_of(names[choice % names.size]))
+      name = names[choice % names.size]
+      io.save(path_of(name), "new")
+      referee.save_again(name, inode_of(name))
+
+      // As on a real disk, each save has a time of its own.
+      saved = system.FileTime.of(Clock.now() + 1s * referee.save_count)
+      file_details.set_times(path_of(name), saved, saved)
     }
     :link(choice, other) => {
       (name, to) = (names[choice % names.size], names[other % names.size])
@@ -1103,6 +1109,13 @@ fn change_files(edit referee: Referee, names: [Name], step: Step) {
       io.remove(path_of(name))
       file_details.make_hard_link(path_of(to), path_of(name))
       referee.link(name, to)
+    }
+    :link_to_listed(choice, place, is_old_name_moved) => {
+      listed = u8(names.find(referee.listed_name(place)) else panic("it's one of their names"))
+      change_files(edit referee, names, :link(choice, listed))
+      if is_old_name_moved {
+        change_files(edit referee, names, :move_away_or_back(listed))
+      }
     }
     else => {}
   }

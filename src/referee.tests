@@ -7,8 +7,8 @@ import ./scorekeeper { Name, Recollection, Scorekeeper, between, spoken }
 pub const make_sure = "Open it to be sure. Then type yes to finish, or no to go on looking.\n> "
 pub const no_questions_left = "I have no questions left. Type a file's number, more or quit."
 
-// What a name leads to now. An inode that has been freed may be used again.
-data Contents { inode: Int, day: Date }
+// What a name leads to now. An inode that has been freed may be used again, by a later `save`.
+data Contents { inode: Int, day: Date, save: Int = 0 }
 
 // A file as it is now, with the name that she sees first.
 data Entry { file: Int, contents: Contents, names: List<Name> }
@@ -35,11 +35,12 @@ pub type Referee {
   listed: List<Entry> = [],
   asked: Set<Text> = Set(),
   offered: List<Entry> = [],
-  turned_down: List<Int> = [],
+  last_seen: Map<Int, Contents> = Map(),  // for each file that was offered or turned down
   accepted: Set<Int> = Set(),
   question: Text? = none,
   said: List<Said> = [],
   pub readonly last_number: Int = 0,
+  pub readonly save_count: Int = 0,
 }
 
 // Of two files from one day, the earlier in the keeper's list has to be the newer.
@@ -61,7 +62,8 @@ pub fn Referee.move_away(edit self, name: Name) {
 pub fn Referee.put_back(edit self, name: Name) { @disk[name] = @stored_away[name] }
 
 pub fn Referee.save_again(edit self, name: Name, inode: Int) {
-  @disk[name] = Contents { inode, day: @keeper.today }
+  @save_count += 1
+  @disk[name] = Contents { inode, day: @keeper.today, save: @save_count }
 }
 
 pub fn Referee.link(edit self, name: Name, to: Name) { @disk[name] = @disk[to] }
@@ -74,6 +76,28 @@ fn Referee.entry(self, file: Int, chosen: Name? = none) -> Entry? {
   Entry { file, contents, names: present.filter(name => @disk[name] == contents) }
 }
 
+// A file that has gone is known by what it last was.
+fn Referee.contents(self, file: Int) -> Contents? {
+  @entry(file)?.contents else @last_seen.get(file)
+}
+
+fn Referee.are_one(self, a: Int, b: Int) -> Bool {
+  a == b or (@contents(a) is some(contents) and @contents(b) == contents)
+}
+
+fn Referee.look_again(edit self) {
+  for file in @last_seen.keys() {
+    if @entry(file) is some(entry) { @last_seen[file] = entry.contents }
+  }
+}
+
+fn Referee.is_about(self, said: Said, file: Int, answer: Answer) -> Bool {
+  said.answer == answer and said.on_offer is some(offered) and @are_one(offered, file)
+}
+
+// A no is about the file, under any name.
+fn Referee.is_turned_down(self, file: Int) -> Bool { @said.any(said => @is_about(said, file, :no)) }
+
 fn Referee.is_wrong_about(self, said: Said, file: Int) -> Bool {
   if said.on_offer is some(offered) { return (file == offered) != (said.answer is :yes) }
   (said.answer, @keeper.answer(said.question, file)) is (:yes, :no) | (:no, :yes)
@@ -82,8 +106,10 @@ fn Referee.is_wrong_about(self, said: Said, file: Int) -> Bool {
 // The ranking is worked out afresh, from just the answers that still count.
 fn Referee.order(self) -> List<Int> {
   doubts = List.filled_by(@keeper.files.size, file => {
-    against = @said.filter(said => @is_wrong_about(said, file))
-    against.sum(said => points(said.question)) + if @keeper.files[file].is_hidden() { 8 } else { 0 }
+    others = @said.filter(said => said.on_offer is none or said.answer is :yes)
+    others.filter(said => @is_wrong_about(said, file)).sum(said => points(said.question))
+      + (if @is_turned_down(file) { 5 } else { 0 })
+      + if @keeper.files[file].is_hidden() { 8 } else { 0 }
   })
 
   List
@@ -93,6 +119,8 @@ fn Referee.order(self) -> List<Int> {
 
 // Adds up to `count` files to the list, and returns their lines.
 fn Referee.extend_list(edit self, count: Int) -> List<Text> {
+  @look_again()
+
   var lines = List<Text>()
   for file in @order() {
     entry = @entry(file) else continue
@@ -101,9 +129,7 @@ fn Referee.extend_list(edit self, count: Int) -> List<Text> {
 
     var notes = "saved {spoken(entry.contents.day)}"
     if entry.names.size > 1 { notes.add(", 1 other name") }
-    if @said.any(said => said.on_offer == file and said.answer is :no) {
-      notes.add(", you said no")
-    }
+    if @is_turned_down(file) { notes.add(", you said no") }
 
     lines.push("  {@listed.size + 1}. {entry.names[0].path()} ({notes})")
     @listed.push(entry)
@@ -200,14 +226,15 @@ pub fn Referee.check_hints(edit self, screen: Str, hints: [(Recollection, Bool)]
 // Checks what's shown after `none`. Returns false if that ends the search.
 pub fn Referee.check_none(edit self, screen: Str) -> Bool {
   _ = @stop_waiting()
-  is_offer_answered = @is_offering() and @offered.last() is some(offer) and @listed.any(entry => {
-    entry.file == offer.file or @entry(entry.file)?.contents == @entry(offer.file)?.contents
-  })
+  for entry in @listed { _ = @last_seen.get_or_insert(entry.file, entry.contents) }
+  @look_again()
+  is_offer_answered = @is_offering()
+    and @offered.last() is some(offer)
+    and @listed.any(entry => @are_one(entry.file, offer.file))
 
   var lines = ""
   for entry in @listed {
-    @turned_down.push(entry.file)
-    if @said.first_where(said => said.on_offer == entry.file and said.answer is :yes) is some(yes) {
+    if @said.first_where(said => @is_about(said, entry.file, :yes)) is some(yes) {
       lines.add("Answer {yes.number} still counts: {yes.text()}\n")
       continue
     }
@@ -216,7 +243,7 @@ pub fn Referee.check_none(edit self, screen: Str) -> Bool {
     question = "Is it {entry.names[0].path()}?"
     said = Said { number: @last_number, question, answer: :no, on_offer: entry.file }
     lines.add(said.line())
-    @said.retain(earlier => earlier.on_offer != entry.file)
+    @said = @said.filter(earlier => not @is_about(earlier, entry.file, :no))
     @said.push(said)
   }
 
@@ -241,8 +268,7 @@ fn Referee.reminder(edit self) -> Text? {
 }
 
 fn Referee.check_question(edit self, question: Str, contenders: [Int]) {
-  spent = @offered.map(offer => offer.file) + @turned_down
-  offered_now = spent.filter_map(file => @entry(file)?.contents)
+  offered_now = @last_seen.values()
   unoffered =
     @order().filter_map(file => @entry(file)).filter(entry => not offered_now.has(entry.contents))
   if question.starts_with("I have no questions left") {
@@ -256,6 +282,7 @@ fn Referee.check_question(edit self, question: Str, contenders: [Int]) {
   if @is_offering() {
     expect unoffered.first() is some(best) and question == "Is it {best.names[0].path()}?"
     @offered.push(unoffered[0])
+    @last_seen[unoffered[0].file] = unoffered[0].contents
   } else {
     answers = contenders.map(file => @keeper.answer(question, file))
     expect answers.any(answer => answer != answers[0])
@@ -269,6 +296,8 @@ fn Referee.check_question(edit self, question: Str, contenders: [Int]) {
 pub fn Referee.has_question(self) -> Bool { @question is not none }
 
 pub fn Referee.is_offering(self) -> Bool { @question is some(text) and text.starts_with("Is it /") }
+
+pub fn Referee.listed_name(self, choice: Int) -> Name { @listed[choice % @listed.size].names[0] }
 
 pub fn Referee.name_on_offer(self) -> Name? {
   if @is_offering() { @offered[@offered.size - 1].names[0] } else { none }
