@@ -19,6 +19,7 @@
 13. If I overlook my file and type `none`, I can still reach it in the list and pick it.
 14. `none` changes no doubt but that of the files that I was shown.
 15. Saving my files during the survey never loses one, or makes two of one, within README.md's limits.
+16. A no sets my file back once, whichever of its names I'm shown.
 
 ## Other rules that a user would notice
 - A file's date is when it was last modified, in the local time zone. An unknown TZ is refused.
@@ -46,7 +47,7 @@
 - Picking a number ends the search at once.
 - A "yes" to an offer only ends the search once she repeats it, or her input ends. If she gives another answer instead, only that one counts. Until then it has no number, and `answers` doesn't show it. A hint that counts, `none`, or an `undo N` that succeeds, cancels it.
 - `none` is a no to each listed file, in the list's order, even one that has gone since. Each prints `Answer N: Is it PATH? (you said no)`, with the name that the list showed. Those files aren't offered afterwards, even if the no is taken back.
-- If a listed file already has a no, `none` replaces it with one that has the next number, so the file is set back no further.
+- If a listed file already has noes, under any name, `none` replaces them with one that has the next number, so the file is set back no further. If two listed files have been linked since the list was shown, each gets its line, and the second no replaces the first.
 - One new list follows `none`. If the open question offered one of those files, even one that has been linked to it, a new question is asked. Otherwise what follows the list is as after `undo`.
 - `remember` takes its hints from left to right. Each prints `Answer N: QUESTION (you said yes)`, or no, and replaces any earlier answer to its question. One that goes against every surveyed file, even those that are hidden or gone, prints `No file fits:` in place of `Answer N:`, and changes nothing.
 - If a hint can't be read, or is empty, the forms are printed and nothing on that line is taken. `not` comes before any "a", "an" or "in", and those four only count as words in quotes, which may be curly. A word has nothing but letters and their marks, so `mum's` and `v2` can't be read.
@@ -57,12 +58,14 @@
 - Once a hint has counted, its own question is never asked. While it counts, neither is a question about kind, ending, season, month, year or span whose answer follows from that hint alone, whatever files there are. Words and numbers settle nothing else, and nor do plain answers.
 - Each yes or no that counts, however it was given, gets the next number from 1, and no number is used again. `answers` prints those that still count, oldest first, or `No answers count at present.`
 - `undo N` takes back just that answer, and otherwise acts as `undo` does. With no such answer, it prints `There's no answer N to take back.` and changes nothing.
-- `undo` takes back one answer or hint, and passes over any "don't know". The answer that it takes back is one too from then on, even for the choice of topics, and one that it had replaced doesn't come back. A file that it turned down loses its "you said no".
+- `undo` takes back one answer or hint, and passes over any "don't know". The answer that it takes back is one too from then on, even for the choice of topics, and one that it had replaced doesn't come back. A file that it turned down loses its "you said no", unless it has another no.
 - `undo` prints `Taken back: QUESTION (you said no)` or `(you said yes)`, with the question as she last saw it, and then a new list. With nothing to take back, it says so and changes nothing.
 - After that list, the open question follows as `Still open: QUESTION`, which isn't a repeat. If it offered a file that has gone, a new question is asked instead, and that file isn't offered again. If the file has only lost the name that she saw, the reminder gives another of its names. If no questions were left, it says so again, unless taking back a hint has freed one, which is then asked.
 - While a yes to an offer waits to be repeated, a plain `undo` takes back just that yes, and the offer stays open.
 - A file that has been saved again is still there, even where the editor put a new file under the old name.
-- Files that become one during the search, by being linked, are listed and offered as one from then on. If a file's names come to lead to different files, it goes with its first visible name, or else its first. When she picks it or says yes, she gets the name that she was shown, if that's still there.
+- Files that become one during the search, by being linked, are listed and offered as one for as long as they're linked, under the name that ranks best. A no to either, from before or after, sets that file back once and marks it. If it has two noes, both stay in `answers`, and it's marked until both are taken back.
+- If the name that she turned down has gone, the no stays with the file's other names until it's saved again.
+- If a file's names come to lead to different files, it goes with its first visible name, or else its first. When she picks it or says yes, she gets the name that she was shown, if that's still there.
 - A file that's saved during the survey may have its date from before or after the save.
 - Before it ends, the survey lists each folder that has changed again, and searches any new folder in it. A file that has gone from such a folder isn't counted, even in `Left out:`, but is listed if it comes back.
 - The survey is made once. A file that's moved or renamed after it counts as gone, until it's back under a name that it had. A question about what else was saved that day may still mention it.

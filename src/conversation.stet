@@ -26,6 +26,7 @@ type Conversation {
   today: Date,
   lookout: Lookout = Lookout(),
   listed: List<Sighting> = [],  // what the numbers on her screen stand for
+  linked: Set<Int> = Set(),     // files near the top that have become one with a file that has a no
   prompt: Prompt = :closed,
   as_shown: Map<Question, Text> = Map(),  // each question as she last saw it
   offer: Sighting? = none,                // the file that the open question offers
@@ -63,8 +64,8 @@ type Outcome =
 // Returns her file, if she finds it.
 pub fn hold(take survey: Survey, take local: Zone) -> Sighting? {
   // However long it goes on, the search is never told to forget a question, so none comes twice.
-  claim before Search.next_question(search, _, _) {
-    every Search.next_question(_, _, _) returned earlier {
+  claim before Search.next_question(search, _, _, _) {
+    every Search.next_question(_, _, _, _) returned earlier {
       if earlier is some(question) { search.asked.has(question) }
     }
   }
@@ -95,7 +96,7 @@ pub fn hold(take survey: Survey, take local: Zone) -> Sighting? {
   var conversation = Conversation { search, gaps: take survey.gaps, local, today }
   loop {
     invariant every Search.hear(_, heard, _) returned _ { conversation.search.asked.has(heard) }
-    invariant every Search.next_question(_, _, _) returned chosen {
+    invariant every Search.next_question(_, _, _, _) returned chosen {
       if chosen is some(question) { conversation.search.asked.has(question) }
     }
 
@@ -156,7 +157,7 @@ fn Conversation.take_turn(edit self) -> Outcome {
         and not (old @search).asked.has(question))
   }
 
-  claim every Search.next_question(_, _, _) returned chosen {
+  claim every Search.next_question(_, _, _, _) returned chosen {
     if chosen is some(question) { @search.asked.has(question) }
   }
 
@@ -174,7 +175,7 @@ fn Conversation.take_turn(edit self) -> Outcome {
   claim before Conversation.remind(conversation, _) { conversation.has_new_list() }
 
   @lookout.look_for_missing(@search.catalog.files)
-  order = @search.ranking.order()
+  order = @order(leader_count)
   @listed = @lookout.leaders(@search.catalog.files, order, leader_count)
   if @listed.is_empty() {
     say("\nAll the files have gone, or can't be reached any more.")
@@ -201,15 +202,25 @@ fn Conversation.take_turn(edit self) -> Outcome {
     invariant identical(@search.ranking, (old @search).ranking)
     invariant @prompt == prompt
 
-    if @read_reply(question, order) is some(outcome) { return outcome }
+    if @read_reply(question) is some(outcome) { return outcome }
   }
 }
 
+// Returns every file, likeliest first, for a list of up to `count`. A no is about the file, so it
+// sets back any other that has become one with it.
+fn Conversation.order(edit self, count: Int) -> List<Int> {
+  claim @has_every_file(result)
+
+  @lookout.look_at_tracked(@search.catalog.files)
+  order = @search.ranking.order()
+  @linked = @lookout.linked_to(@search.catalog.files, @search.turned_down(), order, count)
+  if @linked.is_empty() { order } else { @search.ranking_with(@linked).order() }
+}
+
 fn Conversation.show_entries(self, first: Int) {
+  turned_down = @search.turned_down().union(@linked)
   for at in first..@listed.size {
-    offer = Question.is_it(@listed[at].file)
-    was_turned_down = @search.counted.any(heard => heard.question == offer and heard.answer is :no)
-    entry = wording.entry(@listed[at], @local, was_turned_down)
+    entry = wording.entry(@listed[at], @local, turned_down.has(@listed[at].file))
     say("  {at + 1}. {entry}")
   }
 }
@@ -236,13 +247,14 @@ fn Conversation.ask(edit self, order: [Int]) -> Question? {
   }
 
   // The choice allows for every file that's known to have gone.
-  claim every Search.next_question(_, _, missing) returned _ {
+  claim every Search.next_question(_, _, missing, _) returned _ {
     identical(missing, @lookout.missing)
   }
 
-  candidate = @candidate(order)
-  question = @search.next_question(candidate?.file, @lookout.missing)
+  candidate = @lookout.first_untracked(@search.catalog.files, order)
+  question = @search.next_question(candidate?.file, @lookout.missing, @linked)
   @offer = if question is some(:is_it(_)) { candidate } else { none }
+  if @offer is some(offered) { @lookout.track(offered) }
   @is_offer_accepted = false
 
   if question is some(new) {
@@ -279,29 +291,8 @@ fn Conversation.show_question(edit self, label: Str, question: Question) {
   @as_shown[question] = text
 }
 
-// Returns the likeliest file that's still there and hasn't been offered, under any name.
-fn Conversation.candidate(edit self, order: [Int]) -> Sighting? {
-  claim if result is some(sighting) {
-    last Lookout.check(_, _, checked) returned some(seen)
-      and checked == sighting.file
-      and identical(seen, sighting)
-  }
-
-  offers = @search.asked.filter_map(asked => if asked is :is_it(file) { file } else { none })
-  offered = @lookout.identities(@search.catalog.files, offers)
-  for file in order {
-    if @search.asked.has(:is_it(file)) { continue }
-    sighting = @lookout.check(@search.catalog.files, file) else continue
-    if not offered.has(sighting.identity) { return sighting }
-  }
-
-  none
-}
-
 // Acts on one line of input. Returns none if the question is still open.
-fn Conversation.read_reply(edit self, question: Question?, order: [Int]) -> Outcome? {
-  proved require @has_every_file(order)
-
+fn Conversation.read_reply(edit self, question: Question?) -> Outcome? {
   claim if succeeds and result is some(:answered(about, answer)) {
     last wording.parse_reply returned some(:answer(typed)) and typed == answer and question == about
   }
@@ -343,7 +334,7 @@ fn Conversation.read_reply(edit self, question: Question?, order: [Int]) -> Outc
     some(:undo(number)) if @can_take_back(number) => return :undo(number)
     some(:undo(none)) => say("There's no answer to take back.")
     some(:undo(some(number))) => say("There's no answer {number} to take back.")
-    some(:more) => @list_more(order)
+    some(:more) => @list_more()
     some(:folders) => say(wording.all_gaps(@gaps))
     some(:quit) => return :gave_up
     none => say(wording.help)
@@ -375,14 +366,13 @@ fn Conversation.confirm(edit self, chosen: Sighting) -> Outcome? {
 }
 
 // Adds to the end of the list, so that the numbers on her screen keep their meaning.
-fn Conversation.list_more(edit self, order: [Int]) {
-  proved require @has_every_file(order)
-
+fn Conversation.list_more(edit self) {
   // Every file that isn't listed yet has its chance.
   claim any Lookout.leaders(_, _, rest, _, _) returned added {
-    identical(@listed[(old @listed).size..], added[..]) and every file in order {
-      rest.has(file) or any shown in old @listed { shown.file == file }
-    }
+    identical(@listed[(old @listed).size..], added[..])
+      and every file in 0..@search.catalog.files.size {
+        rest.has(file) or any shown in old @listed { shown.file == file }
+      }
   }
 
   claim identical(@listed[..(old @listed).size], (old @listed)[..])
@@ -397,6 +387,7 @@ fn Conversation.list_more(edit self, order: [Int]) {
   }
 
   first = @listed.size
+  order = @order(first + more_count)
   shown = @listed.map(sighting => sighting.file)
   identities = @lookout.identities(@search.catalog.files, shown)
   skipped = Set.of(shown)
@@ -415,33 +406,42 @@ fn Conversation.hear(edit self, question: Question, answer: Answer) {
   @prompt = :closed
 }
 
+spec fn Conversation.is_about(self, heard: Heard, file: Int) -> Bool {
+  heard.question is :is_it(offered) and @lookout.are_one(file, offered)
+}
+
+// Whether a yes counts about a file, under any name, or else just one no, and it won't be offered.
+spec fn Conversation.is_answered(self, file: Int) -> Bool {
+  @search.asked.has(:is_it(file))
+    and @prompt != :open(:is_it(file))
+    and any heard in @search.counted {
+      @is_about(heard, file)
+        and (heard.answer is :yes or every other in @search.counted {
+          if @is_about(other, file) { other == heard }
+        })
+    }
+}
+
 // Says no to each listed file, as if it had been offered.
 fn Conversation.turn_down_list(edit self) {
-  // No file's doubt changes unless she was shown it, and then it costs one wrong answer at most.
-  claim @search.ranking.doubts.size == (old @search).ranking.doubts.size
-  claim every file, doubt in @search.ranking.doubts {
-    added = doubt - (old @search).ranking.doubts[file]
-    if any shown in old @listed { shown.file == file } { 0 <= added <= 5 } else { added == 0 }
+  // Only a listed file gains a no, and a no is only dropped if it was to a listed file, by some
+  // name. No other doubt changes.
+  claim @search.differs_by_noes(old @search)
+  claim every file: Int {
+    if @search.has_no_about(file) and not (old @search).has_no_about(file) {
+      any shown in old @listed { shown.file == file }
+    }
   }
 
-  // A listed file is set back unless an answer about it counted already.
-  claim if succeeds {
-    every file, doubt in @search.ranking.doubts {
-      if any shown in old @listed { shown.file == file } {
-        doubt
-          == (old @search).ranking.doubts[file]
-            + if (old @search).has_answer_about(file) { 0 } else { 5 }
-      }
+  claim every file: Int {
+    if (old @search).has_no_about(file) and not @search.has_no_about(file) {
+      any shown in old @listed { @lookout.are_one(shown.file, file) }
     }
   }
 
   // Each listed file has its answer, and is neither on offer nor still to be offered.
   claim if succeeds {
-    every shown in old @listed {
-      @search.has_answer_about(shown.file)
-        and @search.asked.has(:is_it(shown.file))
-        and @prompt != :open(:is_it(shown.file))
-    }
+    every shown in old @listed { @is_answered(shown.file) }
   }
 
   // No question but an offer is dropped.
@@ -449,25 +449,35 @@ fn Conversation.turn_down_list(edit self) {
   claim not @is_offer_accepted
 
   @is_offer_accepted = false
-  if @prompt is :open(:is_it(file)) and @is_listed(file) { @prompt = :closed }
+  for shown in @listed { @lookout.track(shown) }
+  @lookout.look_at_tracked(@search.catalog.files)
 
   for at, shown in @listed {
+    invariant @search.differs_by_noes(old @search)
     invariant every file: Int {
-      @search.has_answer_about(file)
-        == ((old @search).has_answer_about(file) or any done in @listed[..at] { done.file == file })
+      if @search.has_no_about(file) and not (old @search).has_no_about(file) {
+        any done in @listed { done.file == file }
+      }
     }
 
-    invariant every file, doubt in @search.ranking.doubts {
-      added = doubt - (old @search).ranking.doubts[file]
-      added
-        == if @search.has_answer_about(file) and not (old @search).has_answer_about(file) {
-          5
-        } else {
-          0
-        }
+    invariant every file: Int {
+      if (old @search).has_no_about(file) and not @search.has_no_about(file) {
+        any done in @listed { @lookout.are_one(done.file, file) }
+      }
     }
 
-    heard = @search.turn_down(shown.file)
+    invariant every done in @listed[..at] { @is_answered(done.file) }
+
+    twins = @lookout.twins(shown.file)
+    if @prompt is :open(:is_it(file)) and twins.has(file) { @prompt = :closed }
+    spec earlier = self
+    heard = @search.turn_down(shown.file, twins)
+    prove @is_answered(shown.file)
+    prove every done in @listed[..at] { @is_answered(done.file) } by {
+      prove earlier.is_answered(done.file)
+      cases twins.has(done.file)
+    }
+
     if heard.answer is :yes {
       say("Answer {heard.number} still counts: {wording.said(@as_shown[heard.question], :yes)}")
     } else {
@@ -475,14 +485,6 @@ fn Conversation.turn_down_list(edit self) {
       @show_answer(heard)
     }
   }
-}
-
-// Whether a file is in the list, or has become one with a file that is.
-fn Conversation.is_listed(edit self, file: Int) -> Bool {
-  shown = @listed.map(sighting => sighting.file)
-  if shown.has(file) { return true }
-  identities = @lookout.identities(@search.catalog.files, [file])
-  identities.has_any(@lookout.identities(@search.catalog.files, shown))
 }
 
 // Returns whether any hint counted. If so, the open question is dropped.

@@ -11,9 +11,18 @@ pub type Sighting {
   pub readonly saved: Moment,
 } where not names.is_empty()
 
+// Tells a file from the others, even after it has gone and its inode has been given to a new one.
+data Stamp { identity: Identity, saved: Moment }
+
+fn Sighting.stamp(self) -> Stamp { Stamp { identity: @identity, saved: @saved } }
+
 // `missing` has the files that weren't there at the latest look. They're looked for again each
 // time, since a memory stick can be put back.
-pub type Lookout { pub readonly missing: Set<Int> = Set() }
+pub type Lookout {
+  pub readonly missing: Set<Int> = Set(),
+  // The files that she has been offered or has turned down, each as it was when it was last seen.
+  tracked: Map<Int, Stamp> = Map(),
+}
 
 pub fn Lookout.new() -> Lookout { Lookout {} }
 
@@ -30,6 +39,80 @@ pub fn Lookout.check(edit self, files: [File], file: Int, chosen_name: Str? = no
 
 pub fn Lookout.look_for_missing(edit self, files: [File]) {
   @missing.retain(file => look_for(file, files[file]) is none)
+}
+
+pub fn Lookout.track(edit self, sighting: Sighting) {
+  _ = @tracked.get_or_insert(sighting.file, sighting.stamp())
+}
+
+pub fn Lookout.look_at_tracked(edit self, files: [File]) {
+  for file in @tracked.keys() {
+    if @check(files, file) is some(sighting) { @tracked[file] = sighting.stamp() }
+  }
+}
+
+// Whether two tracked files were one when they were last seen.
+pub spec fn Lookout.are_one(self, a: Int, b: Int) -> Bool {
+  @tracked.has(a) and @tracked.get(a) == @tracked.get(b)
+}
+
+// Returns the tracked files that have become one with this tracked file, and the file itself.
+pub fn Lookout.twins(self, file: Int) -> Set<Int> {
+  claim result.has(file) and every other: Int { result.has(other) == @are_one(file, other) }
+
+  stamp = @tracked[file]
+  var twins = Set<Int>()
+  for other, its in @tracked {
+    invariant every done: Int {
+      twins.has(done) == (not _rest.has(done) and @are_one(file, done))
+    }
+
+    if its == stamp { _ = twins.add(other) }
+  }
+
+  twins
+}
+
+// Returns the first file in `order` that's still there, and isn't a tracked one under any name.
+pub fn Lookout.first_untracked(edit self, files: [File], order: [Int]) -> Sighting? {
+  claim if result is some(sighting) {
+    last Lookout.check(_, _, checked) returned some(seen)
+      and checked == sighting.file
+      and identical(seen, sighting)
+  }
+
+  stamps = Set.of(@tracked.values())
+  for file in order {
+    if @tracked.has(file) { continue }
+    sighting = @check(files, file) else continue
+    if not stamps.has(sighting.stamp()) { return sighting }
+  }
+
+  none
+}
+
+// Returns the files that have become one with any of the `turned_down`, which are tracked. It only
+// looks until it has passed `count` others in `order`, since no more than that will be listed.
+pub fn Lookout.linked_to(
+  edit self,
+  files: [File],
+  turned_down: Set<Int>,
+  order: [Int],
+  count: Int,
+) -> Set<Int> {
+  stamps = Set.of(turned_down.map(file => @tracked[file]))
+  var linked = Set<Int>(), others = Set<Identity>()
+  for file in order {
+    if stamps.is_empty() or others.size == count { break }
+    sighting = @check(files, file) else continue
+    if stamps.has(sighting.stamp()) and not turned_down.has(file) {
+      _ = linked.add(file)
+    } else {
+      _ = others.add(sighting.identity)
+    }
+  }
+
+  linked
 }
 
 // Returns what these files are now. An earlier sighting won't do, since a file may have been linked

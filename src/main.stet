@@ -29,7 +29,7 @@ claim before hints.read_all(text, _) {
 }
 
 // Or else she has just turned down the whole list.
-claim before Search.turn_down(_, _) { last wording.parse_reply returned some(:none_of_these) }
+claim before Search.turn_down(_, _, _) { last wording.parse_reply returned some(:none_of_these) }
 
 claim never uses Ranking.hear except [Search.hear, Search.remember, Search.turn_down]
 

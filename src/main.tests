@@ -1033,6 +1033,43 @@ test "a no sets back a file that's linked afterwards" with scenarios {
   })
 }
 
+test "two noes set a file back once, and none replaces them with one" with scenarios {
+  with_sheets("abcd", () => {
+    findit = start_command("")
+    for _ in 0..3 { _ = reply(findit, "no") }
+    link_sheets("a", "b")
+    expect starred(reply(findit, "?")) == "d, a*, c*"
+    if each(true, false) { expect starred(reply(findit, "undo 1")) == "d, a*, c*" }
+
+    said = receipts(reply(findit, "none"))
+    expect said == noes(4, "d.ods a.ods c.ods")
+    expect reply(findit, "answers") == "{said.join("\n")}\n> "
+    expect starred(reply(findit, "undo 5")) == "a, c*, d*"
+  })
+}
+
+test "a no stays with a file that loses the name that she saw, but not with its inode"
+    with scenarios {
+  with_sheets("abc", () => {
+    findit = start_command("")
+    _ = reply(findit, "no")
+    is_linked = each(true, false)
+    if is_linked { link_sheets("a", "c") }
+    remove_file("/x/a.ods")
+    if not is_linked { main_host().run_function(() => io.save("/x/c.ods", "new")) }
+    expect starred(reply(findit, "?")) == if is_linked { "b, c*" } else { "b, c" }
+  })
+}
+
+test "more sets back a file that has just been linked to one with a no" with scenarios {
+  with_sheets("abcdefgh", () => {
+    findit = start_command("")
+    expect starred(reply(findit, "no")) == "b, c, d, e, f"
+    link_sheets("a", "g")
+    expect starred(reply(findit, "more")) == "h, a*"
+  })
+}
+
 test "however often she overlooks her file and types none, she can still pick it" with scenarios {
   run_as_written()  // The shorter tests here try damaged input.
   with_files(List.filled_by(12, number => "IMG_{number.zero_pad(6)}.jpg"), () => {

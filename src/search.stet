@@ -75,9 +75,53 @@ fn first_doubt(file: File) -> Int {
   if file.visible_name() is none { hidden_doubt } else { 0 }
 }
 
+pub spec fn Search.has_no_about(self, file: Int) -> Bool {
+  any heard in @counted { heard.question == :is_it(file) and heard.answer is :no }
+}
+
+// Whether noes to files, of 5 points each, are all that lies between two rankings.
+pub spec fn Search.differs_by_noes(self, earlier: Search) -> Bool {
+  @ranking.doubts.size == earlier.ranking.doubts.size and every file, doubt in @ranking.doubts {
+    doubt - (if @has_no_about(file) { 5 } else { 0 })
+      == earlier.ranking.doubts[file] - if earlier.has_no_about(file) { 5 } else { 0 }
+  }
+}
+
+// Returns the files that have a no that counts.
+pub fn Search.turned_down(self) -> Set<Int> {
+  claim every file: Int { result.has(file) == @has_no_about(file) }
+
+  var files = Set<Int>()
+  for heard in @counted {
+    if (heard.question, heard.answer) is (:is_it(file), :no) { _ = files.add(file) }
+  }
+
+  files
+}
+
+// Returns the ranking, given the files that are now `linked` to one that she has turned down. They
+// share its no, but only while they're linked, so that isn't kept.
+pub fn Search.ranking_with(self, linked: Set<Int>) -> Ranking {
+  // A file is set back by one no, even if it has one of its own as well.
+  claim result.doubts.size == @ranking.doubts.size
+  claim every file, doubt in result.doubts {
+    doubt
+      == @ranking.doubts[file] + if linked.has(file) and not @has_no_about(file) { 5 } else { 0 }
+  }
+
+  var doubts = @ranking.doubts
+  for file in linked.difference(@turned_down()) { doubts[file] += offer_penalty }
+  Ranking(doubts)
+}
+
 // Returns the question to ask now, and never returns it again. It offers no file but `candidate`,
 // which the caller has just seen on the disk. Files that are `missing` don't sway the choice.
-pub fn Search.next_question(edit self, candidate: Int?, missing: Set<Int>) -> Question? {
+pub fn Search.next_question(
+  edit self,
+  candidate: Int?,
+  missing: Set<Int>,
+  linked: Set<Int> = Set(),
+) -> Question? {
   claim if result is some(question) { not (old @asked).has(question) and @asked.has(question) }
   claim @asked.has_all(old @asked)
   claim if result is some(:is_it(file)) { candidate == file }
@@ -92,7 +136,7 @@ pub fn Search.next_question(edit self, candidate: Int?, missing: Set<Int>) -> Qu
   // It doesn't give up while there's a file to offer.
   claim if candidate is some(file) and not (old @asked).has(:is_it(file)) { result is not none }
 
-  var weights = @ranking.weights()
+  var weights = @ranking_with(linked).weights()
   for file in missing { weights[file] = 0.0 }
 
   question = try @best_question(candidate, weights)
@@ -183,36 +227,38 @@ pub fn Search.remember(edit self, hint: Hint) -> Heard? {
   @counted.last()
 }
 
-pub spec fn Search.has_answer_about(self, file: Int) -> Bool {
-  any heard in @counted { heard.question == :is_it(file) }
-}
+fn Heard.is_about(self, files: Set<Int>) -> Bool { @question is :is_it(file) and files.has(file) }
 
-// Counts a no to a file in place of any earlier no, and the file is then never offered. A yes that
-// counts is kept instead, since the other files' doubts depend on it. Returns the one that counts.
-pub fn Search.turn_down(edit self, file: Int) -> Heard {
-  claim result.question == :is_it(file) and @asked.has(:is_it(file)) and @counted.has(result)
+// Counts a no to a file in place of any earlier noes to its `twins`, which are all the files that
+// it's one with, including itself. The file is then never offered. A yes that counts is kept
+// instead, since the other files' doubts depend on it. Returns the one that counts.
+pub fn Search.turn_down(edit self, file: Int, twins: Set<Int>) -> Heard {
+  require twins.has(file)
+
+  claim result.is_about(twins) and @asked.has(:is_it(file)) and @counted.has(result)
   claim @asked.has_all(old @asked)
-  claim if any earlier in old @counted {
-    earlier.question == :is_it(file) and earlier.answer is :yes
-  } {
+  claim if any earlier in old @counted { earlier.is_about(twins) and earlier.answer is :yes } {
     result.answer is :yes and @counted == old @counted
   } else {
     result == Heard { number: old @last_number + 1, question: :is_it(file), answer: :no }
-      and @counted == (old @counted).filter(earlier => earlier.question != :is_it(file)) + [result]
+      and @counted == (old @counted).filter(earlier => not earlier.is_about(twins)) + [result]
   }
 
-  // It sets back just that file, and only if no answer about it counted already.
-  claim @ranking.doubts.size == (old @ranking).doubts.size
-  claim every other, doubt in @ranking.doubts {
-    doubt
-      == (old @ranking).doubts[other]
-        + if other == file and not (old self).has_answer_about(file) { 5 } else { 0 }
-  }
+  // A file's doubt only changes as it gains or loses its own no.
+  claim @differs_by_noes(old self)
 
   offer = Question.is_it(file)
   _ = @asked.add(offer)
-  if @counted.find_where(heard => heard.question == offer) is some(at) {
-    if @counted[at].answer is :yes { return @counted[at] }
+  if @counted.first_where(heard => heard.is_about(twins) and heard.answer is :yes) is some(yes) {
+    return yes
+  }
+
+  while @counted.find_where(heard => heard.is_about(twins)) is some(at) {
+    invariant @differs_by_noes(old self)
+    invariant every heard in @counted { (old @counted).has(heard) }
+    invariant @counted.filter(heard => not heard.is_about(twins))
+      == (old @counted).filter(heard => not heard.is_about(twins))
+
     _ = @forget(at)
   }
 

@@ -196,7 +196,8 @@ test "turning a file down counts as a no to its offer, and just once" {
   (file, times) = (each(0..8), each(1..4))
   var search = Search(catalog)
   for number in 1..=times {
-    expect search.turn_down(file) == Heard { number, question: :is_it(file), answer: :no }
+    expect search.turn_down(file, Set.of([file]))
+      == Heard { number, question: :is_it(file), answer: :no }
   }
 
   var direct = Search(catalog)
@@ -206,7 +207,7 @@ test "turning a file down counts as a no to its offer, and just once" {
 
 test "a file that she turned down isn't offered, even if she takes that back" {
   var search = Search(catalog_of(eight_files)), offered = List<Int>()
-  heard = search.turn_down(2)
+  heard = search.turn_down(2, Set.of([2]))
   if each(true, false) { expect search.take_back(heard.number) == heard }
   while search.ask() is some(question) {
     if question is :is_it(file) { offered.push(file) }
@@ -223,7 +224,7 @@ test "turning a file down changes no other file's doubt, whatever she said of it
     (Answer.dont_know, [0, 5, 0, 0, 0, 0, 0, 0]),
   )
   search.hear(:is_it(1), earlier)
-  heard = search.turn_down(1)
+  heard = search.turn_down(1, Set.of([1]))
   expect search.ranking.doubts == doubts and search.counted == [heard]
   expect heard.answer == if earlier is :yes { Answer.yes } else { :no }
 }
