@@ -48,6 +48,14 @@ fn reply(findit: HostProcess, line: Str) -> Text {
   screen(findit, from)
 }
 
+// As Ctrl-D does. Returns what's printed.
+fn end_input(findit: HostProcess) -> Text {
+  from = findit.stdout().size
+  findit.close_input()
+  expect findit.wait_for_exit(1s) is not none
+  findit.stdout()[from..]
+}
+
 fn listing(text: Str) -> List<Str> { text.lines().filter(line => line.contains(" (saved ")) }
 
 fn questions(text: Str) -> List<Str> { text.lines().filter(line => line.ends_with("?")) }
@@ -1067,6 +1075,30 @@ test "more sets back a file that has just been linked to one with a no" with sce
     expect starred(reply(findit, "no")) == "b, c, d, e, f"
     link_sheets("a", "g")
     expect starred(reply(findit, "more")) == "h, a*"
+  })
+}
+
+test "picking another file cancels a yes that waits, even if that file has gone" with scenarios {
+  with_sheets("abcdefg", () => {
+    findit = start_command("")
+    expect reply(findit, "yes") == make_sure
+    remove_file("/x/c.ods")
+    expect reply(findit, "3").starts_with("That file has just gone")
+    expect reply(findit, "answers") == no_answers
+
+    if each(true, false) {
+      expect end_input(findit) == "\n" and findit.exit_code() == 1
+    } else {
+      expect reply(findit, "yes") == make_sure
+      expect reply(findit, "yes") == "Found it: /x/a.ods\n"
+    }
+  })
+}
+
+test "a number outside the list cancels nothing" with scenarios {
+  with_sheets("abcdefg", () => {
+    result = run_command("", input: "yes\n{each(0, 6, 8)}\n")
+    expect result.stdout.ends_with("Found it: /x/a.ods\n") and result.exit_code == 0
   })
 }
 
