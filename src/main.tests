@@ -1126,6 +1126,7 @@ type Step =
   | more
   | aside(is_folders: Bool)
   | pick(u8)
+  | yes_then_move_and_pick(u8)
   | move_away_or_back(u8)
   | save_again(u8)
   | link(u8, to: u8)
@@ -1180,7 +1181,10 @@ fn change_files(edit referee: Referee, names: [Name], step: Step) {
       referee.link(name, to)
     }
     :link_to_listed(choice, place, is_old_name_moved) => {
-      listed = u8(names.find(referee.listed_name(place)) else panic("it's one of their names"))
+      listed = u8(
+        names.find(referee.listed_name(referee.place_for(place)))
+          else panic("it's one of their names")
+      )
       change_files(edit referee, names, :link(choice, listed))
       if is_old_name_moved {
         change_files(edit referee, names, :move_away_or_back(listed))
@@ -1215,7 +1219,20 @@ fn give_answer(findit: HostProcess, edit referee: Referee, answer: Answer) -> Bo
   is_going_on
 }
 
-fn converse(keeper: Scorekeeper, steps: [Step], last_pick: Int) {
+// She holds back a pick that would end the search.
+fn pick_in_vain(findit: HostProcess, edit referee: Referee, place: Int) {
+  if referee.ending_for_pick(place) is not none { return }
+  expect not reply(findit, "{place}").contains("Found it")
+  referee.pick(place)
+}
+
+// If there's no `last_pick`, her input ends.
+fn converse(keeper: Scorekeeper, steps: [Step], last_pick: Int?) {
+  main_host().run_function(() => {
+    plant(keeper)
+    file_details.make_folder("/ann/locked", 0)
+  })
+
   inodes = main_host().run_function(() => keeper.files.map(file => inode_of(file.names[0])))
   var referee = Referee(keeper, inodes)
   names = keeper.files.flat_map(file => file.names)
@@ -1256,19 +1273,32 @@ fn converse(keeper: Scorekeeper, steps: [Step], last_pick: Int) {
       :more => referee.check_more(reply(findit, "more"))
       :aside(is_folders) =>
         expect reply(findit, if is_folders { "folders" } else { "" }).ends_with("\n> ")
-      :pick(place) => if referee.ending_for_pick(place) is none {
-        expect not reply(findit, "{place}").contains("Found it")
+      :pick(place) => pick_in_vain(findit, edit referee, place)
+      :yes_then_move_and_pick(choice) => {
+        if not give_answer(findit, edit referee, :yes) { return }
+        place = referee.place_for(choice)
+        at = names.find(referee.listed_name(place)) else panic("it's one of their names")
+        main_host()
+          .run_function(() => change_files(edit referee, names, :move_away_or_back(u8(at))))
+        pick_in_vain(findit, edit referee, place)
       }
       else => main_host().run_function(() => change_files(edit referee, names, step))
     }
   }
 
   referee.check_answers(reply(findit, "answers"))
-  (last_words, ending) = if referee.ending_for_yes() is some(found) and last_pick == 0 {
+  place = last_pick else {
+    ending = referee.ending_for_silence()
+    text = end_input(findit).replace("That file has just gone, or can't be reached any more.\n", "")
+    expect text == "\n{ending else ""}" and findit.exit_code() == if ending is none { 1 } else { 0 }
+    return
+  }
+
+  (last_words, ending) = if referee.ending_for_yes() is some(found) and place == 0 {
     expect give_answer(findit, edit referee, :yes)
     ("yes", found)
-  } else if referee.ending_for_pick(last_pick) is some(found) {
-    ("{last_pick}", found)
+  } else if referee.ending_for_pick(place) is some(found) {
+    ("{place}", found)
   } else {
     ("quit", "")
   }
@@ -1281,15 +1311,22 @@ test "every screen of a drawn conversation is as the rules say" (
   sketches: [Sketch; 18],
   file_count: u8,
   steps: [Step; 32],
-  last_pick: u8,
+  last_pick: u8?,
 ) with scenarios {
   scenarios.run(main, autostart: false, settings: ["TZ=UTC"], () => {
     keeper = Scorekeeper(sketches[..1 + file_count % 18], time.date(Clock.now()))
-    main_host().run_function(() => {
-      plant(keeper)
-      file_details.make_folder("/ann/locked", 0)
+    converse(keeper, steps, last_pick.map(place => place % 8))
+  })
+}
+
+// A long conversation seldom ends while a yes waits, so these begin at an offer and are short.
+test "she's only given a file if her last word was for that one" (steps: [Step; 2]) with scenarios {
+  scenarios.run(main, autostart: false, settings: ["TZ=UTC"], () => {
+    sketches = [scorekeeper.Stem.ground, :letter].map(stem => {
+      Sketch { name: Name { folder: :home, stem, ending: :ods }, other_name: none, age: :today }
     })
 
-    converse(keeper, steps, last_pick % 8)
+    keeper = Scorekeeper(sketches, time.date(Clock.now()))
+    converse(keeper, [Step.answer(:yes)] + steps, none)
   })
 }

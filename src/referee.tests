@@ -297,7 +297,9 @@ pub fn Referee.has_question(self) -> Bool { @question is not none }
 
 pub fn Referee.is_offering(self) -> Bool { @question is some(text) and text.starts_with("Is it /") }
 
-pub fn Referee.listed_name(self, choice: Int) -> Name { @listed[choice % @listed.size].names[0] }
+pub fn Referee.place_for(self, choice: Int) -> Int { 1 + choice % @listed.size }
+
+pub fn Referee.listed_name(self, place: Int) -> Name { @listed[place - 1].names[0] }
 
 pub fn Referee.name_on_offer(self) -> Name? {
   if @is_offering() { @offered[@offered.size - 1].names[0] } else { none }
@@ -315,6 +317,18 @@ pub fn Referee.ending_for_pick(self, place: Int) -> Text? { @ending(try @listed.
 // The same, if she says yes and stands by it.
 pub fn Referee.ending_for_yes(self) -> Text? {
   if @is_offering() { @ending(@offered[@offered.size - 1]) } else { none }
+}
+
+// The same, if her input ends. She only gets a file if her last word on the matter was yes to it.
+pub fn Referee.ending_for_silence(self) -> Text? {
+  if @accepted.has(try @offered.last()?.file) { @ending_for_yes() } else { none }
+}
+
+// Notes a pick that doesn't end the search.
+pub fn Referee.pick(edit self, place: Int) {
+  if @listed.get(place - 1) is some(entry) and entry.file != @offered.last()?.file {
+    _ = @stop_waiting()
+  }
 }
 
 // Notes a yes to the offer, and returns whether it's her first.
