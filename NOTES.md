@@ -44,8 +44,8 @@
 - Each "don't know" makes further questions on that topic less likely.
 - A file is offered once it's as likely as all the others that haven't been offered, or when no question would tell more.
 - A "no" to an offer may be her mistake. The file isn't offered again, but it stays in the ranking and can be picked by its number.
-- Picking a number ends the search at once.
-- A "yes" to an offer only ends the search once she repeats it, or her input ends. If she gives another answer instead, only that one counts. Until then it has no number, and `answers` doesn't show it. A hint that counts, `none`, or an `undo N` that succeeds, cancels it.
+- Picking a number ends the search at once, unless that file has gone.
+- A "yes" to an offer only ends the search once she repeats it, or her input ends. If she gives another answer instead, only that one counts. Until then it has no number, and `answers` doesn't show it. A hint that counts, `none`, or an `undo N` that succeeds, cancels it. So does picking another listed file, even one that has gone, which counts no answer and leaves the offer open. A number outside the list cancels nothing.
 - `none` is a no to each listed file, in the list's order, even one that has gone since. Each prints `Answer N: Is it PATH? (you said no)`, with the name that the list showed. Those files aren't offered afterwards, even if the no is taken back.
 - If a listed file already has noes, under any name, `none` replaces them with one that has the next number, so the file is set back no further. If two listed files have been linked since the list was shown, each gets its line, and the second no replaces the first.
 - One new list follows `none`. If the open question offered one of those files, even one that has been linked to it, a new question is asked. Otherwise what follows the list is as after `undo`.

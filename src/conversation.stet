@@ -326,7 +326,7 @@ fn Conversation.read_reply(edit self, question: Question?) -> Outcome? {
       if question is some(asked) { return @outcome_of(asked, answer) }
       say("Type a file's number, more or quit.")
     }
-    some(:pick(place)) if 1 <= place <= @listed.size => return @confirm(@listed[place - 1])
+    some(:pick(place)) if 1 <= place <= @listed.size => return @pick(@listed[place - 1])
     some(:pick(_)) => say("The list goes from 1 to {@listed.size}.")
     some(:none_of_these) => return :none_of_these
     some(:remember(text)) => if @remember(text) { return :hinted }
@@ -353,6 +353,12 @@ fn Conversation.outcome_of(edit self, question: Question, answer: Answer) -> Out
   }
 
   :answered(question, answer)
+}
+
+// Choosing another file cancels a yes that waits, even if that file turns out to have gone.
+fn Conversation.pick(edit self, chosen: Sighting) -> Outcome? {
+  if @offer?.file != chosen.file { @is_offer_accepted = false }
+  @confirm(chosen)
 }
 
 fn Conversation.confirm_offer(edit self) -> Outcome? { @confirm(try @offer) }
