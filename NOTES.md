@@ -1,7 +1,7 @@
 # Notes
 
 ## Open questions about the spec
-- Should `none` replace a yes that counts for a listed file? There's only such a yes if the file had gone when she said it, and has come back. That yes set back every other file, so replacing it would change the doubt of files that she wasn't shown, against rule 14. For now it stays, and `Answer N still counts: Is it PATH? (you said yes)` is printed in place of that file's no. She can take it back by `undo N`.
+None.
 
 ## Rules that must always hold
 1. One wrong answer never loses my file. It stays in the ranking, and right answers bring it back up.
@@ -48,6 +48,7 @@
 - A "yes" to an offer only ends the search once she repeats it, or her input ends. If she gives another answer instead, only that one counts. Until then it has no number, and `answers` doesn't show it. A hint that counts, `none`, or an `undo N` that succeeds, cancels it. So does picking another listed file, even one that has gone, which counts no answer and leaves the offer open. A number outside the list cancels nothing.
 - `none` is a no to each listed file, in the list's order, even one that has gone since. Each prints `Answer N: Is it PATH? (you said no)`, with the name that the list showed. Those files aren't offered afterwards, even if the no is taken back.
 - If a listed file already has noes, under any name, `none` replaces them with one that has the next number, so the file is set back no further. If two listed files have been linked since the list was shown, each gets its line, and the second no replaces the first.
+- `none` doesn't replace a yes that counts for a listed file, under any name. There's only such a yes if the file had gone when she said it. `Answer N still counts: Is it PATH? (you said yes)` is printed in place of that file's no, and she can take it back by `undo N`.
 - One new list follows `none`. If the open question offered one of those files, even one that has been linked to it, a new question is asked. Otherwise what follows the list is as after `undo`.
 - `remember` takes its hints from left to right. Each prints `Answer N: QUESTION (you said yes)`, or no, and replaces any earlier answer to its question. One that goes against every surveyed file, even those that are hidden or gone, prints `No file fits:` in place of `Answer N:`, and changes nothing.
 - If a hint can't be read, or is empty, the forms are printed and nothing on that line is taken. `not` comes before any "a", "an" or "in", and those four only count as words in quotes, which may be curly. A word has nothing but letters and their marks, so `mum's` and `v2` can't be read.
