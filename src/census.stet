@@ -60,7 +60,9 @@ fn Tally.add(edit self, take name: Text, first: Look) -> Int {
   var look = first
   if look.is_unsure or @recent.has(look.identity) {
     look = look_at(name) else {
-      @files.push(File { names: [name], saved: first.saved, has_gone: true })
+      // If its whole folder has gone, it's no spare copy, and she has to hear that it's left out.
+      has_gone = not survey.is_folder_missing(name)
+      @files.push(File { names: [name], saved: first.saved, has_gone })
       return @files.size - 1
     }
 

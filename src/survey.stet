@@ -204,7 +204,7 @@ fn sorted_names_in(folder: io.Folder) -> List<unix.Entry> {
 // If it went with a folder above it, that one is reported, and not each of those inside it.
 fn Surveyor.note_moved(edit self, folder: Str) {
   var highest = folder
-  while highest != "/" and is_missing(parent(highest)) { highest = parent(highest) }
+  while highest != "/" and is_folder_missing(highest) { highest = parent(highest) }
   @note_gap(highest, :moved)
 }
 
@@ -283,8 +283,9 @@ pub fn file_at(name: Str) -> Metadata? {
   if metadata.kind is :file { metadata } else { none }
 }
 
-fn is_missing(name: Str) -> Bool {
-  (metadata_at(name) is none) catch _ { false }
+// Whether the folder that a name was in has gone.
+pub fn is_folder_missing(name: Str) -> Bool {
+  (metadata_at(parent(name), follow: false)?.kind != :folder) catch _ { false }
 }
 
 // Reaches a folder whose path is too long for Linux a piece at a time.

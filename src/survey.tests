@@ -448,7 +448,7 @@ test "whenever a folder goes, it's searched or reported if it was seen, and no o
   expect not survey.names().any(names => names.ends_with("/other"))
   for folder in folders {
     name = folder.cut_last('/').1 else panic("it's in home")
-    is_searched = survey.names().any(names => names.contains("/in {name}"))
+    is_searched = survey.counted_names().any(names => names.contains("/in {name}"))
     is_reported = survey.gaps.any(gap => "/here/{folder}/".starts_with("{gap.folder}/"))
     if meddler.seen.has(name) { expect is_searched or is_reported }
   }
