@@ -108,6 +108,11 @@ pub fn Surveyor.finish(take self) -> Survey {
   }
 
   var files = (take @census).files(name => changed.has(parent(name)))
+  if files.any(file => file.has_gone) { _ = tasks.sleep(save_time) }
+  for edit file in files {
+    if file.has_gone and file_at(file.names[0]) is not none { file.has_gone = false }
+  }
+
   files.sort_by_int(file => -file.saved.ms())
   Survey { files, gaps: @gaps.map((folder, obstacle) => Gap { folder, obstacle }) }
 }

@@ -565,7 +565,7 @@ test "however and whenever files are saved during the survey, each is found once
 
   for sheet in Sheet.all {
     found = files.filter(file => file.names.any(name => sheet.names().has(name)))
-    expect found.size == 1
+    expect found.size == 1 and not found[0].has_gone
 
     names = found[0].names.sorted()
     if sheet is :dues | :old_dues {
