@@ -37,7 +37,9 @@ After each answer it shows the leading files, and the folders that it couldn't s
 | `folders` | list every folder that wasn't searched, and why |
 | `quit` or Ctrl-D | give up |
 
-If you say yes to a file, it waits while you open it. Say yes again (or Ctrl-D) to finish, or no to go on looking.
+If you say yes to a file, it waits while you open it. Say yes again (or Ctrl-D) to finish, or no to go on looking. Picking another listed file cancels that yes, even if that file has gone.
+
+A no is about the file. If files are linked during the search, as by a tool that merges duplicates, they're listed once, and a no to either sets that file back once.
 
 `none` is a no to each listed file, including those that `more` added, as if you had been offered it. Each no has its own number, and `undo` takes them back one at a time. Those files aren't offered afterwards, but they stay in the ranking, so if you overlooked yours, `more` still reaches it. The open question stays open, unless it offered one of them.
 
@@ -77,7 +79,7 @@ A link that leads nowhere, as to a memory stick that's out, is reported as a fol
 It exits with 0 if you found your file, with 1 if you didn't, and with 2 for trouble, such as having no files because a folder couldn't be read. A million files took 6 to 9 seconds and 430 to 550 MB to survey from a warm cache on four cores, depending on their names, and each answer then took under a fifth of a second. Five hints took 0.2 to 0.8 seconds, or up to 1.8 if all were words that stand alone nowhere and every name was in Cyrillic. `none` took under a tenth of a second, or 0.6 seconds for a list of 2,000. Files that have gone are looked for again after each answer, which took 8 seconds when the whole million had.
 
 ## What's proved
-Each file has points of *doubt*. The *ranking* puts the files with the least doubt first, and every list is made from it.
+Each file has points of *doubt*. The *ranking* puts the files with the least doubt first, and every list is made from it. In a list, a file that has become one with a file that you turned down gets 5 more points, unless it has a no of its own.
 
 - **A wrong answer doesn't lose your file.** The ranking always has every surveyed file once, and none starts more than 8 points behind. An answer adds 3 to 5 points to each file that it's wrong about, even if you turn that very file down, and nothing to the others. So two right answers that favor your file over another make up for one wrong answer. There may be no such questions, though, and among many similar files yours can then be far down the list.
 - **Only your answers change the ranking.** A file's doubt depends on just where it started and the answers that still count, each of them once. Those are your yeses and noes, your hints and `none`. A yes or a no is only applied to the latest question.
@@ -85,7 +87,7 @@ Each file has points of *doubt*. The *ranking* puts the files with the least dou
 - **An answer that's taken back leaves every file's doubt as "don't know" would have.** An answer only stops counting when you undo it, or when a hint or `none` replaces it. `undo N` takes back just answer N. Plain `undo` takes back the latest that counts, unless a yes to an offer is waiting.
 - **A hint counts once, and costs no more than a wrong answer.** It replaces any earlier answer to its question. It adds at most 5 points to a file, and nothing if it's right about that file. It's refused just when it's wrong about every surveyed file, and then the ranking and the answers stay as they were.
 - **You aren't asked what a hint has answered,** or what it's known to settle while it counts. Working out what it settles is only tested. It never settles a question about what else you saved that day, even one that names a date.
-- **`none` sets back just the listed files.** It adds 5 points to each, or nothing if your answer about that very file counts already, and they all stay in the ranking. None of them stays on offer, no question but an offer is dropped, and a yes that waits is cancelled. That you can pick an overlooked file from a later list is only tested.
+- **`none` sets back just the listed files.** Each is left with exactly one no, of 5 points, under all the names that it's known to have, unless a yes to it counts. No other file gains or loses a no, no doubt changes in any other way, and they all stay in the ranking. None of them stays on offer, no question but an offer is dropped, and a yes that waits is cancelled. That you can pick an overlooked file from a later list is only tested.
 - **No question or offer is chosen twice in a run,** even if you take answers back. That different questions read differently is only tested.
 - **A file is looked for before it's shown.** The list is made anew before each question or reminder, from files that were just found on the disk. A file is only offered, or given to you at the end, if the latest look found it. That the one you're given is the one you chose is only tested.
 - **A file is listed once.** A new list never has two names for one file (the same device and inode), and `more` adds no other name for a listed file. Whatever you've answered, a list only stops short when every other file has gone or is listed.
@@ -96,14 +98,15 @@ These rules share some gaps:
 - **Which files an answer is wrong about is only tested,** apart from how many days "the past week", month, three years and ten years cover.
 - **What's printed is only tested.** That includes the order of a list, and that the listed files and the answers that count are the ones on your screen.
 - **Looking at the disk is only tested,** both in the survey and later. It's proved only that every FOLDER is handed to the survey, and that the choice of question is told which files have gone.
-- **Two files that are linked during the search stay two in the ranking.** They're listed once, and it's tested that they're offered once. But a no to one doesn't set back the other (see REVIEWS.md).
+- **Finding the files that have become one during the search is only tested,** and so is using those extra 5 points in each list, and offering such a file once.
 - **The rules are about runs that don't crash.** Indexes and arithmetic that the compiler can't prove safe are checked at run time.
 
 ## What's only tested
 - **The survey, and naming each folder that wasn't searched.** It's compared with a model on drawn trees that have links, a locked folder, several FOLDERs and a failing disk. Mounts are only tried on a simulated disk, where a bind mount is two folders with one identity. test/run.sh tries odd names, very deep folders and unreadable ones on a real disk. As root it needs `setpriv` for the last, and is reported as skipped without it.
+- **Changes during the survey.** On a simulated disk, a folder is moved or replaced at each of the survey's looks in turn, and three kinds of editor save files at drawn moments (src/survey.tests). test/meddle.py saves files and renames a folder during a survey of a real disk.
 - **Which files an answer is wrong about.** On drawn trees, each question's right answers are compared with those of a model that reads only the question's words (src/scorekeeper.tests). Words inside words, numbers inside numbers and accents have drawn paths of their own (src/catalog.tests).
 - **What a hint settles.** Each pair of a hint and a question about dates is compared with a model that tries every day of 18 years, for three choices of today. Kinds and endings have examples (src/hints.tests).
 - **What's on the screen.** In drawn conversations, while hints are given, lists are turned down, answers are taken back and files are moved, saved again and linked, a model checks each list, each offer, the numbered answers and the ending, and that each question is new, divides the files and follows from no hint (src/referee.tests).
-- **Taking back a yes to an offer.** On one small tree, every file can still be picked after either answer to any question (src/main.tests).
+- **Taking back a yes to an offer.** On one small tree, every file can still be picked after either answer to any question. Short drawn conversations check what Ctrl-D gives you after a yes (src/main.tests).
 - **The questions narrow things down.** test/play.py finds files among 50,000 in 15 to 30 answers, with one of them wrong. It reads inside words as a person does. After three hints it takes up to about 12 more answers, or 26 if one hint is wrong.
 - **Hints and `none` are quick.** test/million.py times five hints at once, and `none` to 5 and 55 files, among a million.
