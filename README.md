@@ -76,7 +76,7 @@ A folder that's moved or removed during the survey, before its turn, is reported
 
 A link that leads nowhere, as to a memory stick that's out, is reported as a folder that wasn't searched. But browsers and editors leave such links as locks, so one that's hidden, or in a hidden folder, isn't reported.
 
-It exits with 0 if you found your file, with 1 if you didn't, and with 2 for trouble, such as having no files because a folder couldn't be read. A million files took 6 to 9 seconds and 430 to 550 MB to survey from a warm cache on four cores, depending on their names, and each answer then took under a fifth of a second. Five hints took 0.2 to 0.8 seconds, or up to 1.8 if all were words that stand alone nowhere and every name was in Cyrillic. `none` took under a tenth of a second, or 0.6 seconds for a list of 2,000. Files that have gone are looked for again after each answer, which took 8 seconds when the whole million had.
+It exits with 0 if you found your file, with 1 if you didn't, and with 2 for trouble, such as having no files because a folder couldn't be read. A million files took 6 to 9 seconds and 430 to 550 MB to survey from a warm cache on four cores, depending on their names, and each answer then took under a fifth of a second. Five hints took 0.2 to 0.8 seconds, or up to 1.8 if all were words that stand alone nowhere and every name was in Cyrillic. `none` took under a tenth of a second, or 0.6 seconds for a list of 2,000. Files that have gone are looked for again after each answer, which took 8 seconds when the whole million had, and takes longer while a no counts.
 
 ## What's proved
 Each file has points of *doubt*. The *ranking* puts the files with the least doubt first, and every list is made from it. In a list, a file that has become one with a file that you turned down gets 5 more points, unless it has a no of its own.
