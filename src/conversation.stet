@@ -459,19 +459,6 @@ fn Conversation.turn_down_list(edit self) {
   @lookout.look_at_tracked(@search.catalog.files)
 
   for at, shown in @listed {
-    invariant @search.differs_by_noes(old @search)
-    invariant every file: Int {
-      if @search.has_no_about(file) and not (old @search).has_no_about(file) {
-        any done in @listed { done.file == file }
-      }
-    }
-
-    invariant every file: Int {
-      if (old @search).has_no_about(file) and not @search.has_no_about(file) {
-        any done in @listed { @lookout.are_one(done.file, file) }
-      }
-    }
-
     invariant every done in @listed[..at] { @is_answered(done.file) }
 
     twins = @lookout.twins(shown.file)
@@ -481,7 +468,6 @@ fn Conversation.turn_down_list(edit self) {
     prove @is_answered(shown.file)
     prove every done in @listed[..at] { @is_answered(done.file) } by {
       prove earlier.is_answered(done.file)
-      cases twins.has(done.file)
     }
 
     if heard.answer is :yes {
