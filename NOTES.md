@@ -15,7 +15,7 @@ None.
 9. If I can see the word or the year in my file's path, within README.md's limits, saying yes never sets my file back.
 10. The ranking comes from just the answers that `answers` shows, and each counts once, however often I say it.
 11. A wrong hint costs my file no more than one wrong answer, and never loses it.
-12. I'm never asked what one of my hints settles.
+12. I'm never asked what one of my hints settles, except that a question about what else I saved that day can repeat a hint's date.
 13. If I overlook my file and type `none`, I can still reach it in the list and pick it.
 14. `none` changes no doubt but that of the files that I was shown.
 15. Saving my files during the survey never loses one, or makes two of one, within README.md's limits.
@@ -51,7 +51,7 @@ None.
 - `none` doesn't replace a yes that counts for a listed file, under any name. There's only such a yes if the file had gone when she said it. `Answer N still counts: Is it PATH? (you said yes)` is printed in place of that file's no, and she can take it back by `undo N`.
 - One new list follows `none`. If the open question offered one of those files, even one that has been linked to it, a new question is asked. Otherwise what follows the list is as after `undo`.
 - `remember` takes its hints from left to right. Each prints `Answer N: QUESTION (you said yes)`, or no, and replaces any earlier answer to its question. One that goes against every surveyed file, even those that are hidden or gone, prints `No file fits:` in place of `Answer N:`, and changes nothing.
-- If a hint can't be read, or is empty, the forms are printed and nothing on that line is taken. `not` comes before any "a", "an" or "in", and those four only count as words in quotes, which may be curly. A word has nothing but letters and their marks, so `mum's` and `v2` can't be read.
+- If a hint can't be read, or is empty, the forms are printed and nothing on that line is taken. A hint may begin with one `not`, and then one "a", "an" or "in". What follows is the hint itself, even if it's one of those, so `not not` is a no to the word "not", and `a in` is a yes to the word "in". `not` or `in` alone can't be read. Quotes may be curly. A word has nothing but letters and their marks, so `mum's` and `v2` can't be read.
 - A hint is about a day that has come. So in January, `this year` also settles the season, every month and "the past month", though a file with a wrong date could be from next July. A question about a future year is still asked, unless the hint rules that year out.
 - A season has ended once its last day is over. So on 31 August, `last summer` is the year before's.
 - If any hint counted, one new list and a new question follow. The question that was open is dropped for good, even an offer, and doesn't sway the choice of topics. If none counted, it stays open.

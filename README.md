@@ -61,7 +61,7 @@ Capitals and a leading "a", "an" or "in" are ignored, and a hint takes the first
 | the latest such season that has ended | `last summer` |
 | one word or number in the path, which double quotes force | `score`, `7`, `"summer"`, `"2025"` |
 
-A hint is a yes to its question, or a no after `not`, and replaces any earlier answer to it. One that fits no file changes nothing, and if one can't be read, nothing on its line is taken. Once a hint counts, the open question is dropped for a new one. So that one false memory doesn't count twice, you aren't asked about a kind, an ending or a date that follows from a hint, unless you take the hint back.
+A hint is a yes to its question, or a no after `not`, and replaces any earlier answer to it. One that fits no file changes nothing, and if one can't be read, nothing on its line is taken. Once a hint counts, the open question is dropped for a new one. So that one false memory doesn't count twice, you aren't asked about a kind, an ending or a date that follows from a hint, unless you take the hint back. But a question about what else you saved that day can still repeat a hint's date.
 
 If a path has the very word or number that you're asked about, the right answer is yes. Neither answer counts against a file whose path only has it:
 - inside a longer word, whatever the capitals, if it has four or more letters. So "sheet" is in scoresheet, but "art" isn't in party.
