@@ -18,19 +18,72 @@ const home: [(Str, Str); 6] = [
   ("family/letter.odt", "2024-01-05"),
 ]
 
-fn with_home(scene: fn()) {
-  scenarios.run(main, autostart: false, settings: ["HOME=/home/ann", "TZ=UTC"], () => {
-    for (path, day) in home {
-      saved = time.parse("{day}T12:00:00Z") else panic("it's a valid date")
+const club: [(Str, Str); 7] = [
+  ("rota.ods", "2026-12-05"),
+  ("beach.jpg", "2026-08-20"),
+  ("scoresheet.ods", "2026-07-14"),
+  ("minutes.odt", "2026-03-02"),
+  ("dues.ods", "2025-12-20"),
+  ("old.ods", "2025-07-10"),
+  ("summer.pdf", "2025-02-03"),
+]
+
+fn noon_on(day: Str) -> Moment {
+  time.parse("{day}T12:00:00Z") else panic("it's a valid date")
+}
+
+// Plays a scene on a machine that has the program and these environment variables.
+fn with_machine(settings: [Str], scene: fn()) {
+  scenarios.run(main, autostart: false, settings: settings, scene: scene)
+}
+
+// Her home is `folder`, which has these files, each with the time when it was saved.
+fn with_saved_files(folder: Str, files: [(Str, Moment)], scene: fn()) {
+  with_machine(["HOME={folder}", "TZ=UTC"], () => {
+    for (name, saved) in files {
       main_host().edit_disk(disk => {
         disk.time = saved.ms() * 1_000_000
-        disk.write_file("/home/ann/{path}", "")
+        disk.write_file("{folder}/{name}", "")
       })
     }
 
     scene()
   })
 }
+
+// The files of `home`, in /home/ann.
+fn with_home(scene: fn()) {
+  with_saved_files("/home/ann", home.map(((name, day)) => (name, noon_on(day))), scene)
+}
+
+// The files of `club`, in /x, on 9 January 2027.
+fn with_club(scene: fn()) {
+  with_saved_files("/x", club.map(((name, day)) => (name, noon_on(day))), () => {
+    scenarios.move_clock(noon_on("2027-01-09") - Clock.now())
+    scene()
+  })
+}
+
+// The files are in /x, were saved on 14 July 2025, and are given newest first.
+fn with_files(names: [Text], scene: fn()) {
+  files = List.filled_by(names.size, at => (names[at][..], noon_on("2025-07-14") - 1s * at))
+  with_saved_files("/x", files, scene)
+}
+
+// The same, with one sheet for each letter, such as a.ods.
+fn with_sheets(letters: Str, scene: fn()) {
+  with_files(letters.char_list().map(letter => "{letter}.ods"), scene)
+}
+
+// Makes `name` a hard link to `file`, in place of anything that's there, as `ln -f` does.
+fn link_files(file: Path, name: Path) {
+  main_host().run_function(() => {
+    io.remove(name)
+    file_details.make_hard_link(file, name)
+  })
+}
+
+fn link_sheets(sheet: Str, name: Str) { link_files("/x/{sheet}.ods", "/x/{name}.ods") }
 
 // Waits for the program's next prompt, and returns what it has printed since `from`.
 fn screen(findit: HostProcess, from: Int = 0) -> Text {
@@ -101,21 +154,6 @@ test "not knowing shows the same list each time, and no question comes twice" wi
 
     lists = listing(result.stdout).chunks(5).map(list => list.join("\n"))
     expect lists.size == asked.size + 1 and lists.all(list => list == lists[0])
-  })
-}
-
-// The files are in her home, were saved on one day, and are given newest first.
-fn with_files(names: [Text], scene: fn()) {
-  scenarios.run(main, autostart: false, settings: ["HOME=/x", "TZ=UTC"], () => {
-    noon = time.parse("2025-07-14T12:00:00Z") else panic("it's a valid date")
-    for at, name in names {
-      main_host().edit_disk(disk => {
-        disk.time = (noon - 1s * at).ms() * 1_000_000
-        disk.write_file("/x/{name}", "")
-      })
-    }
-
-    scene()
   })
 }
 
@@ -228,7 +266,7 @@ test "each undo goes further back, past what she didn't know" with scenarios {
 }
 
 test "undo takes back a yes that waits to be repeated" with scenarios {
-  with_files(["a.ods"], () => {
+  with_sheets("a", () => {
     result = run_command("", input: "yes\nundo\n")
     expect result.exit_code == 1 and result.stdout.cut_text(make_sure).1 == """
       Taken back: Is it /x/a.ods? (you said yes)
@@ -246,7 +284,7 @@ test "undo takes back a yes that waits to be repeated" with scenarios {
 }
 
 test "undo leaves her earlier answers alone while a yes waits" with scenarios {
-  with_files(["a.ods", "b.ods"], () => {
+  with_sheets("ab", () => {
     findit = start_command("")
     _ = reply(findit, "no")
     expect reply(findit, "yes") == make_sure
@@ -256,7 +294,7 @@ test "undo leaves her earlier answers alone while a yes waits" with scenarios {
 }
 
 test "undo asks a new question if the file on offer has gone" with scenarios {
-  with_files(["a.ods", "b.ods", "c.ods"], () => {
+  with_sheets("abc", () => {
     findit = start_command("")
     expect questions(reply(findit, "no")) == ["Is it /x/b.ods?"]
     remove_file("/x/b.ods")
@@ -266,8 +304,8 @@ test "undo asks a new question if the file on offer has gone" with scenarios {
 }
 
 test "undo keeps an offer open under a name that's still there" with scenarios {
-  with_files(["a.ods", "b.ods"], () => {
-    main_host().run_function(() => file_details.make_hard_link("/x/b.ods", "/x/c.ods"))
+  with_sheets("ab", () => {
+    link_sheets("b", "c")
     findit = start_command("")
     expect questions(reply(findit, "no")) == ["Is it /x/b.ods?"]
     remove_file("/x/b.ods")
@@ -276,7 +314,7 @@ test "undo keeps an offer open under a name that's still there" with scenarios {
 }
 
 test "undo says again that no questions are left" with scenarios {
-  with_files(["a.ods"], () => {
+  with_sheets("a", () => {
     findit = start_command("")
     expect reply(findit, "no").contains(no_questions_left)
     expect_undo(findit, "Is it /x/a.ods? (you said no)", "a", no_questions_left)
@@ -341,7 +379,7 @@ test "undo with a number takes back just that answer" with scenarios {
 
 test "undo with a number cancels a yes that waits, but only if there's such an answer"
     with scenarios {
-  with_files(["a.ods", "b.ods"], () => {
+  with_sheets("ab", () => {
     expect run_command("", input: "no\nyes\nu 2\n").stdout.ends_with("Found it: /x/b.ods\n")
 
     findit = start_command("")
@@ -371,7 +409,7 @@ test "a file that she turned down can still be picked" with scenarios {
 
 test "each of many files that look alike is offered, and is still listed afterwards"
     with scenarios {
-  scenarios.run(main, autostart: false, settings: ["TZ=UTC"], () => {
+  with_machine(["TZ=UTC"], () => {
     paths = List.filled_by(120, number => "/ann/IMG_{10000 + number}.jpg")
     for path in paths { scenarios.write_file(path, "") }
 
@@ -482,7 +520,7 @@ test "a file that goes during the survey isn't counted or missed, but is listed 
 test "saving her file again doesn't swap it for its backup" with scenarios {
   with_home(() => {
     sheet: Path = "/home/ann/club/league/scores.ods"
-    main_host().run_function(() => file_details.make_hard_link(sheet, "/home/ann/club/league/.old"))
+    link_files(sheet, "/home/ann/club/league/.old")
     findit = start_command("/home/ann/club/league")
     expect skip_to_offer(findit) == "/home/ann/club/league/scores.ods"
     expect reply(findit, "yes") == make_sure
@@ -515,10 +553,10 @@ fn first_listed(text: Str) -> Text { listing(text)[0].words().list()[1] }
 
 test "whatever happens to a file's names, she gets the one that she chose if it's there"
     with scenarios {
-  scenarios.run(main, autostart: false, settings: ["TZ=UTC"], () => {
+  with_machine(["TZ=UTC"], () => {
     names = ["/ann/b", each("/ann/.a", "/ann/c")]
     scenarios.write_file("/ann/b", "")
-    main_host().run_function(() => file_details.make_hard_link("/ann/b", system.any_path(names[1])))
+    link_files("/ann/b", system.any_path(names[1]))
     findit = start_command("/ann")
     first = first_listed(screen(findit))
 
@@ -536,14 +574,7 @@ test "two files that have become one are offered once" with scenarios {
     findit = start_command("/home/ann/club/league")
     expect skip_to_offer(findit) == "/home/ann/club/league/scores.ods"
 
-    remove_file("/home/ann/club/league/fixtures.odt")
-    main_host().run_function(
-      () => file_details.make_hard_link(
-        "/home/ann/club/league/scores.ods",
-        "/home/ann/club/league/fixtures.odt",
-      )
-    )
-
+    link_files("/home/ann/club/league/scores.ods", "/home/ann/club/league/fixtures.odt")
     for _ in 0..30 { expect not reply(findit, "no").contains("Is it /") }
     expect findit.stdout().contains("I have no questions left")
   })
@@ -556,12 +587,7 @@ test "more doesn't list a file that has become one with a listed file" with scen
 
     budget: Path = "/home/ann/family/budget.ods"
     letter: Path = "/home/ann/family/letter.odt"
-    (kept, replaced) = if each(true, false) { (budget, letter) } else { (letter, budget) }
-    main_host().run_function(() => {
-      io.remove(replaced)
-      file_details.make_hard_link(kept, replaced)
-    })
-
+    if each(true, false) { link_files(budget, letter) } else { link_files(letter, budget) }
     expect reply(findit, "more") == "There are no more files.\n> "
   })
 }
@@ -578,8 +604,8 @@ test "names a folder that it couldn't search, at first and after each answer" wi
 }
 
 test "reports a link to an unplugged disk, but not the locks that programs leave" with scenarios {
-  sheets: List<Text> = if each(true, false) { ["a.ods", "b.ods"] } else { [] }
-  with_files(sheets, () => {
+  sheets = each("ab", "")
+  with_sheets(sheets, () => {
     main_host().run_function(() => {
       io.make_folders("/x/.browser")
       file_details.make_symlink("../stick/club", "/x/club")
@@ -631,42 +657,16 @@ test "each exit code" with scenarios {
 }
 
 test "needs a folder if there's no home" with scenarios {
-  scenarios.run(main, autostart: false, () => {
+  with_machine([], () => {
     result = run_command("")
     expect result.exit_code == 2 and result.stderr.contains("name a FOLDER")
   })
 }
 
 test "refuses a time zone that it doesn't know, since every date could be wrong" with scenarios {
-  scenarios.run(main, autostart: false, settings: ["TZ=Nowhere/Land"], () => {
+  with_machine(["TZ=Nowhere/Land"], () => {
     result = run_command(".")
     expect result.exit_code == 2 and result.stderr.starts_with("findit: TZ is Nowhere/Land")
-  })
-}
-
-// The ticket's seven files, on 9 January 2027.
-fn with_club(scene: fn()) {
-  scenarios.run(main, autostart: false, settings: ["HOME=/x", "TZ=UTC"], () => {
-    for (name, day) in [
-      ("rota.ods", "2026-12-05"),
-      ("beach.jpg", "2026-08-20"),
-      ("scoresheet.ods", "2026-07-14"),
-      ("minutes.odt", "2026-03-02"),
-      ("dues.ods", "2025-12-20"),
-      ("old.ods", "2025-07-10"),
-      ("summer.pdf", "2025-02-03"),
-    ] {
-      saved = time.parse("{day}T12:00:00Z") else panic("it's a valid date")
-      main_host().edit_disk(disk => {
-        disk.time = saved.ms() * 1_000_000
-        disk.write_file("/x/{name}", "")
-      })
-    }
-
-    scenarios.move_clock(
-      time.Date { year: 2027, month: 1, day: 9 }.start_of_day() + 12h - Clock.now()
-    )
-    scene()
   })
 }
 
@@ -817,7 +817,7 @@ test "if no hint counts, the question stays open and nothing has changed" with s
 }
 
 test "a hint cancels a yes that waits, but only if it counts" with scenarios {
-  with_files(["a.ods", "b.ods"], () => {
+  with_sheets("ab", () => {
     result = run_command("", input: "yes\nr a sheet\n")
     expect result.exit_code == 1 and result.stdout.cut_text(make_sure).1 == """
       Answer 1: Is it a spreadsheet? (you said yes)
@@ -905,7 +905,7 @@ test "none covers the files that more added, and she can still pick one" with sc
 }
 
 test "none cancels a yes that waits" with scenarios {
-  with_files(["a.ods", "b.ods"], () => {
+  with_sheets("ab", () => {
     result = run_command("", input: "yes\nnone\n")
     expect result.exit_code == 1 and result.stdout.cut_text(make_sure).1 == """
       Answer 1: Is it /x/a.ods? (you said no)
@@ -923,7 +923,7 @@ test "none cancels a yes that waits" with scenarios {
 
 test "an offer of a file that isn't listed stays open after none, but not a yes to it"
     with scenarios {
-  with_files(["a.ods", "b.ods", "c.ods", "d.ods", "e.ods", "f.ods"], () => {
+  with_sheets("abcdef", () => {
     findit = start_command("")
     for _ in 0..4 { _ = reply(findit, "?") }
     expect questions(reply(findit, "?")) == ["Is it /x/f.ods?"]
@@ -938,19 +938,18 @@ test "an offer of a file that isn't listed stays open after none, but not a yes 
 }
 
 test "none drops an offer of a file that has become one with a listed file" with scenarios {
-  with_files(["a.ods", "b.ods", "c.ods", "d.ods", "e.ods", "f.ods", "g.ods"], () => {
+  with_sheets("abcdefg", () => {
     findit = start_command("")
     for _ in 0..4 { _ = reply(findit, "?") }
     expect questions(reply(findit, "?")) == ["Is it /x/f.ods?"]
 
-    remove_file("/x/f.ods")
-    main_host().run_function(() => file_details.make_hard_link("/x/b.ods", "/x/f.ods"))
+    link_sheets("b", "f")
     expect reply(findit, "none").ends_with("\n\nIs it /x/g.ods?\n> ")
   })
 }
 
 test "a second none replaces the first, and says again that no questions are left" with scenarios {
-  with_files(["a.ods", "b.ods"], () => {
+  with_sheets("ab", () => {
     findit = start_command("")
     _ = reply(findit, "none")
     text = reply(findit, "none")
@@ -961,8 +960,8 @@ test "a second none replaces the first, and says again that no questions are lef
 }
 
 test "none goes by the names that the list showed, even if they've gone" with scenarios {
-  with_files(["a.ods", "b.ods", "d.ods"], () => {
-    main_host().run_function(() => file_details.make_hard_link("/x/b.ods", "/x/c.ods"))
+  with_sheets("abd", () => {
+    link_sheets("b", "c")
     findit = start_command("")
     expect leaders(screen(findit)) == "a, b, d"
     remove_file("/x/a.ods")
@@ -973,7 +972,7 @@ test "none goes by the names that the list showed, even if they've gone" with sc
 }
 
 test "none keeps a yes that counted while its file was away" with scenarios {
-  with_files(["a.ods", "b.ods"], () => {
+  with_sheets("ab", () => {
     findit = start_command("")
     remove_file(skip_to_offer(findit))
     _ = reply(findit, "yes")
@@ -990,17 +989,6 @@ test "none keeps a yes that counted while its file was away" with scenarios {
     _ = reply(findit, "undo 1")
     expect receipts(reply(findit, "none")) == noes(3, "a.ods b.ods")
   })
-}
-
-// One sheet for each letter.
-fn with_sheets(letters: Str, scene: fn()) {
-  with_files(letters.char_list().map(letter => "{letter}.ods"), scene)
-}
-
-// As `ln -f` does.
-fn link_sheets(kept: Str, replaced: Str) {
-  remove_file("/x/{replaced}.ods")
-  main_host().run_function(() => file_details.make_hard_link("/x/{kept}.ods", "/x/{replaced}.ods"))
 }
 
 test "none sets back a listed file under a name that it has just been given" with scenarios {
@@ -1313,7 +1301,7 @@ test "every screen of a drawn conversation is as the rules say" (
   steps: [Step; 32],
   last_pick: u8?,
 ) with scenarios {
-  scenarios.run(main, autostart: false, settings: ["TZ=UTC"], () => {
+  with_machine(["TZ=UTC"], () => {
     keeper = Scorekeeper(sketches[..1 + file_count % 18], time.date(Clock.now()))
     converse(keeper, steps, last_pick.map(place => place % 8))
   })
@@ -1321,7 +1309,7 @@ test "every screen of a drawn conversation is as the rules say" (
 
 // A long conversation seldom ends while a yes waits, so these begin at an offer and are short.
 test "she's only given a file if her last word was for that one" (steps: [Step; 2]) with scenarios {
-  scenarios.run(main, autostart: false, settings: ["TZ=UTC"], () => {
+  with_machine(["TZ=UTC"], () => {
     sketches = [scorekeeper.Stem.ground, :letter].map(stem => {
       Sketch { name: Name { folder: :home, stem, ending: :ods }, other_name: none, age: :today }
     })
