@@ -1,11 +1,12 @@
 // Files that go, come back or are saved again while the program runs.
+import file_details
 import io
 import system
 import tasks
 import server/scenarios { main_host, remove_file, start_command }
-import ../main { home, link_files, with_files, with_home, with_machine }
+import ../main { home, link_files, noon_on, with_files, with_home, with_machine, with_saved_files }
 import ../referee { make_sure }
-import ./screen { leaders, listing, reply, screen, skip_to_offer }
+import ./screen { leaders, listing, receipts, reply, screen, skip_to_offer }
 
 test "a file that goes during the search is neither listed nor offered" with scenarios {
   with_home(() => {
@@ -115,5 +116,21 @@ test "whatever happens to a file's names, she gets the one that she chose if it'
 
     Change.all[each(0..3)].make(names[each(0..2)])
     if is_there(shown) { expect reply(findit, "1").starts_with("Found it: {shown}\n") }
+  })
+}
+
+test "a file that's saved again shows its new date, but is ranked by the old one" with scenarios {
+  files = [("b.ods", noon_on("2026-07-14")), ("old.ods", noon_on("2025-07-14"))]
+  with_saved_files("/x", files, () => {
+    findit = start_command("")
+    _ = screen(findit)
+    christmas = system.FileTime.of(noon_on("2026-12-25"))
+    main_host().run_function(() => file_details.set_times("/x/old.ods", christmas, christmas))
+    expect reply(findit, "r December")
+      == "No file fits: Did you last save it in the month of December? (you said yes)\n> "
+
+    text = reply(findit, "r 2025")
+    expect receipts(text) == ["Answer 1: Did you last save it in 2025? (you said yes)"]
+    expect listing(text)[0] == "  1. /x/old.ods (saved 25 December 2026)"
   })
 }

@@ -1,9 +1,15 @@
 // `remember` and its hints.
 import server/scenarios { run_command, start_command }
-import ../main { with_club, with_files }
+import ../main { noon_on, with_club, with_files, with_saved_files }
 import ../wording
-import ./screen { expect_undo, is_last_summer, is_sheet, leaders, no_answers, questions, receipts }
+import ./screen {
+  expect_undo, is_last_summer, is_sheet, leaders, listing, no_answers, questions, receipts,
+}
 import ./screen { reply, screen, skip_all }
+
+fn has_word(word: Str) -> Text {
+  "Is the word \"{word}\" in its name, or in the name of a folder that it's in?"
+}
 
 test "she's never asked what a sheet from last summer settles" with scenarios {
   with_club(() => {
@@ -127,5 +133,55 @@ test "if no hint counts, the question stays open and nothing has changed" with s
     )
     expect run_command("", input: "{line}\n{rest}").stdout.replace("> {printed}\n", "") == direct
     expect direct.contains("Answer 1: {is_sheet} (you said yes)")
+  })
+}
+
+test "seven hints on one line all count" with scenarios {
+  noon = noon_on("2026-07-14")
+  files = [
+    ("club/rota.pdf", noon),
+    ("club/beach.jpg", noon - 1s),
+    ("home/scores.ods", noon - 2s),
+    ("club/scores.ods", noon - 3s),
+    ("club/old/scores.ods", noon_on("2025-07-14")),
+  ]
+  with_saved_files("/x", files, () => {
+    findit = start_command("")
+    text = reply(findit, "r not a video, not an e-book, not a photo, not a PDF, club, scores, 2025")
+    said = [
+      "Answer 1: Is it a video? (you said no)",
+      "Answer 2: Is it an e-book? (you said no)",
+      "Answer 3: Is it a picture? (you said no)",
+      "Answer 4: Is it a PDF? (you said no)",
+      "Answer 5: {has_word("club")} (you said yes)",
+      "Answer 6: {has_word("scores")} (you said yes)",
+      "Answer 7: Did you last save it in 2025? (you said yes)",
+    ]
+    expect receipts(text) == said and reply(findit, "answers") == "{said.join("\n")}\n> "
+    expect listing(text) == [
+      "  1. /x/club/old/scores.ods (saved 14 July 2025)",
+      "  2. /x/club/scores.ods (saved 14 July 2026)",
+      "  3. /x/home/scores.ods (saved 14 July 2026)",
+      "  4. /x/club/rota.pdf (saved 14 July 2026)",
+      "  5. /x/club/beach.jpg (saved 14 July 2026)",
+    ]
+  })
+}
+
+test "not and in can be words without quotes, but can't be a whole hint" with scenarios {
+  with_files(["knot not in an.ods", "b.ods"], () => {
+    findit = start_command("")
+    var text = reply(findit, "r not not")
+    said = [
+      "Answer 1: {has_word("not")} (you said no)",
+      "Answer 2: {has_word("in")} (you said yes)",
+    ]
+    expect receipts(text) == [said[0]] and leaders(text) == "b, knot"
+
+    text = reply(findit, "r a in")
+    expect receipts(text) == [said[1]] and leaders(text) == "knot, b"
+
+    for line in ["r not", "r in"] { expect reply(findit, line) == "{wording.hint_forms}\n> " }
+    expect reply(findit, "answers") == "{said.join("\n")}\n> "
   })
 }

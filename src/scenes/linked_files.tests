@@ -1,8 +1,10 @@
-// Files that become one during the search, by being linked.
+// Files with several names, and files that become one during the search by being linked.
 import io
 import server/scenarios { main_host, remove_file, start_command }
-import ../main { link_files, link_sheets, with_home, with_sheets }
-import ./screen { noes, questions, receipts, reply, screen, skip_to_offer, starred }
+import ../main { link_files, link_sheets, with_files, with_home, with_sheets }
+import ./screen {
+  is_sheet, listing, noes, questions, receipts, reply, screen, skip_to_offer, starred,
+}
 
 test "two files that have become one are offered once" with scenarios {
   with_home(() => {
@@ -110,5 +112,27 @@ test "two noes set a file back once, and none replaces them with one" with scena
     expect said == noes(4, "d.ods a.ods c.ods")
     expect reply(findit, "answers") == "{said.join("\n")}\n> "
     expect starred(reply(findit, "undo 5")) == "a, c*, d*"
+  })
+}
+
+test "a no counts against a linked file in the choice of question too" with scenarios {
+  with_files(["a.ods", "b.ods", "c.ods", "d.ods", "e.pdf"], () => {
+    findit = start_command("")
+    expect questions(screen(findit)) == ["Is it /x/a.ods?"]
+    link_sheets("a", "b")
+    text = reply(findit, "no")
+    expect starred(text) == "c, d, e, a*" and questions(text) == [is_sheet]
+  })
+}
+
+test "a file is listed by one name, even if a hint fits another" with scenarios {
+  with_files(["archive/0041.dat", "b.ods"], () => {
+    main_host().run_function(() => io.make_folders("/x/club"))
+    link_files("/x/archive/0041.dat", "/x/club/scores.ods")
+    findit = start_command("")
+    expect listing(reply(findit, "r scores"))[0]
+      == "  1. /x/archive/0041.dat (saved 14 July 2025, 1 other name)"
+    expect reply(findit, "1") == "Found it: /x/archive/0041.dat\nAlso named: /x/club/scores.ods\n"
+    expect findit.exit_code() == 0
   })
 }

@@ -116,3 +116,14 @@ test "however often she overlooks her file and types none, she can still pick it
       and run_command("", input: "{typed}{at + 1}\n").stdout.ends_with("Found it: {path}\n")
   })
 }
+
+test "none can bring back the same list, and more then reaches the rest" with scenarios {
+  with_files(["a.ods", "b.ods", "c.ods", "d.ods", "e.ods", "f.pdf", "g.pdf"], () => {
+    findit = start_command("")
+    _ = reply(findit, "r a sheet")
+    text = reply(findit, "none")
+    expect receipts(text) == noes(2, "a.ods b.ods c.ods d.ods e.ods")
+    expect starred(text) == "a*, b*, c*, d*, e*" and questions(text) == ["Is it /x/f.pdf?"]
+    expect starred(reply(findit, "more")) == "f, g"
+  })
+}

@@ -1,9 +1,9 @@
 // Questions, her answers to them, and the list that follows.
 import server/scenarios { run_command, start_command }
-import ../main { home, with_files, with_home }
+import ../main { home, with_files, with_home, with_sheets }
 import ../referee { make_sure }
 import ../wording
-import ./screen { leaders, listing, questions, reply, screen }
+import ./screen { leaders, listing, no_answers, questions, reply, screen, starred }
 
 test "a whole search" with scenarios {
   with_home(() => {
@@ -112,4 +112,21 @@ test "neither answer about a year inside a date counts against the file" with sc
 test "a yes about a word that differs by an accent doesn't count against the file" with scenarios {
   (stem, word) = each(("café", "cafe"), ("cafe", "café"))
   expect_list_after(stem, word, "yes", "{stem}, a, b, c, d")
+}
+
+test "the short forms of the replies" with scenarios {
+  with_sheets("abcdefg", () => {
+    findit = start_command("")
+    expect questions(screen(findit)) == ["Is it /x/a.ods?"]
+    for (line, offer) in [("d", "Is it /x/b.ods?"), ("not sure", "Is it /x/c.ods?")] {
+      text = reply(findit, line)
+      expect starred(text) == "a, b, c, d, e" and questions(text) == [offer]
+    }
+
+    expect reply(findit, "m").lines()
+      == ["  6. /x/f.ods (saved 14 July 2025)", "  7. /x/g.ods (saved 14 July 2025)", "> "]
+    expect reply(findit, "f") == "Every folder was searched.\n> "
+    expect reply(findit, "a") == no_answers
+    expect reply(findit, "q") == "" and findit.exit_code() == 1
+  })
 }
