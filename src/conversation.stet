@@ -14,8 +14,6 @@ import ./wording
 const leader_count = 5
 const more_count = 10
 
-const no_questions_left = "I have no questions left. Type a file's number, more or quit."
-
 // Where the latest question stands.
 type Prompt = closed | open(Question) | none_left
 
@@ -162,7 +160,7 @@ fn Conversation.take_turn(edit self) -> Outcome {
   }
 
   // No offer is shown, even as a reminder, unless the latest look at the disk found its file.
-  claim before Conversation.show_question(conversation, _, question) {
+  claim before Conversation.show_question(conversation, question, _) {
     if question is :is_it(file) {
       last Lookout.check(_, _, checked) returned some(seen)
         and checked == file
@@ -178,11 +176,11 @@ fn Conversation.take_turn(edit self) -> Outcome {
   order = @order(leader_count)
   @listed = @lookout.leaders(@search.catalog.files, order, leader_count)
   if @listed.is_empty() {
-    say("\nAll the files have gone, or can't be reached any more.")
+    say("\n{wording.all_gone}")
     return :gave_up
   }
 
-  say("\nMost likely:")
+  say("\n{wording.list_heading}")
   @show_entries(0)
   left_out = @lookout.missing.count(file => not @search.catalog.files[file].has_gone)
   if wording.missing_note(left_out) is some(note) { say(note) }
@@ -192,7 +190,7 @@ fn Conversation.take_turn(edit self) -> Outcome {
     :closed => @ask(order)
     :open(open) => if @remind(open) { open } else { @ask(order) }
     :none_left => {
-      say("\n{no_questions_left}")
+      say("\n{wording.no_questions_left}")
       none
     }
   }
@@ -220,18 +218,17 @@ fn Conversation.order(edit self, count: Int) -> List<Int> {
 fn Conversation.show_entries(self, first: Int) {
   turned_down = @search.turned_down().union(@linked)
   for at in first..@listed.size {
-    entry = wording.entry(@listed[at], @local, turned_down.has(@listed[at].file))
-    say("  {at + 1}. {entry}")
+    say(wording.entry(at + 1, @listed[at], @local, turned_down.has(@listed[at].file)))
   }
 }
 
 fn Conversation.show_answers(self) {
-  if @search.counted.is_empty() { say("No answers count at present.") }
+  if @search.counted.is_empty() { say(wording.no_answers) }
   for heard in @search.counted { @show_answer(heard) }
 }
 
 fn Conversation.show_answer(self, heard: Heard) {
-  say("Answer {heard.number}: {wording.said(@as_shown[heard.question], heard.answer)}")
+  say(wording.counted(heard.number, @as_shown[heard.question], heard.answer))
 }
 
 fn Conversation.ask(edit self, order: [Int]) -> Question? {
@@ -259,10 +256,10 @@ fn Conversation.ask(edit self, order: [Int]) -> Question? {
 
   if question is some(new) {
     @prompt = :open(new)
-    @show_question("", new)
+    @show_question(new, is_reminder: false)
   } else {
     @prompt = :none_left
-    say("\n{no_questions_left}")
+    say("\n{wording.no_questions_left}")
   }
 
   question
@@ -277,17 +274,17 @@ fn Conversation.remind(edit self, question: Question) -> Bool {
     @offer = current
   }
 
-  @show_question("Still open: ", question)
+  @show_question(question, is_reminder: true)
   true
 }
 
-fn Conversation.show_question(edit self, label: Str, question: Question) {
+fn Conversation.show_question(edit self, question: Question, is_reminder: Bool) {
   text = match question {
     :about(clue) => @search.catalog.clues[clue].question(@today)
     :is_it(_) => wording.offer(@offer else panic("only the candidate is offered"))
   }
 
-  say("\n{label}{text}")
+  say("\n{if is_reminder { wording.still_open(text) } else { text }}")
   @as_shown[question] = text
 }
 
@@ -314,7 +311,7 @@ fn Conversation.read_reply(edit self, question: Question?) -> Outcome? {
     }
   }
 
-  io.write_stdout("> ")
+  io.write_stdout(wording.prompt)
   line = io.read_stdin_line(system.no_limit) else {
     say("")
     if @is_offer_accepted and @confirm_offer() is some(found) { return found }
@@ -324,16 +321,15 @@ fn Conversation.read_reply(edit self, question: Question?) -> Outcome? {
   match wording.parse_reply(line) {
     some(:answer(answer)) => {
       if question is some(asked) { return @outcome_of(asked, answer) }
-      say("Type a file's number, more or quit.")
+      say(wording.nothing_to_answer)
     }
     some(:pick(place)) if 1 <= place <= @listed.size => return @pick(@listed[place - 1])
-    some(:pick(_)) => say("The list goes from 1 to {@listed.size}.")
+    some(:pick(_)) => say(wording.not_in_list(@listed.size))
     some(:none_of_these) => return :none_of_these
     some(:remember(text)) => if @remember(text) { return :hinted }
     some(:answers) => @show_answers()
     some(:undo(number)) if @can_take_back(number) => return :undo(number)
-    some(:undo(none)) => say("There's no answer to take back.")
-    some(:undo(some(number))) => say("There's no answer {number} to take back.")
+    some(:undo(number)) => say(wording.nothing_to_take_back(number))
     some(:more) => @list_more()
     some(:folders) => say(wording.all_gaps(@gaps))
     some(:quit) => return :gave_up
@@ -348,7 +344,7 @@ fn Conversation.outcome_of(edit self, question: Question, answer: Answer) -> Out
   if answer is :yes and @confirm_offer() is some(found) {
     if @is_offer_accepted { return found }
     @is_offer_accepted = true
-    say("Open it to be sure. Then type yes to finish, or no to go on looking.")
+    say(wording.make_sure)
     return none
   }
 
@@ -367,7 +363,7 @@ fn Conversation.confirm_offer(edit self) -> Outcome? { @confirm(try @offer) }
 fn Conversation.confirm(edit self, chosen: Sighting) -> Outcome? {
   current = @lookout.check(@search.catalog.files, chosen.file, chosen.names[0])
   if current is some(sighting) { return :found(sighting) }
-  say("That file has just gone, or can't be reached any more.")
+  say(wording.just_gone)
   none
 }
 
@@ -399,7 +395,7 @@ fn Conversation.list_more(edit self) {
   skipped = Set.of(shown)
   rest = order.filter(file => not skipped.has(file))
   @listed.append(@lookout.leaders(@search.catalog.files, rest, more_count, except: identities))
-  if @listed.size == first { say("There are no more files.") } else { @show_entries(first) }
+  if @listed.size == first { say(wording.no_more_files) } else { @show_entries(first) }
 }
 
 fn Conversation.hear(edit self, question: Question, answer: Answer) {
@@ -471,7 +467,7 @@ fn Conversation.turn_down_list(edit self) {
     }
 
     if heard.answer is :yes {
-      say("Answer {heard.number} still counts: {wording.said(@as_shown[heard.question], :yes)}")
+      say(wording.yes_still_counts(heard.number, @as_shown[heard.question]))
     } else {
       @as_shown[heard.question] = wording.offer(shown)
       @show_answer(heard)
@@ -500,7 +496,7 @@ fn Conversation.remember(edit self, text: Str) -> Bool {
   for hint in given {
     question = hint.clue.question(@today)
     heard = @search.remember(hint) else {
-      say("No file fits: {wording.said(question, hint.answer)}")
+      say(wording.no_file_fits(question, hint.answer))
       continue
     }
 
@@ -547,5 +543,5 @@ fn Conversation.take_back(edit self, number: Int?) {
   }
 
   @is_offer_accepted = false
-  say("Taken back: {wording.said(@as_shown[question], answer)}")
+  say(wording.taken_back(@as_shown[question], answer))
 }

@@ -61,9 +61,7 @@ fn survey_folders(folders: [cli.File]) -> Survey {
   var surveyor = Surveyor()
   for folder in folders { surveyor.search(folder.path()) }
   if folders.is_empty() {
-    surveyor.search(
-      settings.path("HOME") else fail settings.invalid("HOME", "it isn't set, so name a FOLDER")
-    )
+    surveyor.search(settings.path("HOME") else fail settings.invalid("HOME", wording.no_home))
   }
 
   surveyor.finish()
@@ -71,10 +69,9 @@ fn survey_folders(folders: [cli.File]) -> Survey {
 
 fn run(options: Options) -> u8 {
   local = zone.local(system.time_zone())
-  say("Looking through your folders...")
+  say(wording.surveying)
   surveyed = survey_folders(options.folders)
-  count = surveyed.files.count(file => not file.has_gone)
-  say("I found {count.with_noun("file", "files")}.")
+  say(wording.file_count(surveyed.files.count(file => not file.has_gone)))
   if not surveyed.gaps.is_empty() { say(wording.all_gaps(surveyed.gaps)) }
   if surveyed.files.is_empty() {
     return if surveyed.gaps.is_empty() { not_found_code } else { trouble_code }
@@ -88,7 +85,5 @@ fn run(options: Options) -> u8 {
 
 fn main() -> u8 {
   options = cli.read<Options>("findit") catch e { return cli.report(e) }
-  run(options) catch e {
-    io.report(trouble_code, "findit: {system.unquoted_line("{e}")}")
-  }
+  run(options) catch e { io.report(trouble_code, wording.trouble("{e}")) }
 }
