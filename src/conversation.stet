@@ -14,8 +14,23 @@ import ./wording
 const leader_count = 5
 const more_count = 10
 
-// Where the latest question stands.
-type Prompt = closed | open(Question) | none_left
+// A question that she has been shown, and hasn't answered. A yes to an offer may be her one
+// mistake, so it waits to be repeated. It counts for nothing meanwhile, and ends with the turn.
+type OpenQuestion = about(clue: Int) | offer(Sighting) | yes_waits(Sighting)
+
+fn OpenQuestion.question(self) -> Question {
+  match self {
+    :about(clue) => :about(clue)
+    :offer(offered) | :yes_waits(offered) => :is_it(offered.file)
+  }
+}
+
+// Where the latest question stands. Once it's `closed`, a new one is due.
+type Prompt = closed | open(OpenQuestion) | none_left
+
+fn Prompt.question(self) -> Question? {
+  if self is :open(open) { open.question() } else { none }
+}
 
 type Conversation {
   search: Search,
@@ -27,8 +42,6 @@ type Conversation {
   linked: Set<Int> = Set(),     // files near the top that have become one with a file that has a no
   prompt: Prompt = :closed,
   as_shown: Map<Question, Text> = Map(),  // each question as she last saw it
-  offer: Sighting? = none,                // the file that the open question offers
-  is_offer_accepted: Bool = false,
 }
   // Only giving an answer or a hint, or taking one back, changes the ranking, and no question is
   // ever forgotten. A hint is taken as it's read, so take_turn says when that is.
@@ -44,11 +57,11 @@ type Conversation {
   claim every method {
     identical(@search.catalog.files, (old @search).catalog.files)
   }
-  claim if @prompt is :open(question) { @search.asked.has(question) }
+  claim if @prompt.question() is some(question) { @search.asked.has(question) }
 
   // A question that she has answered, even by a hint, is neither open nor still to be asked.
   claim every heard in @search.counted {
-    @search.asked.has(heard.question) and @prompt != :open(heard.question)
+    @search.asked.has(heard.question) and @prompt.question() != heard.question
   }
 
 type Outcome =
@@ -99,7 +112,7 @@ pub fn hold(take survey: Survey, take local: Zone) -> Sighting? {
     }
 
     // A question that's still open is the latest one, and hasn't been answered.
-    invariant if conversation.prompt is :open(question) {
+    invariant if conversation.prompt.question() is some(question) {
       last Search.next_question returned some(asked)
         and asked == question
         and every Search.hear(_, heard, _) returned _ { heard != question }
@@ -135,7 +148,7 @@ fn Conversation.take_turn(edit self) -> Outcome {
     last wording.parse_reply returned some(:answer(typed)) and typed == answer
   }
 
-  claim if succeeds and result is :answered(question, _) { @prompt == :open(question) }
+  claim if succeeds and result is :answered(question, _) { @prompt.question() == question }
 
   claim if succeeds and result is not :hinted { identical(@search.ranking, (old @search).ranking) }
 
@@ -148,8 +161,8 @@ fn Conversation.take_turn(edit self) -> Outcome {
   }
 
   // The open question is a new one, or else it was left open and none has been chosen since.
-  claim if succeeds and @prompt is :open(question) {
-    (Search.next_question never called and @prompt == old @prompt)
+  claim if succeeds and @prompt.question() is some(question) {
+    (Search.next_question never called and (old @prompt).question() == question)
       or (last Search.next_question returned some(asked)
         and asked == question
         and not (old @search).asked.has(question))
@@ -160,12 +173,17 @@ fn Conversation.take_turn(edit self) -> Outcome {
   }
 
   // No offer is shown, even as a reminder, unless the latest look at the disk found its file.
-  claim before Conversation.show_question(conversation, question, _) {
-    if question is :is_it(file) {
+  claim before Conversation.open_question(_, open, _) {
+    if open is :offer(offered) | :yes_waits(offered) {
       last Lookout.check(_, _, checked) returned some(seen)
-        and checked == file
-        and identical(conversation.offer, some(seen))
+        and checked == offered.file
+        and identical(offered, seen)
     }
+  }
+
+  // A yes that waited in an earlier turn has been cancelled.
+  claim before Conversation.read_reply(conversation) {
+    Conversation.read_reply called or conversation.prompt is not :open(:yes_waits(_))
   }
 
   // Each question or reminder follows a new list.
@@ -186,21 +204,18 @@ fn Conversation.take_turn(edit self) -> Outcome {
   if wording.missing_note(left_out) is some(note) { say(note) }
   if wording.gap_reminder(@gaps) is some(reminder) { say(reminder) }
 
-  question = match @prompt {
+  match @prompt {
     :closed => @ask(order)
-    :open(open) => if @remind(open) { open } else { @ask(order) }
-    :none_left => {
-      say("\n{wording.no_questions_left}")
-      none
-    }
+    :open(open) => if not @remind(open) { @ask(order) }
+    :none_left => say("\n{wording.no_questions_left}")
   }
 
-  spec prompt = @prompt
+  spec question = @prompt.question()
   loop {
     invariant identical(@search.ranking, (old @search).ranking)
-    invariant @prompt == prompt
+    invariant @prompt.question() == question
 
-    if @read_reply(question) is some(outcome) { return outcome }
+    if @read_reply() is some(outcome) { return outcome }
   }
 }
 
@@ -231,15 +246,20 @@ fn Conversation.show_answer(self, heard: Heard) {
   say(wording.counted(heard.number, @as_shown[heard.question], heard.answer))
 }
 
-fn Conversation.ask(edit self, order: [Int]) -> Question? {
+fn Conversation.ask(edit self, order: [Int]) {
   proved require @has_every_file(order)
 
-  claim if succeeds and result is some(question) {
+  // She's asked just the question that was chosen, which is a new one.
+  claim if succeeds {
+    last Search.next_question returned chosen and @prompt.question() == chosen
+  }
+
+  claim if succeeds and @prompt.question() is some(question) {
     not (old @search).asked.has(question) and @search.asked.has(question)
   }
 
   // A file is only offered if the latest look at the disk found it.
-  claim if succeeds and result is some(:is_it(file)) {
+  claim if succeeds and @prompt.question() is some(:is_it(file)) {
     last Lookout.check(_, _, checked) returned some(_) and checked == file
   }
 
@@ -249,49 +269,57 @@ fn Conversation.ask(edit self, order: [Int]) -> Question? {
   }
 
   candidate = @lookout.first_untracked(@search.catalog.files, order)
-  question = @search.next_question(candidate?.file, @lookout.missing, @linked)
-  @offer = if question is some(:is_it(_)) { candidate } else { none }
-  if @offer is some(offered) { @lookout.track(offered) }
-  @is_offer_accepted = false
-
-  if question is some(new) {
-    @prompt = :open(new)
-    @show_question(new, is_reminder: false)
-  } else {
-    @prompt = :none_left
-    say("\n{wording.no_questions_left}")
+  match (@search.next_question(candidate?.file, @lookout.missing, @linked), candidate) {
+    (some(:about(clue)), _) => @open_question(:about(clue), is_reminder: false)
+    (some(:is_it(_)), some(offered)) => {
+      @lookout.track(offered)
+      @open_question(:offer(offered), is_reminder: false)
+    }
+    else => {
+      @prompt = :none_left
+      say("\n{wording.no_questions_left}")
+    }
   }
-
-  question
 }
 
-// Shows the open question again. Returns false, and shows nothing, if it offers a file that has
-// gone.
-fn Conversation.remind(edit self, question: Question) -> Bool {
-  if question is :is_it(file) {
-    offered = @offer else panic("an open offer has its file")
-    current = @lookout.check(@search.catalog.files, file, offered.names[0]) else return false
-    @offer = current
+// Shows the open question again, which cancels a yes that waits. Returns false, and shows nothing,
+// if it offers a file that has gone.
+fn Conversation.remind(edit self, open: OpenQuestion) -> Bool {
+  current: OpenQuestion = match open {
+    :about(clue) => :about(clue)
+    :offer(offered) | :yes_waits(offered) => :offer(@look_again(offered) else return false)
   }
 
-  @show_question(question, is_reminder: true)
+  @open_question(current, is_reminder: true)
   true
 }
 
-fn Conversation.show_question(edit self, question: Question, is_reminder: Bool) {
-  text = match question {
+// Returns the file as it is now, under the name that she saw if that's still there.
+fn Conversation.look_again(edit self, shown: Sighting) -> Sighting? {
+  @lookout.check(@search.catalog.files, shown.file, shown.names[0])
+}
+
+// Makes this the open question.
+fn Conversation.open_question(edit self, take open: OpenQuestion, is_reminder: Bool) {
+  proved require @search.asked.has(open.question())
+  proved require every heard in @search.counted { heard.question != open.question() }
+
+  text = match open {
     :about(clue) => @search.catalog.clues[clue].question(@today)
-    :is_it(_) => wording.offer(@offer else panic("only the candidate is offered"))
+    :offer(offered) | :yes_waits(offered) => wording.offer(offered)
   }
 
+  @as_shown[open.question()] = text
+  @prompt = :open(open)
   say("\n{if is_reminder { wording.still_open(text) } else { text }}")
-  @as_shown[question] = text
 }
 
 // Acts on one line of input. Returns none if the question is still open.
-fn Conversation.read_reply(edit self, question: Question?) -> Outcome? {
+fn Conversation.read_reply(edit self) -> Outcome? {
   claim if succeeds and result is some(:answered(about, answer)) {
-    last wording.parse_reply returned some(:answer(typed)) and typed == answer and question == about
+    last wording.parse_reply returned some(:answer(typed))
+      and typed == answer
+      and @prompt.question() == about
   }
 
   claim if succeeds and result is some(:undo(number)) {
@@ -307,23 +335,27 @@ fn Conversation.read_reply(edit self, question: Question?) -> Outcome? {
     if result is some(:hinted) {
       @prompt == :closed
     } else {
-      @prompt == old @prompt and identical(@search.ranking, (old @search).ranking)
+      @prompt.question() == (old @prompt).question()
+        and identical(@search.ranking, (old @search).ranking)
     }
   }
 
   io.write_stdout(wording.prompt)
   line = io.read_stdin_line(system.no_limit) else {
     say("")
-    if @is_offer_accepted and @confirm_offer() is some(found) { return found }
+    if @prompt is :open(:yes_waits(offered)) and @confirm(offered) is some(current) {
+      return :found(current)
+    }
+
     return :gave_up
   }
 
   match wording.parse_reply(line) {
     some(:answer(answer)) => {
-      if question is some(asked) { return @outcome_of(asked, answer) }
+      if @prompt is :open(open) { return @answer_or_wait(open, answer) }
       say(wording.nothing_to_answer)
     }
-    some(:pick(place)) if 1 <= place <= @listed.size => return @pick(@listed[place - 1])
+    some(:pick(place)) if 1 <= place <= @listed.size => return :found(try @pick(@listed[place - 1]))
     some(:pick(_)) => say(wording.not_in_list(@listed.size))
     some(:none_of_these) => return :none_of_these
     some(:remember(text)) => if @remember(text) { return :hinted }
@@ -339,32 +371,38 @@ fn Conversation.read_reply(edit self, question: Question?) -> Outcome? {
   none
 }
 
-// A yes to an offer may be her one mistake, so she has a chance to take it back.
-fn Conversation.outcome_of(edit self, question: Question, answer: Answer) -> Outcome? {
-  if answer is :yes and @confirm_offer() is some(found) {
-    if @is_offer_accepted { return found }
-    @is_offer_accepted = true
-    say(wording.make_sure)
-    return none
+// Her first yes to an offer starts to wait, and her second ends the search. If the file has gone,
+// either is an answer like any other.
+fn Conversation.answer_or_wait(edit self, open: OpenQuestion, answer: Answer) -> Outcome? {
+  proved require @prompt.question() == open.question()
+
+  match (open, answer) {
+    (:offer(offered), :yes) => if @confirm(offered) is not none {
+      @prompt = :open(:yes_waits(offered))
+      say(wording.make_sure)
+      return none
+    }
+    (:yes_waits(offered), :yes) => if @confirm(offered) is some(current) { return :found(current) }
+    else => {}
   }
 
-  :answered(question, answer)
+  :answered(open.question(), answer)
 }
 
 // Choosing another file cancels a yes that waits, even if that file turns out to have gone.
-fn Conversation.pick(edit self, chosen: Sighting) -> Outcome? {
-  if @offer?.file != chosen.file { @is_offer_accepted = false }
+fn Conversation.pick(edit self, chosen: Sighting) -> Sighting? {
+  if @prompt is :open(:yes_waits(offered)) and offered.file != chosen.file {
+    @prompt = :open(:offer(offered))
+  }
+
   @confirm(chosen)
 }
 
-fn Conversation.confirm_offer(edit self) -> Outcome? { @confirm(try @offer) }
-
 // The file may have gone while she was thinking.
-fn Conversation.confirm(edit self, chosen: Sighting) -> Outcome? {
-  current = @lookout.check(@search.catalog.files, chosen.file, chosen.names[0])
-  if current is some(sighting) { return :found(sighting) }
-  say(wording.just_gone)
-  none
+fn Conversation.confirm(edit self, chosen: Sighting) -> Sighting? {
+  current = @look_again(chosen)
+  if current is none { say(wording.just_gone) }
+  current
 }
 
 // Adds to the end of the list, so that the numbers on her screen keep their meaning.
@@ -399,7 +437,7 @@ fn Conversation.list_more(edit self) {
 }
 
 fn Conversation.hear(edit self, question: Question, answer: Answer) {
-  proved require @prompt == :open(question)
+  proved require @prompt.question() == question
 
   claim if answer is :dont_know { identical(@search.ranking, (old @search).ranking) }
   claim every Search.hear(_, heard, _) returned _ { heard == question and @search.asked.has(heard) }
@@ -415,7 +453,7 @@ spec fn Conversation.is_about(self, heard: Heard, file: Int) -> Bool {
 // Whether a yes counts about a file, under any name, or else just one no, and it won't be offered.
 spec fn Conversation.is_answered(self, file: Int) -> Bool {
   @search.asked.has(:is_it(file))
-    and @prompt != :open(:is_it(file))
+    and @prompt.question() != Question.is_it(file)
     and any heard in @search.counted {
       @is_about(heard, file)
         and (heard.answer is :yes or every other in @search.counted {
@@ -447,10 +485,9 @@ fn Conversation.turn_down_list(edit self) {
   }
 
   // No question but an offer is dropped.
-  claim @prompt == old @prompt or (old @prompt is :open(:is_it(_)) and @prompt == :closed)
-  claim not @is_offer_accepted
+  claim identical(@prompt, old @prompt)
+    or ((old @prompt).question() is some(:is_it(_)) and @prompt is :closed)
 
-  @is_offer_accepted = false
   for shown in @listed { @lookout.track(shown) }
   @lookout.look_at_tracked(@search.catalog.files)
 
@@ -458,7 +495,7 @@ fn Conversation.turn_down_list(edit self) {
     invariant every done in @listed[..at] { @is_answered(done.file) }
 
     twins = @lookout.twins(shown.file)
-    if @prompt is :open(:is_it(file)) and twins.has(file) { @prompt = :closed }
+    if @prompt.question() is some(:is_it(file)) and twins.has(file) { @prompt = :closed }
     spec earlier = self
     heard = @search.turn_down(shown.file, twins)
     prove @is_answered(shown.file)
@@ -479,11 +516,9 @@ fn Conversation.turn_down_list(edit self) {
 fn Conversation.remember(edit self, text: Str) -> Bool {
   claim if succeeds {
     if result {
-      @prompt == :closed and not @is_offer_accepted
+      @prompt is :closed
     } else {
-      @prompt == old @prompt
-        and @is_offer_accepted == old @is_offer_accepted
-        and identical(@search.ranking, (old @search).ranking)
+      identical(@prompt, old @prompt) and identical(@search.ranking, (old @search).ranking)
     }
   }
 
@@ -502,7 +537,6 @@ fn Conversation.remember(edit self, text: Str) -> Bool {
 
     has_counted = true
     @prompt = :closed
-    @is_offer_accepted = false
     @as_shown[heard.question] = question
     @show_answer(heard)
   }
@@ -511,7 +545,10 @@ fn Conversation.remember(edit self, text: Str) -> Bool {
 }
 
 fn Conversation.can_take_back(self, number: Int?) -> Bool {
-  if number is none { return @is_offer_accepted or not @search.counted.is_empty() }
+  if number is none {
+    return @prompt is :open(:yes_waits(_)) or not @search.counted.is_empty()
+  }
+
   @search.counted.any(heard => heard.number == number)
 }
 
@@ -522,19 +559,18 @@ fn Conversation.take_back(edit self, number: Int?) {
   claim if succeeds {
     if number is some(named) {
       @search.counted == counted.filter(heard => heard.number != named)
-    } else if old @is_offer_accepted and @prompt is :open(_) {
+    } else if old @prompt is :open(:yes_waits(_)) {
       @search.counted == counted
     } else {
       not counted.is_empty() and @search.counted == counted[..counted.size - 1]
     }
   }
 
-  claim @prompt == old @prompt or (old @prompt == :none_left and @prompt == :closed)
-  claim not @is_offer_accepted
+  claim identical(@prompt, old @prompt) or (old @prompt is :none_left and @prompt is :closed)
 
-  // A yes that waits to be repeated hasn't been counted yet.
-  (question, answer) = if number is none and @is_offer_accepted and @prompt is :open(offer) {
-    (offer, Answer.yes)
+  // A yes that waits hasn't been counted, so ending the turn is enough to take it back.
+  (question, answer) = if number is none and @prompt is :open(:yes_waits(offered)) {
+    (Question.is_it(offered.file), Answer.yes)
   } else {
     chosen = number else @search.counted[@search.counted.size - 1].number
     heard = @search.take_back(chosen) else panic("there's an answer to take back")
@@ -542,6 +578,5 @@ fn Conversation.take_back(edit self, number: Int?) {
     (heard.question, heard.answer)
   }
 
-  @is_offer_accepted = false
   say(wording.taken_back(@as_shown[question], answer))
 }

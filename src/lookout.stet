@@ -31,6 +31,7 @@ pub fn Lookout.check(edit self, files: [File], file: Int, chosen_name: Str? = no
   // The answer comes from the disk, and never from an earlier look.
   claim last look_for(number, _) returned seen and number == file and identical(seen, result)
   claim @missing.has(file) == (result is none)
+  claim if result is some(sighting) { sighting.file == file }
 
   sighting = look_for(file, files[file], chosen_name)
   if sighting is none { _ = @missing.add(file) } else { _ = @missing.swap_remove(file) }
