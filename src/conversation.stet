@@ -4,7 +4,7 @@ import system
 import time { Date }
 import zone { Zone }
 import ./catalog { Catalog }
-import ./hints
+import ./hints { Hint }
 import ./lookout { Lookout, Sighting }
 import ./ranking { Answer }
 import ./search { Heard, Question, Search }
@@ -44,14 +44,12 @@ type Conversation {
   as_shown: Map<Question, Text> = Map(),  // each question as she last saw it
 }
   // Only giving an answer or a hint, or taking one back, changes the ranking, and no question is
-  // ever forgotten. A hint is taken as it's read, so take_turn says when that is.
-  claim every method except [hear, turn_down_list, take_back, remember, read_reply, take_turn] {
+  // ever forgotten.
+  claim every method except [hear, turn_down_list, take_back, remember] {
     identical(@search.ranking, (old @search).ranking)
   }
 
-  claim every method except [remember, read_reply, take_turn] {
-    identical(@search.catalog, (old @search).catalog)
-  }
+  claim every method except [remember] { identical(@search.catalog, (old @search).catalog) }
 
   claim every method { @search.asked.has_all((old @search).asked) }
   claim every method {
@@ -64,15 +62,17 @@ type Conversation {
     @search.asked.has(heard.question) and @prompt.question() != heard.question
   }
 
+// A reply that may change the search, or that ends it.
 type Outcome =
   | answered(Question, Answer)
   | none_of_these
-  | hinted
+  | hints(List<Hint>)
   | undo(number: Int?)
   | found(Sighting)
   | gave_up
 
-// Returns her file, if she finds it.
+// Returns her file, if she finds it. Each turn begins with a list and a question, and lasts until a
+// reply changes the search. Every such change is made from here.
 pub fn hold(take survey: Survey, take local: Zone) -> Sighting? {
   // However long it goes on, the search is never told to forget a question, so none comes twice.
   claim before Search.next_question(search, _, _, _) {
@@ -84,17 +84,17 @@ pub fn hold(take survey: Survey, take local: Zone) -> Sighting? {
   // Every list is chosen from all the files that were surveyed.
   claim before Lookout.leaders(_, files, _, _, _) { identical(files, survey.files[..]) }
 
-  // Each answer counts before the next turn, and none counts twice.
-  claim before Conversation.take_turn(_) {
-    every Conversation.take_turn(_) returned outcome {
-      if outcome is :answered(question, answer) {
-        any Search.hear(_, about, heard) returned _ { about == question and heard == answer }
-      }
-    }
-  }
-
+  // Each answer counts before the next turn or reply, and none counts twice.
+  claim before Conversation.begin_turn(_) { has_heard_every_answer() }
+  claim before Conversation.read_reply(_) { has_heard_every_answer() }
   claim before Search.hear(_, question, _) {
     every Search.hear(_, earlier, _) returned _ { earlier != question }
+  }
+
+  // `none` and `undo` end the turn, and with it a yes that waits.
+  claim before Conversation.read_reply(_) {
+    after Conversation.turn_down_list(_) returned _ { Conversation.begin_turn returned true }
+      and after Conversation.take_back(_, _) returned _ { Conversation.begin_turn returned true }
   }
 
   // The file that she's given was there at the last look.
@@ -105,6 +105,7 @@ pub fn hold(take survey: Survey, take local: Zone) -> Sighting? {
   today = local.to_local(Clock.now()).date
   search = Search(Catalog(take survey.files, local, today))
   var conversation = Conversation { search, gaps: take survey.gaps, local, today }
+  if not conversation.begin_turn() { return none }
   loop {
     invariant every Search.hear(_, heard, _) returned _ { conversation.search.asked.has(heard) }
     invariant every Search.next_question(_, _, _, _) returned chosen {
@@ -118,13 +119,24 @@ pub fn hold(take survey: Survey, take local: Zone) -> Sighting? {
         and every Search.hear(_, heard, _) returned _ { heard != question }
     }
 
-    match conversation.take_turn() {
+    outcome = conversation.read_reply() else continue
+    match outcome {
       :answered(question, answer) => conversation.hear(question, answer)
       :none_of_these => conversation.turn_down_list()
-      :hinted => {}
+      :hints(given) => if not conversation.remember(given) { continue }
       :undo(number) => conversation.take_back(number)
       :found(sighting) => return sighting
       :gave_up => return none
+    }
+
+    if not conversation.begin_turn() { return none }
+  }
+}
+
+spec fn has_heard_every_answer() -> Bool {
+  every Conversation.read_reply(_) returned outcome {
+    if outcome is some(:answered(question, answer)) {
+      any Search.hear(_, about, heard) returned _ { about == question and heard == answer }
     }
   }
 }
@@ -143,22 +155,10 @@ spec fn Conversation.has_new_list(self) -> Bool {
   }
 }
 
-fn Conversation.take_turn(edit self) -> Outcome {
-  claim if succeeds and result is :answered(_, answer) {
-    last wording.parse_reply returned some(:answer(typed)) and typed == answer
-  }
-
-  claim if succeeds and result is :answered(question, _) { @prompt.question() == question }
-
-  claim if succeeds and result is not :hinted { identical(@search.ranking, (old @search).ranking) }
-
-  claim if succeeds and result is :undo(number) {
-    last wording.parse_reply returned some(:undo(typed)) and typed == number
-  }
-
-  claim if succeeds and result is :none_of_these {
-    last wording.parse_reply returned some(:none_of_these)
-  }
+// Shows a new list, and then a question. Returns false if there's no file left to list.
+fn Conversation.begin_turn(edit self) -> Bool {
+  // No turn begins with a yes that waits.
+  claim if succeeds and result { @prompt is not :open(:yes_waits(_)) }
 
   // The open question is a new one, or else it was left open and none has been chosen since.
   claim if succeeds and @prompt.question() is some(question) {
@@ -181,11 +181,6 @@ fn Conversation.take_turn(edit self) -> Outcome {
     }
   }
 
-  // A yes that waited in an earlier turn has been cancelled.
-  claim before Conversation.read_reply(conversation) {
-    Conversation.read_reply called or conversation.prompt is not :open(:yes_waits(_))
-  }
-
   // Each question or reminder follows a new list.
   claim before Conversation.ask(conversation, _) { conversation.has_new_list() }
   claim before Conversation.remind(conversation, _) { conversation.has_new_list() }
@@ -195,7 +190,7 @@ fn Conversation.take_turn(edit self) -> Outcome {
   @listed = @lookout.leaders(@search.catalog.files, order, leader_count)
   if @listed.is_empty() {
     say("\n{wording.all_gone}")
-    return :gave_up
+    return false
   }
 
   say("\n{wording.list_heading}")
@@ -210,13 +205,7 @@ fn Conversation.take_turn(edit self) -> Outcome {
     :none_left => say("\n{wording.no_questions_left}")
   }
 
-  spec question = @prompt.question()
-  loop {
-    invariant identical(@search.ranking, (old @search).ranking)
-    invariant @prompt.question() == question
-
-    if @read_reply() is some(outcome) { return outcome }
-  }
+  true
 }
 
 // Returns every file, likeliest first, for a list of up to `count`. A no is about the file, so it
@@ -285,6 +274,8 @@ fn Conversation.ask(edit self, order: [Int]) {
 // Shows the open question again, which cancels a yes that waits. Returns false, and shows nothing,
 // if it offers a file that has gone.
 fn Conversation.remind(edit self, open: OpenQuestion) -> Bool {
+  proved require @prompt.question() == open.question()
+
   current: OpenQuestion = match open {
     :about(clue) => :about(clue)
     :offer(offered) | :yes_waits(offered) => :offer(@look_again(offered) else return false)
@@ -314,7 +305,8 @@ fn Conversation.open_question(edit self, take open: OpenQuestion, is_reminder: B
   say("\n{if is_reminder { wording.still_open(text) } else { text }}")
 }
 
-// Acts on one line of input. Returns none if the question is still open.
+// Reads one line of input. If that asks for no change to the search, it's dealt with here, and the
+// result is none.
 fn Conversation.read_reply(edit self) -> Outcome? {
   claim if succeeds and result is some(:answered(about, answer)) {
     last wording.parse_reply returned some(:answer(typed))
@@ -330,15 +322,11 @@ fn Conversation.read_reply(edit self) -> Outcome? {
     last wording.parse_reply returned some(:none_of_these)
   }
 
-  // Only a hint that counts changes the search, and it drops the open question.
-  claim if succeeds {
-    if result is some(:hinted) {
-      @prompt == :closed
-    } else {
-      @prompt.question() == (old @prompt).question()
-        and identical(@search.ranking, (old @search).ranking)
-    }
+  claim if succeeds and result is some(:hints(given)) {
+    last hints.read_all returned some(read) and read == given
   }
+
+  claim @prompt.question() == (old @prompt).question()
 
   io.write_stdout(wording.prompt)
   line = io.read_stdin_line(system.no_limit) else {
@@ -358,7 +346,10 @@ fn Conversation.read_reply(edit self) -> Outcome? {
     some(:pick(place)) if 1 <= place <= @listed.size => return :found(try @pick(@listed[place - 1]))
     some(:pick(_)) => say(wording.not_in_list(@listed.size))
     some(:none_of_these) => return :none_of_these
-    some(:remember(text)) => if @remember(text) { return :hinted }
+    some(:remember(text)) => {
+      if hints.read_all(text, @today) is some(given) { return :hints(given) }
+      say(wording.hint_forms)
+    }
     some(:answers) => @show_answers()
     some(:undo(number)) if @can_take_back(number) => return :undo(number)
     some(:undo(number)) => say(wording.nothing_to_take_back(number))
@@ -513,18 +504,13 @@ fn Conversation.turn_down_list(edit self) {
 }
 
 // Returns whether any hint counted. If so, the open question is dropped.
-fn Conversation.remember(edit self, text: Str) -> Bool {
+fn Conversation.remember(edit self, given: [Hint]) -> Bool {
   claim if succeeds {
     if result {
       @prompt is :closed
     } else {
       identical(@prompt, old @prompt) and identical(@search.ranking, (old @search).ranking)
     }
-  }
-
-  given = hints.read_all(text, @today) else {
-    say(wording.hint_forms)
-    return false
   }
 
   var has_counted = false
