@@ -39,7 +39,6 @@ type Conversation {
   today: Date,
   lookout: Lookout = Lookout(),
   listed: List<Sighting> = [],  // what the numbers on her screen stand for
-  linked: Set<Int> = Set(),     // files near the top that have become one with a file that has a no
   prompt: Prompt = :closed,
   as_shown: Map<Question, Text> = Map(),  // each question as she last saw it
 }
@@ -61,6 +60,10 @@ type Conversation {
   claim every heard in @search.counted {
     @search.asked.has(heard.question) and @prompt.question() != heard.question
   }
+
+// What one list is made from. `order` has every file, likeliest first. It allows for the `linked`
+// files, which are those near the top that have become one with a file that has a no.
+data Standings { order: List<Int>, linked: Set<Int> }
 
 // A reply that may change the search, or that ends it.
 type Outcome =
@@ -186,41 +189,41 @@ fn Conversation.begin_turn(edit self) -> Bool {
   claim before Conversation.remind(conversation, _) { conversation.has_new_list() }
 
   @lookout.look_for_missing(@search.catalog.files)
-  order = @order(leader_count)
-  @listed = @lookout.leaders(@search.catalog.files, order, leader_count)
+  standings = @look_and_rank(leader_count)
+  @listed = @lookout.leaders(@search.catalog.files, standings.order, leader_count)
   if @listed.is_empty() {
     say("\n{wording.all_gone}")
     return false
   }
 
   say("\n{wording.list_heading}")
-  @show_entries(0)
+  @show_entries(0, standings.linked)
   left_out = @lookout.missing.count(file => not @search.catalog.files[file].has_gone)
   if wording.missing_note(left_out) is some(note) { say(note) }
   if wording.gap_reminder(@gaps) is some(reminder) { say(reminder) }
 
   match @prompt {
-    :closed => @ask(order)
-    :open(open) => if not @remind(open) { @ask(order) }
+    :closed => @ask(standings)
+    :open(open) => if not @remind(open) { @ask(standings) }
     :none_left => say("\n{wording.no_questions_left}")
   }
 
   true
 }
 
-// Returns every file, likeliest first, for a list of up to `count`. A no is about the file, so it
+// Looks at the disk, and ranks the files for a list of up to `count`. A no is about the file, so it
 // sets back any other that has become one with it.
-fn Conversation.order(edit self, count: Int) -> List<Int> {
-  claim @has_every_file(result)
+fn Conversation.look_and_rank(edit self, count: Int) -> Standings {
+  claim @has_every_file(result.order)
 
-  @lookout.look_at_tracked(@search.catalog.files)
   order = @search.ranking.order()
-  @linked = @lookout.linked_to(@search.catalog.files, @search.turned_down(), order, count)
-  if @linked.is_empty() { order } else { @search.ranking_with(@linked).order() }
+  linked = @lookout.look_for_linked(@search.catalog.files, @search.turned_down(), order, count)
+  if linked.is_empty() { return Standings { order, linked } }
+  Standings { order: @search.ranking_with(linked).order(), linked }
 }
 
-fn Conversation.show_entries(self, first: Int) {
-  turned_down = @search.turned_down().union(@linked)
+fn Conversation.show_entries(self, first: Int, linked: Set<Int>) {
+  turned_down = @search.turned_down().union(linked)
   for at in first..@listed.size {
     say(wording.entry(at + 1, @listed[at], @local, turned_down.has(@listed[at].file)))
   }
@@ -235,8 +238,8 @@ fn Conversation.show_answer(self, heard: Heard) {
   say(wording.counted(heard.number, @as_shown[heard.question], heard.answer))
 }
 
-fn Conversation.ask(edit self, order: [Int]) {
-  proved require @has_every_file(order)
+fn Conversation.ask(edit self, standings: Standings) {
+  proved require @has_every_file(standings.order)
 
   // She's asked just the question that was chosen, which is a new one.
   claim if succeeds {
@@ -257,8 +260,8 @@ fn Conversation.ask(edit self, order: [Int]) {
     identical(missing, @lookout.missing)
   }
 
-  candidate = @lookout.first_untracked(@search.catalog.files, order)
-  match (@search.next_question(candidate?.file, @lookout.missing, @linked), candidate) {
+  candidate = @lookout.first_untracked(@search.catalog.files, standings.order)
+  match (@search.next_question(candidate?.file, @lookout.missing, standings.linked), candidate) {
     (some(:about(clue)), _) => @open_question(:about(clue), is_reminder: false)
     (some(:is_it(_)), some(offered)) => {
       @lookout.track(offered)
@@ -409,7 +412,7 @@ fn Conversation.list_more(edit self) {
   claim identical(@listed[..(old @listed).size], (old @listed)[..])
 
   // No file is added twice, or is what one of the listed files has just been seen to be.
-  claim any Lookout.identities(_, _, numbers) returned current {
+  claim any Lookout.current_identities(_, _, numbers) returned current {
     numbers == (old @listed).map(sighting => sighting.file)
       and every a in (old @listed).size..@listed.size {
         not current.has(@listed[a].identity)
@@ -418,13 +421,17 @@ fn Conversation.list_more(edit self) {
   }
 
   first = @listed.size
-  order = @order(first + more_count)
+  standings = @look_and_rank(first + more_count)
   shown = @listed.map(sighting => sighting.file)
-  identities = @lookout.identities(@search.catalog.files, shown)
+  identities = @lookout.current_identities(@search.catalog.files, shown)
   skipped = Set.of(shown)
-  rest = order.filter(file => not skipped.has(file))
+  rest = standings.order.filter(file => not skipped.has(file))
   @listed.append(@lookout.leaders(@search.catalog.files, rest, more_count, except: identities))
-  if @listed.size == first { say(wording.no_more_files) } else { @show_entries(first) }
+  if @listed.size == first {
+    say(wording.no_more_files)
+  } else {
+    @show_entries(first, standings.linked)
+  }
 }
 
 fn Conversation.hear(edit self, question: Question, answer: Answer) {
@@ -479,16 +486,13 @@ fn Conversation.turn_down_list(edit self) {
   claim identical(@prompt, old @prompt)
     or ((old @prompt).question() is some(:is_it(_)) and @prompt is :closed)
 
-  for shown in @listed { @lookout.track(shown) }
-  @lookout.look_at_tracked(@search.catalog.files)
-
+  twins = @lookout.look_for_twins(@search.catalog.files, @listed)
   for at, shown in @listed {
     invariant every done in @listed[..at] { @is_answered(done.file) }
 
-    twins = @lookout.twins(shown.file)
-    if @prompt.question() is some(:is_it(file)) and twins.has(file) { @prompt = :closed }
+    if @prompt.question() is some(:is_it(file)) and twins[at].has(file) { @prompt = :closed }
     spec earlier = self
-    heard = @search.turn_down(shown.file, twins)
+    heard = @search.turn_down(shown.file, twins[at])
     prove @is_answered(shown.file)
     prove every done in @listed[..at] { @is_answered(done.file) } by {
       prove earlier.is_answered(done.file)

@@ -1,5 +1,16 @@
 // Checks that files are still on the disk. Only this module can make a Sighting, and a file can't
 // be shown or offered without one.
+//
+// A file is known by its number in the survey. Two numbers can become one file afterwards, as when
+// a tool that merges duplicates links them, and they're then twins. Twins are told in two ways:
+//
+// - A list goes by Identity. Its files are all looked at just then, so the inode is enough, and
+//   even a file that's written to between two of those looks is listed once. See `leaders` and
+//   `current_identities`.
+// - An offer or a no goes by Stamp, since it lasts from turn to turn. Its file may go meanwhile,
+//   and a new file that's given the inode mustn't inherit the no. So each file that's offered or
+//   turned down is `tracked`, with the stamp that it last had. See `first_untracked` for offers,
+//   `look_for_linked` for the ranking, and `look_for_twins` for `none`.
 import ./names
 import ./survey { File, Identity }
 
@@ -40,97 +51,6 @@ pub fn Lookout.check(edit self, files: [File], file: Int, chosen_name: Str? = no
 
 pub fn Lookout.look_for_missing(edit self, files: [File]) {
   @missing.retain(file => look_for(file, files[file]) is none)
-}
-
-pub fn Lookout.track(edit self, sighting: Sighting) {
-  _ = @tracked.get_or_insert(sighting.file, sighting.stamp())
-}
-
-pub fn Lookout.look_at_tracked(edit self, files: [File]) {
-  for file in @tracked.keys() {
-    if @check(files, file) is some(sighting) { @tracked[file] = sighting.stamp() }
-  }
-}
-
-// Whether two tracked files were one when they were last seen.
-pub spec fn Lookout.are_one(self, a: Int, b: Int) -> Bool {
-  @tracked.has(a) and @tracked.get(a) == @tracked.get(b)
-}
-
-// Returns the tracked files that have become one with this tracked file, and the file itself.
-pub fn Lookout.twins(self, file: Int) -> Set<Int> {
-  claim result.has(file) and every other: Int { result.has(other) == @are_one(file, other) }
-
-  stamp = @tracked[file]
-  var twins = Set<Int>()
-  for other, its in @tracked {
-    invariant every done: Int {
-      twins.has(done) == (not _rest.has(done) and @are_one(file, done))
-    }
-
-    if its == stamp { _ = twins.add(other) }
-  }
-
-  twins
-}
-
-// Returns the first file in `order` that's still there, and isn't a tracked one under any name.
-pub fn Lookout.first_untracked(edit self, files: [File], order: [Int]) -> Sighting? {
-  claim if result is some(sighting) {
-    last Lookout.check(_, _, checked) returned some(seen)
-      and checked == sighting.file
-      and identical(seen, sighting)
-  }
-
-  stamps = Set.of(@tracked.values())
-  for file in order {
-    if @tracked.has(file) { continue }
-    sighting = @check(files, file) else continue
-    if not stamps.has(sighting.stamp()) { return sighting }
-  }
-
-  none
-}
-
-// Returns the files that have become one with any of the `turned_down`, which are tracked. It only
-// looks until it has passed `count` others in `order`, since no more than that will be listed.
-pub fn Lookout.linked_to(
-  edit self,
-  files: [File],
-  turned_down: Set<Int>,
-  order: [Int],
-  count: Int,
-) -> Set<Int> {
-  stamps = Set.of(turned_down.map(file => @tracked[file]))
-  var linked = Set<Int>(), others = Set<Identity>()
-  for file in order {
-    if stamps.is_empty() or others.size == count { break }
-    sighting = @check(files, file) else continue
-    if stamps.has(sighting.stamp()) and not turned_down.has(file) {
-      _ = linked.add(file)
-    } else {
-      _ = others.add(sighting.identity)
-    }
-  }
-
-  linked
-}
-
-// Returns what these files are now. An earlier sighting won't do, since a file may have been linked
-// or saved again, and an inode that has been freed is soon given to another file.
-pub fn Lookout.identities(edit self, files: [File], numbers: [Int]) -> Set<Identity> {
-  claim every file in numbers {
-    any look_for(number, _) returned seen {
-      number == file and if seen is some(sighting) { result.has(sighting.identity) }
-    }
-  }
-
-  var identities = Set<Identity>()
-  for file in numbers {
-    if @check(files, file) is some(sighting) { _ = identities.add(sighting.identity) }
-  }
-
-  identities
 }
 
 // Returns the first `count` files in `order` that are still there, apart from those in `except`.
@@ -190,6 +110,113 @@ pub fn Lookout.leaders(
   }
 
   leaders
+}
+
+// Returns what these files are now. An earlier sighting won't do, since a file may have been linked
+// or saved again, and an inode that has been freed is soon given to another file.
+pub fn Lookout.current_identities(edit self, files: [File], numbers: [Int]) -> Set<Identity> {
+  claim every file in numbers {
+    any look_for(number, _) returned seen {
+      number == file and if seen is some(sighting) { result.has(sighting.identity) }
+    }
+  }
+
+  var identities = Set<Identity>()
+  for file in numbers {
+    if @check(files, file) is some(sighting) { _ = identities.add(sighting.identity) }
+  }
+
+  identities
+}
+
+pub fn Lookout.track(edit self, sighting: Sighting) {
+  _ = @tracked.get_or_insert(sighting.file, sighting.stamp())
+}
+
+// Brings the stamps up to date. A file that has gone keeps its last one.
+fn Lookout.look_at_tracked(edit self, files: [File]) {
+  for file in @tracked.keys() {
+    if @check(files, file) is some(sighting) { @tracked[file] = sighting.stamp() }
+  }
+}
+
+// Returns the first file in `order` that's still there, and isn't a tracked one under any name. It
+// goes by the stamps that `look_for_linked` found for this list.
+pub fn Lookout.first_untracked(edit self, files: [File], order: [Int]) -> Sighting? {
+  claim if result is some(sighting) {
+    last Lookout.check(_, _, checked) returned some(seen)
+      and checked == sighting.file
+      and identical(seen, sighting)
+  }
+
+  stamps = Set.of(@tracked.values())
+  for file in order {
+    if @tracked.has(file) { continue }
+    sighting = @check(files, file) else continue
+    if not stamps.has(sighting.stamp()) { return sighting }
+  }
+
+  none
+}
+
+// Returns the twins of the `turned_down`, which are tracked, unless they have a no of their own. It
+// only looks until it has passed `count` others in `order`, since no more than that will be listed.
+pub fn Lookout.look_for_linked(
+  edit self,
+  files: [File],
+  turned_down: Set<Int>,
+  order: [Int],
+  count: Int,
+) -> Set<Int> {
+  @look_at_tracked(files)
+  stamps = Set.of(turned_down.map(file => @tracked[file]))
+  var linked = Set<Int>(), others = Set<Identity>()
+  for file in order {
+    if stamps.is_empty() or others.size == count { break }
+    sighting = @check(files, file) else continue
+    if stamps.has(sighting.stamp()) and not turned_down.has(file) {
+      _ = linked.add(file)
+    } else {
+      _ = others.add(sighting.identity)
+    }
+  }
+
+  linked
+}
+
+// Whether two tracked files were one when they were last seen.
+pub spec fn Lookout.are_one(self, a: Int, b: Int) -> Bool {
+  @tracked.has(a) and @tracked.get(a) == @tracked.get(b)
+}
+
+// Tracks the `listed` files. For each, it returns the tracked files that are now one with it,
+// including itself.
+pub fn Lookout.look_for_twins(edit self, files: [File], listed: [Sighting]) -> List<Set<Int>> {
+  claim result.size == listed.size
+  claim every at, twins in result {
+    twins.has(listed[at].file)
+      and every other: Int { twins.has(other) == @are_one(listed[at].file, other) }
+  }
+
+  for sighting in listed { @track(sighting) }
+  @look_at_tracked(files)
+  listed.map(sighting => @with_same_stamp(sighting.file))
+}
+
+fn Lookout.with_same_stamp(self, file: Int) -> Set<Int> {
+  claim result.has(file) and every other: Int { result.has(other) == @are_one(file, other) }
+
+  stamp = @tracked[file]
+  var twins = Set<Int>()
+  for other, its in @tracked {
+    invariant every done: Int {
+      twins.has(done) == (not _rest.has(done) and @are_one(file, done))
+    }
+
+    if its == stamp { _ = twins.add(other) }
+  }
+
+  twins
 }
 
 fn look_for(number: Int, file: File, chosen_name: Str? = none) -> Sighting? {

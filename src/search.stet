@@ -120,7 +120,7 @@ pub fn Search.next_question(
   edit self,
   candidate: Int?,
   missing: Set<Int>,
-  linked: Set<Int> = Set(),
+  linked: Set<Int>,
 ) -> Question? {
   claim if result is some(question) { not (old @asked).has(question) and @asked.has(question) }
   claim @asked.has_all(old @asked)

@@ -3,7 +3,7 @@ import ./samples { catalog_of }
 // Asks as the program does when every file is still on the disk.
 fn Search.ask(edit self) -> Question? {
   candidate = @ranking.order().first_where(file => not @asked.has(:is_it(file)))
-  @next_question(candidate, Set())
+  @next_question(candidate, missing: Set(), linked: Set())
 }
 
 fn Search.is_true(self, question: Question, wanted: Int) -> Bool {
@@ -47,7 +47,8 @@ test "asks what divides the files most evenly" {
 
 test "missing files don't sway the choice" {
   var search = Search(catalog_of(eight_files))
-  expect search.next_question(none, Set.of([4, 5, 6, 7])) is some(:about(clue))
+  expect search.next_question(none, missing: Set.of([4, 5, 6, 7]), linked: Set())
+      is some(:about(clue))
     and search.catalog.clues[clue].topic() == :kind
 }
 
