@@ -4,4 +4,4 @@ stet 55 sha384:26ddffcae810c9e652173bd82c143449b901fbec22662ef3d37be99e9c436ea6b
 limits src/main.stet
   // A link in her folders can lead anywhere, and has to be followed to tell what it is.
   may read anything
-  only src/survey may use system.any_path
+  only src/disk may use system.any_path

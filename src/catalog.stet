@@ -1,11 +1,11 @@
 // Works out, for each file, the right answer to each question. Files and clues are numbered from 0.
 import time { Date }
 import zone { Zone }
+import ./census { File }
 import ./clues { Clue }
 import ./days { Diary }
 import ./lexicon { Lexicon, Sought }
 import ./ranking { Truth }
-import ./survey { File }
 
 // The clues that fit a file under all of its names, and those that fit under only some. She may
 // know it by any one name, so neither answer about the latter counts against it.

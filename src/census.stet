@@ -3,7 +3,15 @@
 // An identity only holds for a moment. Many editors save by putting a new file under the old name,
 // and the inode that this frees is soon given to another file. So wherever the disk may have
 // changed during the survey, names are only put together if they lead to one file now.
-import ./survey { File, Identity }
+import ./disk { Identity }
+import ./names
+
+// Each name is an absolute path, as `system.decode_file_name` spells it. A file that `has_gone`
+// went during the survey, as an editor's spare copy does. It isn't counted, but it's kept in case
+// it's only away while it's being saved.
+pub data File { names: List<Text>, saved: Moment, has_gone: Bool = false }
+
+pub fn File.visible_name(self) -> Str? { @names.first_where(name => not names.is_hidden(name)) }
 
 // What a name led to when it was found. If it `is_unsure`, that may be out of date.
 data Look { identity: Identity, saved: Moment, is_unsure: Bool = false }
@@ -61,7 +69,7 @@ fn Tally.add(edit self, take name: Text, first: Look) -> Int {
   if look.is_unsure or @recent.has(look.identity) {
     look = look_at(name) else {
       // If its whole folder has gone, it's no spare copy, and she has to hear that it's left out.
-      has_gone = not survey.is_folder_missing(name)
+      has_gone = not disk.is_folder_missing(name)
       @files.push(File { names: [name], saved: first.saved, has_gone })
       return @files.size - 1
     }
@@ -85,6 +93,6 @@ fn Tally.check_owner(edit self, identity: Identity) {
 }
 
 fn look_at(name: Str) -> Look? {
-  metadata = try survey.file_at(name)
-  Look { identity: survey.identity_of(metadata), saved: metadata.modified.moment() }
+  metadata = try disk.file_at(name)
+  Look { identity: disk.identity_of(metadata), saved: metadata.modified.moment() }
 }

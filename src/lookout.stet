@@ -11,8 +11,9 @@
 //   and a new file that's given the inode mustn't inherit the no. So each file that's offered or
 //   turned down is `tracked`, with the stamp that it last had. See `first_untracked` for offers,
 //   `look_for_linked` for the ranking, and `look_for_twins` for `none`.
+import ./census { File }
+import ./disk { Identity }
 import ./names
-import ./survey { File, Identity }
 
 // A file as it is now, with the names that still lead to it. The first is the one to show.
 pub type Sighting {
@@ -220,7 +221,7 @@ fn Lookout.with_same_stamp(self, file: Int) -> Set<Int> {
 }
 
 fn look_for(number: Int, file: File, chosen_name: Str? = none) -> Sighting? {
-  var present = file.names.filter_map(name => (name, try survey.file_at(name)))
+  var present = file.names.filter_map(name => (name, try disk.file_at(name)))
 
   // Many editors save by putting a new file under the old name, and to her that's the same file.
   // So if its names have parted, it goes with the one that she sees.
@@ -231,7 +232,7 @@ fn look_for(number: Int, file: File, chosen_name: Str? = none) -> Sighting? {
     present.filter(((_, metadata)) => metadata.is_same_file(current)).map(((name, _)) => "{name}")
   Sighting {
     file: number,
-    identity: survey.identity_of(current),
+    identity: disk.identity_of(current),
     names: kept,
     saved: current.modified.moment(),
   }

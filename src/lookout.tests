@@ -1,6 +1,7 @@
 import file_details
 import io
 import system { FakeDisk }
+import ./survey
 
 with Fs, Disk, FileInfo, FileControl = FakeDisk.new()
 

@@ -3,7 +3,7 @@ import random
 import time { Date }
 import zone { Zone }
 import ./catalog { Catalog }
-import ./survey { File }
+import ./census { File }
 
 pub const today = Date { year: 2027, month: 1, day: 8 }
 

@@ -1,9 +1,9 @@
 // Chooses each question, and keeps what the answers have shown.
 import ./catalog { Catalog, Share }
+import ./census { File }
 import ./clues { Topic }
 import ./hints { Hint }
 import ./ranking { Answer, Penalty, Ranking, Truth }
-import ./survey { File }
 
 // Each holds a number from the catalog.
 pub type Question = about(clue: Int) | is_it(file: Int)

@@ -3,35 +3,10 @@ import file_details
 import io
 import system { Disk, FileKind, FileTime, FsError }
 import tasks
-import unix { FileInfo, Metadata }
-import ./census { Census }
+import unix { Metadata }
+import ./census { Census, File }
+import ./disk { Identity, identity_of, parent }
 import ./names
-
-// Linux refuses a path of 4,096 bytes.
-const safe_path_bytes = 4000
-
-// While an editor saves, the file may be away or have a spare copy. A pause this long lets it
-// finish.
-const save_time = 50ms
-
-// What all the names of one file have in common.
-pub data Identity { device: Int, inode: Int }
-
-pub fn identity_of(metadata: Metadata) -> Identity {
-  Identity { device: metadata.device, inode: metadata.inode }
-}
-
-// Files on two disks can have the same inode, and mustn't be taken for one.
-pub proof fn identity_tells_files_apart(a: Metadata, b: Metadata) {
-  claim (identity_of(a) == identity_of(b)) == a.is_same_file(b)
-}
-
-// Each name is an absolute path, as `system.decode_file_name` spells it. A file that `has_gone`
-// went during the survey, as an editor's spare copy does. It isn't counted, but it's kept in case
-// it's only away while it's being saved.
-pub data File { names: List<Text>, saved: Moment, has_gone: Bool = false }
-
-pub fn File.visible_name(self) -> Str? { @names.first_where(name => not names.is_hidden(name)) }
 
 // Why a folder, or part of one, wasn't searched.
 pub type Obstacle =
@@ -76,13 +51,12 @@ pub fn Surveyor.search(edit self, root: Path) {
   top = match Disk.real_path(root) {
     :ok(path) => path
     :failed(reason) => {
-      obstacle = if reason is :missing | :not_folder {
-        dangling(root) catch _ { none }
-      } else {
-        none
+      if reason is :missing | :not_folder
+          and (disk.link_target(root) catch _ { none }) is some(target) {
+        return @note_gap(root.display(), :dangling(target))
       }
 
-      return @note_gap(root.display(), obstacle else :failed(reason))
+      return @note_gap(root.display(), :failed(reason))
     }
   }
 
@@ -102,15 +76,15 @@ pub fn Surveyor.finish(take self) -> Survey {
 
   var links = replace(edit @links, Set()).keys()
   links.retain(link => not @try_to_follow(link))
-  if not changed.is_empty() or not links.is_empty() { _ = tasks.sleep(save_time) }
+  if not changed.is_empty() or not links.is_empty() { _ = tasks.sleep(disk.save_time) }
   for link in links {
     if not @try_to_follow(link) { @note_dangling(link) }
   }
 
   var files = (take @census).files(name => changed.has(parent(name)))
-  if files.any(file => file.has_gone) { _ = tasks.sleep(save_time) }
+  if files.any(file => file.has_gone) { _ = tasks.sleep(disk.save_time) }
   for edit file in files {
-    if file.has_gone and file_at(file.names[0]) is not none { file.has_gone = false }
+    if file.has_gone and disk.file_at(file.names[0]) is not none { file.has_gone = false }
   }
 
   files.sort_by_int(file => -file.saved.ms())
@@ -121,12 +95,12 @@ pub fn Surveyor.finish(take self) -> Survey {
 // Returns those folders, and any new ones that were in them.
 fn Surveyor.list_changed_folders(edit self) -> Set<Text> {
   changed = replace(edit @listed, []).filter_map(((folder, then)) => {
-    now = try (metadata_at(folder, follow: false) catch _ { none })
+    now = try (disk.metadata_at(folder, follow: false) catch _ { none })
     has_changed = now.changed != then or is_recent(then, @start)
     if now.kind is :folder and has_changed { Entry(folder, now) } else { none }
   })
 
-  if not changed.is_empty() { _ = tasks.sleep(save_time) }
+  if not changed.is_empty() { _ = tasks.sleep(disk.save_time) }
   for folder in changed { @walk(@list(folder)) }
   Set.of(changed.map(folder => folder.path) + @listed.map(((folder, _)) => folder))
 }
@@ -134,7 +108,7 @@ fn Surveyor.list_changed_folders(edit self) -> Set<Text> {
 // Whether a change at this time may be part of a save that's under way at `start`, or may have the
 // same time as a later one. A disk that keeps no fractions may count in steps of two seconds.
 fn is_recent(change: FileTime, start: Moment) -> Bool {
-  change.moment() >= start - if change.subsecond_nanos == 0 { 2s } else { save_time }
+  change.moment() >= start - if change.subsecond_nanos == 0 { 2s } else { disk.save_time }
 }
 
 // Visits the entries from last to first, each with all that's below it. std's walks won't do, since
@@ -143,7 +117,7 @@ fn Surveyor.walk(edit self, take waiting: List<Entry>) {
   while waiting.pop() is some(entry) {
     match entry.kind {
       :folder if entry.is_mount and @skipped_mounts.has(entry.path) => {}
-      :folder if entry.is_mount and has_no_storage(entry.path) =>
+      :folder if entry.is_mount and disk.has_no_storage(entry.path) =>
         @skipped_mounts[entry.path] = entry.identity
       :folder => if @try_to_enter(entry.path, entry.identity) { waiting.append(@list(entry)) }
       :file => @census.add_file(entry.path, entry.identity, entry.saved)
@@ -167,20 +141,23 @@ fn Surveyor.list(edit self, folder: Entry) -> List<Entry> {
 }
 
 fn Surveyor.try_to_list(edit self, folder: Entry) -> List<Entry> {
-  opened = open_folder(folder.path)
+  opened = disk.open_folder(folder.path)
   current = file_details.metadata_of(opened)
   if identity_of(current) != folder.identity {
     // A link or another folder has taken its name, or else opening it has mounted a disk there.
-    if metadata_at(folder.path, follow: false)?.kind != :folder { fail opened.error("", :missing) }
+    if disk.metadata_at(folder.path, follow: false)?.kind != :folder {
+      fail opened.error("", :missing)
+    }
+
     if current.device == folder.identity.device { @note_moved(folder.path) }
   }
 
   @listed.push((folder.path, current.changed))
 
   var entries = List<Entry>()
-  for each in reverse sorted_names_in(opened) {
+  for each in reverse disk.sorted_names_in(opened) {
     name = system.decode_file_name(each.name)
-    path = joined(folder.path, name)
+    path = disk.joined(folder.path, name)
     found = file_details.metadata_in(opened, name) catch e {
       @note_gap(if each.kind is :folder { path } else { folder.path }, :failed(e.reason))
       continue
@@ -194,22 +171,10 @@ fn Surveyor.try_to_list(edit self, folder: Entry) -> List<Entry> {
   entries
 }
 
-// `read_folder` would open the folder a second time.
-fn sorted_names_in(folder: io.Folder) -> List<unix.Entry> {
-  var all = List<unix.Entry>()
-  loop {
-    match FileInfo.read_names(folder.handle, start: false) {
-      :ok([]) => return all.sorted_by(each => each.name[..])
-      :ok(batch) => all.extend(batch)
-      :failed(reason) => fail folder.error("", reason)
-    }
-  }
-}
-
 // If it went with a folder above it, that one is reported, and not each of those inside it.
 fn Surveyor.note_moved(edit self, folder: Str) {
   var highest = folder
-  while highest != "/" and is_folder_missing(highest) { highest = parent(highest) }
+  while highest != "/" and disk.is_folder_missing(highest) { highest = parent(highest) }
   @note_gap(highest, :moved)
 }
 
@@ -234,14 +199,14 @@ fn Surveyor.try_to_enter(edit self, folder: Str, identity: Identity) -> Bool {
 // A link to a file is another name for it. A link to a folder is never entered, since one stray
 // link to / would bring in the whole machine. Returns false if it leads nowhere.
 fn Surveyor.try_to_follow(edit self, link: Str) -> Bool {
-  found = file_details.metadata(on_disk(link), follow: true) catch e {
+  found = disk.follow_link(link) catch e {
     @note_gap(link, :failed(e.reason))  // It may hide a folder.
     return true
   }
 
   target = found else return false
   (identity, saved) = (identity_of(target), target.modified.moment())
-  match (target.kind, Disk.real_path(on_disk(link))) {
+  match (target.kind, disk.real_path(link)) {
     (:file, :ok(file)) => @census.add_link(link, file, identity, saved)
     (:file, :failed(:missing)) => return false
     (:file, :failed(_)) => @census.add_link(link, link, identity, saved)
@@ -258,68 +223,8 @@ fn Surveyor.try_to_follow(edit self, link: Str) -> Bool {
 // places.
 fn Surveyor.note_dangling(edit self, link: Str) {
   if names.is_hidden(link) { return }
-  obstacle = dangling(on_disk(link)) catch e { Obstacle.failed(e.reason) }
-  if obstacle is some(known) { @note_gap(link, known) }
-}
-
-// Returns none if there's no link there.
-fn dangling(link: Path) -> Obstacle? {
-  if file_details.metadata(link, follow: false)?.kind != :link { return none }
-  :dangling(system.decode_file_name(file_details.link_target(link)))
+  found = disk.link_target_at(link) catch e { return @note_gap(link, :failed(e.reason)) }
+  if found is some(target) { @note_gap(link, :dangling(target)) }
 }
 
 fn Surveyor.note_gap(edit self, folder: Str, obstacle: Obstacle) { @gaps[folder] = obstacle }
-
-// Returns what a name that the survey found leads to now, or none if there's nothing there.
-fn metadata_at(name: Str, follow: Bool = true) -> Metadata? {
-  file_details.metadata(on_disk(name), follow) catch e {
-    if e.reason is :invalid and name.size > safe_path_bytes {
-      // This can't follow a link.
-      file_details.metadata_in(open_folder(parent(name)), name.cut_last('/').1 else name)
-    } else {
-      fail e
-    }
-  }
-}
-
-// A name that can't be checked, for whatever reason, isn't known to be there.
-pub fn file_at(name: Str) -> Metadata? {
-  metadata = try (metadata_at(name) catch _ { none })
-  if metadata.kind is :file { metadata } else { none }
-}
-
-// Whether the folder that a name was in has gone.
-pub fn is_folder_missing(name: Str) -> Bool {
-  (metadata_at(parent(name), follow: false)?.kind != :folder) catch _ { false }
-}
-
-// Reaches a folder whose path is too long for Linux a piece at a time.
-fn open_folder(path: Str) -> io.Folder {
-  var done = first_piece(path).size
-  var folder = io.Folder.open_to_read(on_disk(path[..done]))
-  while done < path.size {
-    piece = first_piece(path[done + 1..])
-    folder = folder.subfolder(piece)
-    done += 1 + piece.size
-  }
-
-  folder
-}
-
-fn first_piece(path: Str) -> Str {
-  if path.size <= safe_path_bytes { path } else { parent(path.first_bytes(safe_path_bytes)) }
-}
-
-// Turns a name that the survey found back into a path. Her links may lead anywhere.
-fn on_disk(name: Str) -> Path { system.any_path(name) }
-
-fn has_no_storage(folder: Str) -> Bool {
-  FileInfo.disk_space(on_disk(folder)) is :ok(space) and space.total == 0
-}
-
-fn joined(folder: Str, name: Str) -> Text { "{folder.trim_suffix("/")}/{name}" }
-
-fn parent(path: Str) -> Str {
-  (folder, _) = path.cut_last('/')
-  if folder.is_empty() { "/" } else { folder }
-}

@@ -1,9 +1,12 @@
 import system { FakeDisk }
-import unix { DiskSpace }
+import unix { DiskSpace, FileInfo }
+import ./disk
 
 with Fs, Disk, FileInfo, FileControl = FakeDisk.new()
 
 const no_space = DiskSpace { total: 0, free: 0, available: 0, files: 0, files_free: 0 }
+
+fn on_disk(name: Str) -> Path { system.any_path(name) }
 
 fn create(paths: [Str]) {
   for path in paths { Fs.files[path] = [] }
@@ -138,7 +141,9 @@ fn Disguise.new(folder: Str, like: Str) -> Disguise {
   Disguise { real: identity_at(folder), shown: identity_at(like) }
 }
 
-fn identity_at(name: Str) -> Identity { identity_of(metadata_at(name) else panic("it's missing")) }
+fn identity_at(name: Str) -> Identity {
+  identity_of(disk.metadata_at(name) else panic("it's missing"))
+}
 
 fn Disguise.apply(self, metadata: Metadata) -> Metadata {
   if identity_of(metadata) != @real { return metadata }
