@@ -92,13 +92,7 @@ pub fn Catalog.new(take files: List<File>, local: Zone, today: Date) -> Catalog 
   claim identical(result.files, old files)
 
   dates = files.map(file => local.to_local(file.saved).date)
-
-  // She doesn't know what programs saved in hidden places, unless that's all she's searching.
-  any_visible = files.any(file => file.visible_name() is not none)
-  known_names = files.map(file => {
-    if file.has_gone { return none }  // It may be an editor's spare copy.
-    if any_visible { file.visible_name() } else { file.names[0][..] }
-  })
+  known_names = census.known_names(files)
 
   var diary = Diary()
   for file, name in known_names { diary.add(dates[file], name) }

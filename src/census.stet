@@ -6,12 +6,32 @@
 import ./disk { Identity }
 import ./names
 
-// Each name is an absolute path, as `system.decode_file_name` spells it. A file that `has_gone`
-// went during the survey, as an editor's spare copy does. It isn't counted, but it's kept in case
-// it's only away while it's being saved.
-pub data File { names: List<Text>, saved: Moment, has_gone: Bool = false }
+// Each name is an absolute path, as `system.decode_file_name` spells it.
+//
+// A file that `may_be_spare` went during the survey, as an editor's spare copy does. It's left out
+// of her counts and questions for the whole run, but it's kept in case it was only away while it
+// was being saved. Whether a file is there now is another matter, for `Lookout.missing`.
+pub data File { names: List<Text>, saved: Moment, may_be_spare: Bool = false }
 
 pub fn File.visible_name(self) -> Str? { @names.first_where(name => not names.is_hidden(name)) }
+
+// How many files she's told that there are.
+pub fn count(files: [File]) -> Int { files.count(file => not file.may_be_spare) }
+
+// The same, among the files that have these numbers.
+pub fn count_among(files: [File], numbers: Set<Int>) -> Int {
+  numbers.count(number => not files[number].may_be_spare)
+}
+
+// Returns the name by which she knows each file, or none if she doesn't know of it. She doesn't
+// know what programs saved in hidden places, unless that's all she's searching.
+pub fn known_names(files: [File]) -> List<Str?> {
+  any_visible = files.any(file => file.visible_name() is not none)
+  files.map(file => {
+    if file.may_be_spare { return none }
+    if any_visible { file.visible_name() } else { file.names[0][..] }
+  })
+}
 
 // What a name led to when it was found. If it `is_unsure`, that may be out of date.
 data Look { identity: Identity, saved: Moment, is_unsure: Bool = false }
@@ -52,7 +72,7 @@ pub fn Census.files(take self, has_changed: fn(Str) -> Bool) -> List<File> {
   }
 
   for (link, position) in take @aliases { tally.files[numbers[position]].names.push(link) }
-  take tally.files
+  tally.finish()
 }
 
 type Tally {
@@ -61,6 +81,8 @@ type Tally {
   // What the names that were looked at again led to. An earlier look may have seen another file
   // with one of these.
   recent: Set<Identity> = Set(),
+  // The numbers of the files that weren't there when they were looked at again.
+  absent: List<Int> = [],
 }
 
 // Returns the number of the name's file.
@@ -69,8 +91,8 @@ fn Tally.add(edit self, take name: Text, first: Look) -> Int {
   if look.is_unsure or @recent.has(look.identity) {
     look = look_at(name) else {
       // If its whole folder has gone, it's no spare copy, and she has to hear that it's left out.
-      has_gone = not disk.is_folder_missing(name)
-      @files.push(File { names: [name], saved: first.saved, has_gone })
+      if not disk.is_folder_missing(name) { @absent.push(@files.size) }
+      @files.push(File { names: [name], saved: first.saved })
       return @files.size - 1
     }
 
@@ -86,10 +108,22 @@ fn Tally.add(edit self, take name: Text, first: Look) -> Int {
 
 // Forgets which file had this identity, unless it still does.
 fn Tally.check_owner(edit self, identity: Identity) {
-  edit owner = @files[@owners.get(identity) else return]
+  number = @owners.get(identity) else return
+  owner = @files[number]
   if owner.names.any(name => look_at(name)?.identity == identity) { return }
-  owner.has_gone = owner.names.all(name => look_at(name) is none)
+  if owner.names.all(name => look_at(name) is none) { @absent.push(number) }
   @owners.swap_remove(identity)
+}
+
+// Takes a last look for each absent file, since an editor may only have had it away.
+fn Tally.finish(take self) -> List<File> {
+  if not @absent.is_empty() { disk.let_saves_finish() }
+  for number in @absent.sorted() {
+    edit file = @files[number]
+    file.may_be_spare = disk.file_at(file.names[0]) is none
+  }
+
+  take @files
 }
 
 fn look_at(name: Str) -> Look? {

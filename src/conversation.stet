@@ -4,6 +4,7 @@ import system
 import time { Date }
 import zone { Zone }
 import ./catalog { Catalog }
+import ./census
 import ./hints { Hint }
 import ./lookout { Lookout, Sighting }
 import ./ranking { Answer }
@@ -198,7 +199,7 @@ fn Conversation.begin_turn(edit self) -> Bool {
 
   say("\n{wording.list_heading}")
   @show_entries(0, standings.linked)
-  left_out = @lookout.missing.count(file => not @search.catalog.files[file].has_gone)
+  left_out = census.count_among(@search.catalog.files, @lookout.missing)
   if wording.missing_note(left_out) is some(note) { say(note) }
   if wording.gap_reminder(@gaps) is some(reminder) { say(reminder) }
 

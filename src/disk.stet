@@ -2,6 +2,7 @@
 import file_details
 import io
 import system { Disk }
+import tasks
 import unix { FileInfo, Metadata }
 
 // Linux refuses a path of 4,096 bytes.
@@ -10,6 +11,8 @@ const safe_path_bytes = 4000
 // While an editor saves, the file may be away or have a spare copy. A pause this long lets it
 // finish.
 pub const save_time = 50ms
+
+pub fn let_saves_finish() { _ = tasks.sleep(save_time) }
 
 // What all the names of one file have in common.
 pub data Identity { device: Int, inode: Int }

@@ -3,6 +3,7 @@ import io
 import settings
 import system
 import zone
+import ./census
 import ./conversation { say }
 import ./hints
 import ./ranking { Ranking }
@@ -71,7 +72,7 @@ fn run(options: Options) -> u8 {
   local = zone.local(system.time_zone())
   say(wording.surveying)
   surveyed = survey_folders(options.folders)
-  say(wording.file_count(surveyed.files.count(file => not file.has_gone)))
+  say(wording.file_count(census.count(surveyed.files)))
   if not surveyed.gaps.is_empty() { say(wording.all_gaps(surveyed.gaps)) }
   if surveyed.files.is_empty() {
     return if surveyed.gaps.is_empty() { not_found_code } else { trouble_code }

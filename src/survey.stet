@@ -2,7 +2,6 @@
 import file_details
 import io
 import system { Disk, FileKind, FileTime, FsError }
-import tasks
 import unix { Metadata }
 import ./census { Census, File }
 import ./disk { Identity, identity_of, parent }
@@ -67,25 +66,18 @@ pub fn Surveyor.search(edit self, root: Path) {
   @walk([Entry(top, metadata)])
 }
 
-// Returns the files newest first, since a recent file is the likelier one to be wanted.
+// Goes back over whatever may have changed during the walk. Returns the files newest first, since a
+// recent file is the likelier one to be wanted.
 pub fn Surveyor.finish(take self) -> Survey {
   changed = @list_changed_folders()
-  for folder, identity in replace(edit @skipped_mounts, Map()) {
-    if not @was_entered(folder, identity) { @note_gap(folder, :no_storage) }
-  }
+  @report_skipped_mounts()
+  dead_ends = @follow_links()
 
-  var links = replace(edit @links, Set()).keys()
-  links.retain(link => not @try_to_follow(link))
-  if not changed.is_empty() or not links.is_empty() { _ = tasks.sleep(disk.save_time) }
-  for link in links {
-    if not @try_to_follow(link) { @note_dangling(link) }
-  }
-
+  // A link may lead nowhere just because its file is being saved, and a changed folder may hold a
+  // spare copy. One pause serves the second looks at both.
+  if not dead_ends.is_empty() or not changed.is_empty() { disk.let_saves_finish() }
+  @retry_or_report(dead_ends)
   var files = (take @census).files(name => changed.has(parent(name)))
-  if files.any(file => file.has_gone) { _ = tasks.sleep(disk.save_time) }
-  for edit file in files {
-    if file.has_gone and disk.file_at(file.names[0]) is not none { file.has_gone = false }
-  }
 
   files.sort_by_int(file => -file.saved.ms())
   Survey { files, gaps: @gaps.map((folder, obstacle) => Gap { folder, obstacle }) }
@@ -100,7 +92,7 @@ fn Surveyor.list_changed_folders(edit self) -> Set<Text> {
     if now.kind is :folder and has_changed { Entry(folder, now) } else { none }
   })
 
-  if not changed.is_empty() { _ = tasks.sleep(disk.save_time) }
+  if not changed.is_empty() { disk.let_saves_finish() }
   for folder in changed { @walk(@list(folder)) }
   Set.of(changed.map(folder => folder.path) + @listed.map(((folder, _)) => folder))
 }
@@ -109,6 +101,25 @@ fn Surveyor.list_changed_folders(edit self) -> Set<Text> {
 // same time as a later one. A disk that keeps no fractions may count in steps of two seconds.
 fn is_recent(change: FileTime, start: Moment) -> Bool {
   change.moment() >= start - if change.subsecond_nanos == 0 { 2s } else { disk.save_time }
+}
+
+fn Surveyor.report_skipped_mounts(edit self) {
+  for folder, identity in replace(edit @skipped_mounts, Map()) {
+    if not @was_entered(folder, identity) { @note_gap(folder, :no_storage) }
+  }
+}
+
+// Returns the links that lead nowhere.
+fn Surveyor.follow_links(edit self) -> List<Text> {
+  var links = replace(edit @links, Set()).keys()
+  links.retain(link => @follow(link) is :leads_nowhere)
+  links
+}
+
+fn Surveyor.retry_or_report(edit self, dead_ends: [Text]) {
+  for link in dead_ends {
+    if @follow(link) is :leads_nowhere { @note_dangling(link) }
+  }
 }
 
 // Visits the entries from last to first, each with all that's below it. std's walks won't do, since
@@ -196,19 +207,22 @@ fn Surveyor.try_to_enter(edit self, folder: Str, identity: Identity) -> Bool {
   true
 }
 
+// A link is `settled` once it's a name or a gap, or is known to need neither.
+type LinkState = settled | leads_nowhere
+
 // A link to a file is another name for it. A link to a folder is never entered, since one stray
-// link to / would bring in the whole machine. Returns false if it leads nowhere.
-fn Surveyor.try_to_follow(edit self, link: Str) -> Bool {
+// link to / would bring in the whole machine.
+fn Surveyor.follow(edit self, link: Str) -> LinkState {
   found = disk.follow_link(link) catch e {
     @note_gap(link, :failed(e.reason))  // It may hide a folder.
-    return true
+    return :settled
   }
 
-  target = found else return false
+  target = found else return :leads_nowhere
   (identity, saved) = (identity_of(target), target.modified.moment())
   match (target.kind, disk.real_path(link)) {
     (:file, :ok(file)) => @census.add_link(link, file, identity, saved)
-    (:file, :failed(:missing)) => return false
+    (:file, :failed(:missing)) => return :leads_nowhere
     (:file, :failed(_)) => @census.add_link(link, link, identity, saved)
     (:folder, :ok(folder)) if @was_entered(folder, identity) => {}
     (:folder, :ok(folder)) => @note_gap(link, :link_to(folder))
@@ -216,7 +230,7 @@ fn Surveyor.try_to_follow(edit self, link: Str) -> Bool {
     else => {}
   }
 
-  true
+  :settled
 }
 
 // It may have led to a folder. But browsers and editors leave such links as locks, in hidden

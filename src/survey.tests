@@ -570,7 +570,7 @@ test "however and whenever files are saved during the survey, each is found once
 
   for sheet in Sheet.all {
     found = files.filter(file => file.names.any(name => sheet.names().has(name)))
-    expect found.size == 1 and not found[0].has_gone
+    expect found.size == 1 and not found[0].may_be_spare
 
     names = found[0].names.sorted()
     if sheet is :dues | :old_dues {
@@ -584,12 +584,12 @@ test "however and whenever files are saved during the survey, each is found once
 
   // An editor's spare copy isn't counted as one of her files.
   for file in files {
-    expect file.has_gone or Sheet.all.any(sheet => sheet.names().has(file.names[0]))
+    expect file.may_be_spare or Sheet.all.any(sheet => sheet.names().has(file.names[0]))
   }
 }
 
 fn Survey.counted_names(self) -> List<Text> {
-  Survey { ..self, files: @files.filter(file => not file.has_gone) }.names()
+  Survey { ..self, files: @files.filter(file => not file.may_be_spare) }.names()
 }
 
 test "saving a hard-linked file during the survey keeps both, even if the disk's clock is slow" {
