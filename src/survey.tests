@@ -374,6 +374,9 @@ fn Change.make(self) {
   }
 }
 
+// A look that lists a folder, or finds out what one of its names is. Each path is below /here.
+type Look = list(Text) | examine(Text)
+
 // Makes each change at its moment. One moment passes just before each look at the disk, and another
 // just after it. `seen` has the names that were listed before the last change.
 type Meddler {
@@ -381,6 +384,8 @@ type Meddler {
   moment: Int = 0,
   time: Moment? = none,
   seen: Set<Text> = Set(),
+  folder: Text = "",                    // the one that was listed last
+  first_looks: Map<Look, Int> = Map(),  // the moment just before each look was first taken
 }
 
 // A save may last for many looks, but not for longer than a pause.
@@ -393,8 +398,11 @@ fn Meddler.tick(edit self) {
   @moment += 1
 }
 
+fn Meddler.note(edit self, look: Look) { _ = @first_looks.get_or_insert(look, @moment) }
+
 Meddler is FileInfo {
   fn stat(edit self, at: system.At, follow: Bool) -> FileInfo.stat {
+    if at is :below(_, name) { @note(:examine("{@folder}/{name.utf8_lossy()}")) }
     @tick()
     answer = FileInfo.stat(at, follow)
     @tick()
@@ -402,6 +410,11 @@ Meddler is FileInfo {
   }
 
   fn read_names(edit self, folder: system.OpenFile, start: Bool) -> FileInfo.read_names {
+    if FileInfo.real_path_of(folder) is :ok(path) {
+      @folder = path.trim_prefix("/here/")
+      @note(:list(@folder))
+    }
+
     @tick()
     answer = FileInfo.read_names(folder, start)
     if answer is :ok(entries) and not @changes.is_empty() {
@@ -433,6 +446,16 @@ fn survey_during(take changes: List<(Int, Change)>) -> Survey {
   meddler.survey()
 }
 
+// Rehearses the walk of home, to find out when it takes a look. That changes nothing, and takes no
+// time.
+fn moment_before(look: Look) -> Int {
+  var meddler = Meddler { changes: [] }, surveyor = Surveyor()
+  with FileInfo = edit meddler { surveyor.search("home") }
+  meddler.first_looks.get(look) else panic("the walk doesn't take that look")
+}
+
+fn moment_after(look: Look) -> Int { moment_before(look) + 1 }
+
 test "a folder that's renamed during the survey is searched or reported" {
   create(["home/admin/budget.txt", "home/sport/scores.csv"])
   survey = survey_during([(each(0..moment_count), :move("home/sport", "home/sports"))])
@@ -462,7 +485,6 @@ test "whenever a folder goes, it's searched or reported if it was seen, and no o
   if usurper is none { expect survey.gaps.all(gap => gap.obstacle is :moved) }
 }
 
-// The first two looks list home, and the third finds out what club is.
 test "a folder is reported though a new one has taken its name, and that one is searched" {
   create(["home/club/a"])
   changes: List<Change> = [
@@ -470,7 +492,7 @@ test "a folder is reported though a new one has taken its name, and that one is 
     :make_folder("home/club"),
     :create("home/club/b"),
   ]
-  survey = survey_during(at_moment(5, changes))
+  survey = survey_during(at_moment(moment_after(:examine("home/club")), changes))
   expect survey.names() == ["/here/home/club/b"]
   expect survey.gaps == [Gap { folder: "/here/home/club", obstacle: :moved }]
 }
@@ -544,7 +566,7 @@ fn Editor.steps(self, path: Str) -> List<Change> {
 
 data Save { editor: Editor, start: u8, pace: u8 }
 
-// Returns the steps of all the saves, in order. Each sheet is saved once at most.
+// Returns the steps of all the saves, in order. There's a save, or none, for each of `Sheet.all`.
 fn schedule(saves: [Save?]) -> List<(Int, Change)> {
   var changes = List<(Int, Change)>()
   for at, drawn in saves {
@@ -557,14 +579,18 @@ fn schedule(saves: [Save?]) -> List<(Int, Change)> {
   changes.sorted_by(((moment, _)) => moment)
 }
 
+const nanos_in_year = 365 * 24 * 60 * 60 * 1_000_000_000
+
+// The disk's clock dates each change. A new disk's shows the time at which the survey starts.
+fn set_disk_clock(years_ago: Int) { Fs.time = FakeDisk.new().time - years_ago * nanos_in_year }
+
 test "however and whenever files are saved during the survey, each is found once" (
   saves: [Save?; 7],
   is_tree_old: Bool,
 ) {
-  now = Fs.time
-  if is_tree_old { Fs.time = now / 2 }
+  if is_tree_old { set_disk_clock(years_ago: 20) }
   plant_sheets()
-  Fs.time = now
+  set_disk_clock(years_ago: 0)
   Survey { files, gaps } = survey_during(schedule(saves))
   expect gaps == []
 
@@ -575,7 +601,8 @@ test "however and whenever files are saved during the survey, each is found once
     names = found[0].names.sorted()
     if sheet is :dues | :old_dues {
       // Saving either parts them, but that may come after the survey's last look.
-      is_parted = names == sheet.names() and (saves[5] is not none or saves[6] is not none)
+      is_either_saved = [Sheet.dues, :old_dues].any(twin => saves[Int(twin)] is not none)
+      is_parted = is_either_saved and names == sheet.names()
       expect is_parted or names == Sheet.dues.names() + Sheet.old_dues.names()
     } else {
       expect names == sheet.names()
@@ -593,24 +620,36 @@ fn Survey.counted_names(self) -> List<Text> {
 }
 
 test "saving a hard-linked file during the survey keeps both, even if the disk's clock is slow" {
-  Fs.time /= 4
+  set_disk_clock(years_ago: 40)  // So no folder seems to have changed just before the survey.
   create(["home/backup/scores", "home/club/a", "home/z/b"])
   file_details.make_hard_link("home/backup/scores", "home/club/scores")
-  Fs.time *= each(2, 4)
-  expect survey_during(at_moment(each(0..20), save("home/club/scores"))).names()
+
+  // If the disk's clock is still slow, the save doesn't seem recent, and only shows as a new time.
+  set_disk_clock(years_ago: each(20, 0))
+  moment = each(0..moment_before(:examine("home/club/scores")))
+  expect survey_during(at_moment(moment, save("home/club/scores"))).names()
     == ["backup/scores", "club/a", "club/scores", "z/b"].map(name => "/here/home/{name}")
 }
 
-// In the tests below, a/old has been found by moment 14, and z is still to be searched.
+// Returns a moment when home/a/old has been found, and home/z is still to be searched.
+fn moment_between_folders() -> Int {
+  moment = moment_before(:list("home/z"))
+  expect moment_after(:examine("home/a/old")) < moment
+  moment
+}
+
 test "a folder that's renamed after its turn is searched again, and its files count once" {
   create(["home/a/old", "home/z/b"])
-  survey = survey_during([(14, :move("home/a", "home/c"))])
+  survey = survey_during([(moment_between_folders(), :move("home/a", "home/c"))])
   expect survey.counted_names() == ["/here/home/c/old", "/here/home/z/b"] and survey.gaps == []
 }
 
 test "a file that's still away when the survey ends is kept, but isn't counted" {
   create(["home/a/old", "home/z/b"])
-  survey = survey_during([(14, :remove("home/a/old")), (moment_count, :create("home/a/old"))])
+  survey = survey_during([
+    (moment_between_folders(), :remove("home/a/old")),
+    (moment_count, :create("home/a/old")),
+  ])
   expect survey.names() == ["/here/home/a/old", "/here/home/z/b"]
   expect survey.counted_names() == ["/here/home/z/b"]
 }
