@@ -109,31 +109,46 @@ pub fn hold(take survey: Survey, take local: Zone) -> Sighting? {
   today = local.to_local(Clock.now()).date
   search = Search(Catalog(take survey.files, local, today))
   var conversation = Conversation { search, gaps: take survey.gaps, local, today }
-  if not conversation.begin_turn() { return none }
   loop {
-    invariant every Search.hear(_, heard, _) returned _ { conversation.search.asked.has(heard) }
-    invariant every Search.next_question(_, _, _, _) returned chosen {
-      if chosen is some(question) { conversation.search.asked.has(question) }
-    }
-
-    // A question that's still open is the latest one, and hasn't been answered.
-    invariant if conversation.prompt.question() is some(question) {
-      last Search.next_question returned some(asked)
-        and asked == question
-        and every Search.hear(_, heard, _) returned _ { heard != question }
-    }
-
-    outcome = conversation.read_reply() else continue
-    match outcome {
-      :answered(question, answer) => conversation.hear(question, answer)
-      :none_of_these => conversation.turn_down_list()
-      :hints(given) => if not conversation.remember(given) { continue }
-      :undo(number) => conversation.take_back(number)
-      :found(sighting) => return sighting
-      :gave_up => return none
-    }
+    invariant has_heard_every_answer()
+    invariant knows_every_question(conversation.search)
+    invariant conversation.prompt.is_latest_and_unanswered()
 
     if not conversation.begin_turn() { return none }
+    loop {
+      invariant has_heard_every_answer()
+      invariant knows_every_question(conversation.search)
+      invariant conversation.prompt.is_latest_and_unanswered()
+
+      outcome = conversation.read_reply() else continue
+      match outcome {
+        :answered(question, answer) => conversation.hear(question, answer)
+        :none_of_these => conversation.turn_down_list()
+        :hints(given) => if not conversation.remember(given) { continue }
+        :undo(number) => conversation.take_back(number)
+        :found(sighting) => return sighting
+        :gave_up => return none
+      }
+
+      break  // The search has changed, so the turn is over.
+    }
+  }
+}
+
+// Whether the search knows of every question that has been chosen or answered so far.
+spec fn knows_every_question(search: Search) -> Bool {
+  (every Search.hear(_, heard, _) returned _ { search.asked.has(heard) })
+    and every Search.next_question(_, _, _, _) returned chosen {
+      if chosen is some(question) { search.asked.has(question) }
+    }
+}
+
+// Whether a question that's still open is the latest one, and hasn't been answered.
+spec fn Prompt.is_latest_and_unanswered(self) -> Bool {
+  if @question() is some(question) {
+    last Search.next_question returned some(asked)
+      and asked == question
+      and every Search.hear(_, heard, _) returned _ { heard != question }
   }
 }
 
@@ -176,8 +191,16 @@ fn Conversation.begin_turn(edit self) -> Bool {
     if chosen is some(question) { @search.asked.has(question) }
   }
 
+  claim before Search.next_question(search, _, _, _) {
+    Search.next_question never called and search.asked.has_all((old @search).asked)
+  }
+
+  claim before Lookout.leaders(_, files, _, _, _) {
+    identical(files, (old @search).catalog.files[..])
+  }
+
   // No offer is shown, even as a reminder, unless the latest look at the disk found its file.
-  claim before Conversation.open_question(_, open, _) {
+  claim before Conversation.show_question(_, open, _) {
     if open is :offer(offered) | :yes_waits(offered) {
       last Lookout.check(_, _, checked) returned some(seen)
         and checked == offered.file
@@ -247,6 +270,7 @@ fn Conversation.ask(edit self, standings: Standings) {
     last Search.next_question returned chosen and @prompt.question() == chosen
   }
 
+  claim if succeeds { @prompt is not :open(:yes_waits(_)) }
   claim if succeeds and @prompt.question() is some(question) {
     not (old @search).asked.has(question) and @search.asked.has(question)
   }
@@ -256,22 +280,29 @@ fn Conversation.ask(edit self, standings: Standings) {
     last Lookout.check(_, _, checked) returned some(_) and checked == file
   }
 
+  claim every Search.next_question(_, _, _, _) returned chosen {
+    if chosen is some(question) { @search.asked.has(question) }
+  }
+
   // The choice allows for every file that's known to have gone.
   claim every Search.next_question(_, _, missing, _) returned _ {
     identical(missing, @lookout.missing)
   }
 
   candidate = @lookout.first_untracked(@search.catalog.files, standings.order)
-  match (@search.next_question(candidate?.file, @lookout.missing, standings.linked), candidate) {
-    (some(:about(clue)), _) => @open_question(:about(clue), is_reminder: false)
-    (some(:is_it(_)), some(offered)) => {
-      @lookout.track(offered)
-      @open_question(:offer(offered), is_reminder: false)
-    }
-    else => {
-      @prompt = :none_left
-      say("\n{wording.no_questions_left}")
-    }
+  question = @search.next_question(candidate?.file, @lookout.missing, standings.linked)
+  @prompt = match (question, candidate) {
+    (some(:about(clue)), _) => :open(:about(clue))
+    (some(:is_it(_)), some(offered)) => :open(:offer(offered))
+    else => :none_left
+  }
+
+  prove @prompt.question() == question
+  if @prompt is :open(:offer(offered)) { @lookout.track(offered) }
+  if @prompt is :open(open) {
+    @show_question(open, is_reminder: false)
+  } else {
+    say("\n{wording.no_questions_left}")
   }
 }
 
@@ -280,12 +311,16 @@ fn Conversation.ask(edit self, standings: Standings) {
 fn Conversation.remind(edit self, open: OpenQuestion) -> Bool {
   proved require @prompt.question() == open.question()
 
+  claim if succeeds { @prompt.question() == open.question() }
+  claim if succeeds and result { @prompt is not :open(:yes_waits(_)) }
+
   current: OpenQuestion = match open {
     :about(clue) => :about(clue)
     :offer(offered) | :yes_waits(offered) => :offer(@look_again(offered) else return false)
   }
 
-  @open_question(current, is_reminder: true)
+  @prompt = :open(current)
+  @show_question(current, is_reminder: true)
   true
 }
 
@@ -294,19 +329,14 @@ fn Conversation.look_again(edit self, shown: Sighting) -> Sighting? {
   @lookout.check(@search.catalog.files, shown.file, shown.names[0])
 }
 
-// Makes this the open question.
-fn Conversation.open_question(edit self, take open: OpenQuestion, is_reminder: Bool) {
-  proved require @search.asked.has(open.question())
-  proved require every heard in @search.counted { heard.question != open.question() }
-
+fn Conversation.show_question(edit self, open: OpenQuestion, is_reminder: Bool) {
   text = match open {
     :about(clue) => @search.catalog.clues[clue].question(@today)
     :offer(offered) | :yes_waits(offered) => wording.offer(offered)
   }
 
-  @as_shown[open.question()] = text
-  @prompt = :open(open)
   say("\n{if is_reminder { wording.still_open(text) } else { text }}")
+  @as_shown[open.question()] = text
 }
 
 // Reads one line of input. If that asks for no change to the search, it's dealt with here, and the
@@ -440,6 +470,7 @@ fn Conversation.hear(edit self, question: Question, answer: Answer) {
 
   claim if answer is :dont_know { identical(@search.ranking, (old @search).ranking) }
   claim every Search.hear(_, heard, _) returned _ { heard == question and @search.asked.has(heard) }
+  claim any Search.hear(_, about, heard) returned _ { about == question and heard == answer }
 
   @search.hear(question, answer)
   @prompt = :closed
